@@ -1,0 +1,43 @@
+// A handle names one use of one slot, and fits in a word so that it can be a link.
+//
+// From the top down, its bits are the slot's generation, the slot's index, and two that are always
+// zero. The index is only as wide as the pool needs, which leaves the most room for generations.
+
+// The bits of a link that a handle leaves free, for a structure's own marks and locks.
+pub const tag_bits: u64 = 3
+
+// An index of up to 32 bits leaves at least 30 for the generation.
+pub type Capacity = Int where 1 <= it <= 1 << 32
+
+// Refers to a node. Nothing ties it to one pool, so use it only with the pool that it came from.
+pub type Handle { pub readonly bits: u64 }
+
+pub Handle is Equal
+
+// Returns the handle in a link, without its tags. A link of 0 has none.
+pub fn Handle.from_link(link: u64) -> Handle? {
+  bits = link & ~tag_bits
+  if bits == 0 { none } else { Handle { bits } }
+}
+
+// How one pool divides a handle's bits. The mask covers everything below the generation.
+pub type Format { mask: u64 } where mask < 1 << 34
+
+pub fn Format.new(capacity: Capacity) -> Format {
+  Format { mask: (u64(4) << u64(capacity - 1).bit_width()) - 1 }
+}
+
+// Generations start at 1, so that no handle is 0.
+pub fn Format.first_handle(self, index: u32) -> Handle {
+  require u64(index) * 4 <= @mask
+
+  Handle { bits: @mask + 1 + u64(index) * 4 }
+}
+
+pub fn Format.index(self, handle: Handle) -> u32 { u32((handle.bits & @mask) >> 2) }
+
+// Returns the handle for the slot's next use, or none after its last generation. Starting over
+// would bring stale handles back to life.
+pub fn Format.next_handle(self, handle: Handle) -> Handle? {
+  Handle { bits: try handle.bits.checked_add(@mask + 1) }
+}
