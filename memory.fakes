@@ -1,0 +1,90 @@
+// Simulated shared memory, for a test that says `with memory`. Inside `simulate`, the threads of
+// `cores.each` may switch at any access, and a `set_soon` may stay hidden from the other threads
+// for a while, as it does in a processor's store buffer.
+import sim { Sim }
+
+pub type FakeWords { start: Size, size: Size }
+
+// Stands in for `shared_memory.new_words`.
+pub fn fake_words(size: Size) -> FakeWords? uses Ram {
+  FakeWords { start: Ram.reserve(size), size }
+}
+
+fn FakeWords.access(self, at: Int) -> Access {
+  require 0 <= at < @size
+
+  Access { thread: Sim.caller(), address: @start + at }
+}
+
+pub FakeWords is Memory {
+  fn get(self, at: Int) -> u64 uses Ram, Sim { Ram.get(@access(at)) }
+  fn set(self, at: Int, value: u64) uses Ram, Sim { Ram.set(@access(at), value) }
+
+  fn set_soon(self, at: Int, value: u64) uses Ram, Sim {
+    if Sim.is_varied() and Sim.below(4) > 0 {
+      Ram.buffer(@access(at), value)
+    } else {
+      Ram.set(@access(at), value)
+    }
+  }
+
+  fn increment(self, at: Int) uses Ram, Sim { Ram.increment(@access(at)) }
+
+  fn compare_swap(self, at: Int, expected: u64, value: u64) -> Bool uses Ram, Sim {
+    Ram.compare_swap(@access(at), expected, value)
+  }
+
+  fn pause(self) uses Ram { Ram.flush_all() }
+}
+
+pub locked port Ram = FakeRam
+
+pub data Access { thread: Int, address: Int }
+
+pub port type FakeRam { words: List<u64> = [], buffered: List<(Access, u64)> = [] }
+
+pub fn FakeRam.new() -> FakeRam { FakeRam {} }
+
+internal fn FakeRam.reserve(edit self, size: Size) -> Size {
+  start = @words.size
+  @words.grow_by(size, 0)
+  start
+}
+
+internal fn FakeRam.get(self, access: Access) -> u64 {
+  (_, value) = @buffered.last_where(store => store.0 == access) else return @words[access.address]
+  value
+}
+
+internal fn FakeRam.set(edit self, access: Access, value: u64) {
+  @flush(access.thread)
+  @words[access.address] = value
+}
+
+internal fn FakeRam.buffer(edit self, access: Access, value: u64) {
+  @buffered.push((access, value))
+}
+
+internal fn FakeRam.increment(edit self, access: Access) { @set(access, @get(access) + 1) }
+
+internal fn FakeRam.compare_swap(edit self, access: Access, expected: u64, value: u64) -> Bool {
+  @flush(access.thread)
+  if @words[access.address] != expected { return false }
+  @words[access.address] = value
+  true
+}
+
+internal fn FakeRam.flush_all(edit self) {
+  for (access, value) in @buffered { @words[access.address] = value }
+  @buffered.clear()
+}
+
+fn FakeRam.flush(edit self, thread: Int) {
+  for (access, value) in @buffered {
+    if access.thread == thread { @words[access.address] = value }
+  }
+
+  @buffered.retain(store => store.0.thread != thread)
+}
+
+with Ram = FakeRam.new()

@@ -1,0 +1,32 @@
+// The atomic words that a pool lives in. A program uses `shared_memory.Words`, and a test uses the
+// `FakeWords` in memory.fakes, since a test has no real shared memory.
+
+pub module
+
+import shared_memory { SharedWords, Words }
+
+// Words that start at zero, and that any thread may use. All threads see the calls in one order,
+// except that a `set_soon` may take effect after its own thread's later `get`s.
+pub trait Memory: Owned {
+  get(self, at: Int) -> u64
+  set(self, at: Int, value: u64)
+  set_soon(self, at: Int, value: u64)
+  increment(self, at: Int)
+  compare_swap(self, at: Int, expected: u64, value: u64) -> Bool
+
+  // Called while spinning until another thread changes a word.
+  pause(self)
+}
+
+Words is Memory {
+  fn get(self, at: Int) -> u64 uses SharedWords { @get(at) }
+  fn set(self, at: Int, value: u64) uses tasks { @set(at, value) }
+  fn set_soon(self, at: Int, value: u64) uses tasks { @set_soon(at, value) }
+  fn increment(self, at: Int) uses tasks { _ = @add(at, 1) }
+
+  fn compare_swap(self, at: Int, expected: u64, value: u64) -> Bool uses tasks {
+    @compare_swap(at, expected, value)
+  }
+
+  fn pause(self) uses SharedWords { shared_memory.pause() }
+}
