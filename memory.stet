@@ -30,3 +30,18 @@ Words is Memory {
 
   fn pause(self) uses SharedWords { shared_memory.pause() }
 }
+
+pub data OutOfMemory {}
+
+OutOfMemory is Shown {
+  fn text(self) -> Text { "there isn't enough memory for the pool" }
+}
+
+// Words this far apart never share a cache line, or a pair of lines that's fetched together.
+internal const line_words = 16
+
+// Makes enough words for `extra` and then `count` records of `width` each.
+internal fn reserve<M: Memory>(make: fn(Size) -> M?, extra: Int, count: Size, width: Int) -> M {
+  size = Size.of(i128(count) * width + extra) else fail OutOfMemory {}
+  make(size) else fail OutOfMemory {}
+}

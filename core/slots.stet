@@ -1,0 +1,139 @@
+// The table of slots, and the stacks of free ones. A slot goes from free to live to retired, and is
+// then freed under a new handle. Deciding when that's safe is up to the caller.
+import ../memory { Memory, line_words }
+import ./garbage { Candidate, Epoch }
+import ./handle { Capacity, Format, Handle, tag_bits }
+
+// A slot's words. Its stamp is its current handle, with its state in the tag bits, so that one
+// comparison tests both.
+const stamp_word = 0
+const birth_word = 1
+const first_field = 2
+
+// Nobody reads a free slot's fields, so the first of them links it into its stack.
+const next_free_word = first_field
+
+const free: u64 = 0
+const live: u64 = 1
+const retired: u64 = 2
+
+pub type Count = Size where it >= 1
+
+pub data Census { live: Int, retired: Int, free: Int }
+
+// The words hold the top of each stack, on a line of its own, and then the slots.
+pub type Slots<M: Memory> {
+  words: M,
+  format: Format,
+  capacity: Capacity,
+  pub readonly fields: Count,
+  pub readonly stacks: Count,
+}
+
+pub fn Slots.new(
+  make: fn(Size) -> M?,
+  capacity: Capacity,
+  fields: Count,
+  stacks: Count,
+) -> Slots<M> {
+  words = memory.reserve(make, stacks * line_words, capacity, first_field + fields)
+  slots = Slots { words, format: Format.new(capacity), capacity, fields, stacks }
+  slots.deal_out()
+  slots
+}
+
+// Gives each stack an equal run of neighboring slots.
+fn Slots.deal_out(self) {
+  share = @capacity.ceil_div(@stacks)
+  for stack in 0..@capacity.ceil_div(share) {
+    var top: u64 = 0
+    for index in reverse stack * share..min((stack + 1) * share, @capacity) {
+      top = @mark_free(@format.first_handle(u32(index)), top)
+    }
+
+    @words.set(top_word(stack), top)
+  }
+}
+
+fn top_word(stack: Size) -> Int { stack * line_words }
+
+fn Slots.start_of(self, index: u32) -> Int {
+  @stacks * line_words + index * (first_field + @fields)
+}
+
+fn Slots.start(self, handle: Handle) -> Int { @start_of(@format.index(handle)) }
+
+// A handle can be made from any number, so its index may be past the end.
+fn Slots.has_slot(self, handle: Handle) -> Bool { @format.index(handle) < @capacity }
+
+pub fn Slots.is_live(self, handle: Handle) -> Bool {
+  @has_slot(handle) and @words.get(@start(handle) + stamp_word) == handle.bits | live
+}
+
+// If the slot has been reused since, this is the birth of a later node.
+pub fn Slots.birth(self, handle: Handle) -> Epoch { @words.get(@start(handle) + birth_word) }
+
+// Takes a slot from any thread's stack, and returns the handle that it will have.
+//
+// A slot is freed only once under each handle, and its link doesn't change while it's free. So if
+// the top is still the same handle, the link that was read is still right.
+pub fn Slots.pop_free(self, stack: Size) -> Handle? {
+  loop {
+    top = try Handle.from_link(@words.get(top_word(stack)))
+    next = @words.get(@start(top) + next_free_word)
+    if @words.compare_swap(top_word(stack), top.bits, next) { return top }
+  }
+}
+
+// Fills in a slot that came from `pop_free`.
+pub fn Slots.make_live(self, handle: Handle, birth: Epoch, values: [u64]) {
+  require values.size == @fields
+
+  start = @start(handle)
+  @words.set_soon(start + birth_word, birth)
+  for field, value in values { @words.set_soon(start + first_field + field, value) }
+
+  // This comes last, so that whoever sees the node as live also sees its birth.
+  @words.set_soon(start + stamp_word, handle.bits | live)
+}
+
+// Returns false if the handle's node isn't live. Of several threads that try, only one succeeds.
+pub fn Slots.retire(self, handle: Handle) -> Bool {
+  @has_slot(handle)
+    and @words.compare_swap(@start(handle) + stamp_word, handle.bits | live, handle.bits | retired)
+}
+
+// Frees retired slots, and pushes them all in one step. A slot that has no generation left stays
+// retired for good.
+pub fn Slots.push_free(self, stack: Size, candidates: [Candidate]) {
+  var top: u64 = 0, bottom: Handle? = none
+  for candidate in candidates {
+    handle = @format.next_handle(candidate.handle) else continue
+    if bottom is none { bottom = handle }
+    top = @mark_free(handle, top)
+  }
+
+  link = @start(bottom else return) + next_free_word
+  loop {
+    below = @words.get(top_word(stack))
+    @words.set_soon(link, below)
+    if @words.compare_swap(top_word(stack), below, top) { return }
+  }
+}
+
+// Returns a link to the slot.
+fn Slots.mark_free(self, handle: Handle, next: u64) -> u64 {
+  start = @start(handle)
+  @words.set_soon(start + stamp_word, handle.bits | free)
+  @words.set_soon(start + next_free_word, next)
+  handle.bits
+}
+
+pub fn Slots.census(self) -> Census {
+  var counts = [0; 4]
+  for index in 0..@capacity {
+    counts[@words.get(@start_of(u32(index)) + stamp_word) & tag_bits] += 1
+  }
+
+  Census { live: counts[live], retired: counts[retired], free: counts[free] }
+}
