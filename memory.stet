@@ -45,3 +45,13 @@ internal fn reserve<M: Memory>(make: fn(Size) -> M?, extra: Int, count: Size, wi
   size = Size.of(i128(count) * width + extra) else fail OutOfMemory {}
   make(size) else fail OutOfMemory {}
 }
+
+// Pushes a private chain of links onto the stack whose top is at `top`. `first` is the link to the
+// chain, and `end` is where its last link goes.
+internal fn push_chain<M: Memory>(words: M, top: Int, first: u64, end: Int) {
+  loop {
+    below = words.get(top)
+    words.set_soon(end, below)
+    if words.compare_swap(top, below, first) { return }
+  }
+}

@@ -61,10 +61,12 @@ fn Slots.start_of(self, index: u32) -> Int {
   @stacks * line_words + index * (first_field + @fields)
 }
 
-fn Slots.start(self, handle: Handle) -> Int { @start_of(@format.index(handle)) }
+pub fn Slots.index(self, handle: Handle) -> u32 { @format.index(handle) }
+
+fn Slots.start(self, handle: Handle) -> Int { @start_of(@index(handle)) }
 
 // A handle can be made from any number, so its index may be past the end.
-fn Slots.has_slot(self, handle: Handle) -> Bool { @format.index(handle) < @capacity }
+fn Slots.has_slot(self, handle: Handle) -> Bool { @index(handle) < @capacity }
 
 pub fn Slots.is_live(self, handle: Handle) -> Bool {
   @has_slot(handle) and @words.get(@start(handle) + stamp_word) == handle.bits | live
@@ -113,11 +115,8 @@ pub fn Slots.push_free(self, stack: Size, candidates: [Candidate]) {
     top = @mark_free(handle, top)
   }
 
-  link = @start(bottom else return) + next_free_word
-  loop {
-    below = @words.get(top_word(stack))
-    @words.set_soon(link, below)
-    if @words.compare_swap(top_word(stack), below, top) { return }
+  if bottom is some(handle) {
+    memory.push_chain(@words, top_word(stack), top, @start(handle) + next_free_word)
   }
 }
 
