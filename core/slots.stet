@@ -23,7 +23,7 @@ pub data Census { live: Int, retired: Int, free: Int }
 
 // The words hold the top of each stack, on a line of its own, and then the slots.
 pub type Slots<M: Memory> {
-  words: M,
+  pub readonly words: M,
   format: Format,
   capacity: Capacity,
   pub readonly fields: Count,
@@ -64,6 +64,9 @@ fn Slots.start_of(self, index: u32) -> Int {
 pub fn Slots.index(self, handle: Handle) -> u32 { @format.index(handle) }
 
 fn Slots.start(self, handle: Handle) -> Int { @start_of(@index(handle)) }
+
+// Where the slot's fields begin in `words`.
+pub fn Slots.fields_start(self, handle: Handle) -> Int { @start(handle) + first_field }
 
 // A handle can be made from any number, so its index may be past the end.
 fn Slots.has_slot(self, handle: Handle) -> Bool { @index(handle) < @capacity }
