@@ -1,9 +1,10 @@
+import random
 import ./memory { FakeWords, fake_words }
 
 with memory
 
 fn new_pool(capacity: Capacity, batch: Count = 64) -> Pool<FakeWords> {
-  Pool.new(fake_words, capacity, fields: 1, threads: 3, batch: batch)
+  Pool.new(fake_words, capacity, fields: 1, threads: 4, batch: batch)
 }
 
 fn Member.value_of(edit self, node: Handle) -> u64? {
@@ -143,4 +144,155 @@ test "a pool refuses one thread too many, until another departs" {
   expect pool.join(_ => {}) fails TooManyThreads { threads: 1 }
   first.depart()
   expect pool.join(_ => {}) succeeds
+}
+
+// The rest of this file checks the pool against a plain model of SPEC.md. The model takes the
+// current epoch from the pool, since the spec doesn't say when it advances, and nothing else.
+
+type Who = u8 where it < 3
+
+// A number picks one of the nodes that were ever made, whether or not it's stale.
+type Action = allocate | retire(u8) | begin_read | touch(u8) | end_read | sweep | replace_thread
+
+// An orphan has no owner.
+type Status = live | retired(u64, Who?) | freed
+
+data ModelNode { handle: Handle, birth: u64, status: Status = :live }
+data ModelReader { first: u64, last: u64, touched: List<Size> = [] }
+
+type Model {
+  nodes: List<ModelNode> = [],
+  readers: List<ModelReader?> = [none, none, none],
+  unswept: [Int; 3] = [0; 3],
+}
+
+fn Model.sweep(edit self, who: Who) {
+  @unswept[who] = 0
+  for edit node in @nodes {
+    if node.status is :retired(death, owner) and (owner is none or owner == who) {
+      is_held =
+        @readers.any(reader => reader is some(r) and max(r.first, node.birth) <= min(r.last, death))
+      node.status = if is_held { :retired(death, who) } else { :freed }
+    }
+  }
+}
+
+fn Model.census(self) -> Census {
+  live = @nodes.count(node => node.status is :live)
+  retired = @nodes.count(node => node.status is :retired(_, _))
+  Census { live, retired, free: model_capacity - live - retired }
+}
+
+const model_capacity = 5
+const model_batch = 2
+
+// Takes one step in both the member and the model. A node's one field holds its place in `nodes`.
+fn Model.take_step(edit self, edit member: Member<FakeWords>, who: Who, action: Action) {
+  pool = member.pool
+  match action {
+    :allocate => {
+      is_dry = @census().free == 0
+      if is_dry { @sweep(who) }
+      birth = pool.seats.epoch() + u64(is_dry)
+      if @census().free == 0 {
+        expect member.allocate([0]) fails Full {}
+      } else {
+        node = member.allocate([u64(@nodes.size)])
+        expect @nodes.all(other => other.handle != node)
+        @nodes.push(ModelNode { handle: node, birth })
+      }
+    }
+    :retire(pick) => if @picked(pick) is some(id) {
+      if @nodes[id].status is :live {
+        @nodes[id].status = :retired(pool.seats.epoch(), who)
+        member.retire(@nodes[id].handle)
+        @unswept[who] += 1
+        if @unswept[who] == model_batch { @sweep(who) }
+      } else {
+        expect member.retire(@nodes[id].handle) fails Stale {}
+      }
+    }
+    :begin_read => if @readers[who] is none {
+      @readers[who] = ModelReader { first: pool.seats.epoch(), last: pool.seats.epoch() }
+      pool.seats.open_span(member.seat)
+    }
+    :touch(pick) => if @picked(pick) is some(id) and edit @readers[who] is some(reader) {
+      node = @nodes[id]
+      expect member.value_of(node.handle) == if node.status is :live { u64(id) } else { none }
+      if node.status is :live {
+        reader.touched.push(id)
+        if node.birth > reader.last { reader.last = pool.seats.epoch() }
+      }
+    }
+    :end_read => {
+      @readers[who] = none
+      pool.seats.close_span(member.seat)
+    }
+    :sweep => {
+      @sweep(who)
+      member.sweep()
+    }
+    :replace_thread => if @readers[who] is none {
+      @sweep(who)
+      for edit node in @nodes {
+        if node.status is :retired(death, owner) and owner == who {
+          node.status = :retired(death, none)
+        }
+      }
+
+      replace(edit member, pool.arrive()).depart()
+    }
+  }
+}
+
+// Recent nodes are picked most, since generated numbers are mostly small.
+fn Model.picked(self, pick: u8) -> Size? {
+  if @nodes.is_empty() { none } else { @nodes.size - 1 - Int(pick) % @nodes.size }
+}
+
+fn check_against_model(steps: [(Who, Action)]) {
+  pool = new_pool(model_capacity, batch: model_batch)
+  var model = Model {}
+  var members: List<Member<FakeWords>> = [pool.arrive(), pool.arrive(), pool.arrive()]
+  for (who, action) in steps {
+    model.take_step(edit members[who], who, action)
+    expect pool.census() == model.census()
+
+    // Whatever the epochs say, no reader sees a node's field change under it.
+    for id in model.readers.flat_map(reader => reader?.touched else []) {
+      expect pool.slots.words.get(pool.slots.fields_start(model.nodes[id].handle)) == u64(id)
+    }
+  }
+
+  // No slot was lost: once everyone has gone, all but the live ones can be allocated.
+  for member in members { pool.seats.close_span(member.seat) }
+  for member in take members { member.depart() }
+  pool.join((edit last) => {
+    for _ in model.census().live..model_capacity { expect last.allocate([0]) succeeds }
+    expect last.allocate([0]) fails Full {}
+  })
+}
+
+test "the pool agrees with the model" (steps: List<(Who, Action)>) { check_against_model(steps) }
+
+// Generated lists are short, and seldom reuse a slot.
+test "the pool agrees with the model over a long run" (seed: u64) {
+  var rng = random.new(seed)
+  check_against_model(List.filled_by(300, _ => {
+    pick = u8(rng.below(4))
+    actions: List<Action> = [
+      :allocate,
+      :allocate,
+      :retire(pick),
+      :retire(pick),
+      :touch(pick),
+      :touch(pick),
+      :begin_read,
+      :end_read,
+      :sweep,
+      :replace_thread,
+    ]
+
+    (u8(rng.below(3)), actions[rng.below(actions.size)])
+  }))
 }
