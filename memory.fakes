@@ -1,6 +1,6 @@
 // Simulated shared memory, for a test that says `with memory`. Inside `simulate`, the threads of
-// `cores.each` may switch at any access, and a `set_soon` may stay hidden from the other threads
-// for a while, as it does in a processor's store buffer.
+// `cores.each` may switch or fall asleep at any access, and a `set_soon` may stay hidden from the
+// other threads for a while, as it does in a processor's store buffer.
 import sim { Sim }
 
 pub type FakeWords { start: Size, size: Size }
@@ -13,6 +13,8 @@ pub fn fake_words(size: Size) -> FakeWords? uses Ram {
 fn FakeWords.access(self, at: Int) -> Access {
   require 0 <= at < @size
 
+  // Switching alone keeps threads nearly in step. Most bugs here need one to fall far behind.
+  if Sim.is_varied() and Sim.below(12) == 0 { sim.sleep(1ms * (1 << Sim.below(8))) }
   Access { thread: Sim.caller(), address: @start + at }
 }
 
@@ -34,7 +36,10 @@ pub FakeWords is Memory {
     Ram.compare_swap(@access(at), expected, value)
   }
 
-  fn pause(self) uses Ram { Ram.flush_all() }
+  fn pause(self) uses Ram, Sim {
+    Ram.flush_all()
+    sim.sleep(1ms)
+  }
 }
 
 pub locked port Ram = FakeRam
