@@ -58,6 +58,16 @@ test "a reader keeps its node, while the one other slot is recycled again and ag
   expect pool.census() == Census { live: 0, retired: 0, free: 2 }
 }
 
+test "a sleeper holds at most a batch of newer nodes, even if none is retired for a long time" {
+  pool = new_pool(100, batch: 4)
+  var sleeper = pool.arrive()
+  sleeper.read((_, _) => pool.join((edit worker) => {
+    nodes = List.filled_by(100, _ => worker.allocate([0]))
+    for node in nodes { worker.retire(node) }
+    expect pool.census() == Census { live: 0, retired: 4, free: 96 }
+  }))
+}
+
 test "a reader can keep a node that was born after it began" {
   pool = new_pool(1, batch: 1)
   var slow = pool.arrive(), worker = pool.arrive()
