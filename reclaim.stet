@@ -19,6 +19,7 @@ import ./memory { Memory }
 pub type Capacity = handle.Capacity
 pub type Census = slots.Census
 pub type Count = slots.Count
+pub type FieldCount = slots.FieldCount
 pub type Handle = handle.Handle
 
 // Every slot is live, or retired and either held back by a reader or waiting for another thread's
@@ -58,7 +59,7 @@ pub type Pool<M: Memory = Words> {
 pub fn Pool.new(
   make: fn(Size) -> M?,
   capacity: Capacity,
-  fields: Count,
+  fields: FieldCount,
   threads: Count,
   batch: Count = 64,
 ) -> Pool<M> fails memory.OutOfMemory {
@@ -190,59 +191,67 @@ pub fn Member.read<M: Memory, R: Owned, E>(
   edit self,
   work: fn(Reader<M>, edit Member<M>) -> R fails E,
 ) -> R fails E {
-  reader = Reader { pool: @pool, seat: @seat }
+  reader = Reader { slots: @pool.slots, seats: @pool.seats, seat: @seat }
   is_outermost = not @pool.seats.is_reading(@seat)
-  if is_outermost { reader.pool.seats.open_span(reader.seat) }
+  if is_outermost { reader.seats.open_span(reader.seat) }
   outcome = work(reader, edit self) catch e {
-    if is_outermost { reader.pool.seats.close_span(reader.seat) }
+    if is_outermost { reader.seats.close_span(reader.seat) }
     fail e
   }
 
-  if is_outermost { reader.pool.seats.close_span(reader.seat) }
+  if is_outermost { reader.seats.close_span(reader.seat) }
   outcome
 }
 
 // Turns handles into nodes, for the length of one `read`.
-pub unique type Reader<M: Memory = Words> { pool: read Pool<M>, seat: Size }
+pub unique type Reader<M: Memory = Words> { slots: read Slots<M>, seats: read Seats<M>, seat: Size }
 
 // Returns the node, whose slot won't be reused until the `read` ends, or none if the handle is
 // stale. In a traversal, none means that the node was removed meanwhile, so start over.
-pub fn Reader.protect(self, node: Handle) -> Node<M>? {
+pub inline fn Reader.protect(self, node: Handle) -> Node<M>? {
   // A node is safe if it's live at a moment when the span reaches its birth, since any sweep that
   // could free it comes later, and sees that span. Widening alone isn't enough: a sweep may have
   // read the narrower span already.
-  if not @pool.slots.is_live(node) { return none }
-  if @pool.slots.birth(node) > @pool.seats.last_epoch(@seat) {
-    @pool.seats.widen_span(@seat)
-    if not @pool.slots.is_live(node) { return none }
+  if not @slots.is_live(node) { return none }
+  if @slots.birth(node) > @seats.last_epoch(@seat) {
+    @seats.widen_span(@seat)
+    if not @slots.is_live(node) { return none }
   }
 
-  Node { reader: self, handle: node, start: @pool.slots.fields_start(node) }
+  Node {
+    handle: node,
+    words: @slots.words,
+    start: @slots.fields_start(node),
+    fields: @slots.fields,
+  }
 }
 
-// A protected node, whose fields are atomic words that are numbered from 0. It borrows its Reader,
-// so the compiler refuses any use of it after the `read`.
-pub type Node<M: Memory = Words> { reader: read Reader<M>, pub readonly handle: Handle, start: Int }
-
-fn Node.words(self) -> read M { @reader.pool.slots.words }
+// A protected node, whose fields are atomic words that are numbered from 0. It borrows from its
+// Reader, so the compiler refuses any use of it after the `read`.
+pub type Node<M: Memory = Words> {
+  pub readonly handle: Handle,
+  words: read M,
+  start: slots.Start,
+  fields: FieldCount,
+}
 
 fn Node.address(self, field: Size) -> Int {
-  require field < @reader.pool.slots.fields
+  require field < @fields
 
   @start + field
 }
 
-pub fn Node.get(self, field: Size) -> u64 { @words().get(@address(field)) }
-pub fn Node.set(self, field: Size, value: u64) { @words().set(@address(field), value) }
+pub fn Node.get(self, field: Size) -> u64 { @words.get(@address(field)) }
+pub fn Node.set(self, field: Size, value: u64) { @words.set(@address(field), value) }
 
 // A cheaper `set`, which is enough to publish a node or release a lock. Other threads may see it
 // only after this thread's later `get`s.
-pub fn Node.set_soon(self, field: Size, value: u64) { @words().set_soon(@address(field), value) }
+pub fn Node.set_soon(self, field: Size, value: u64) { @words.set_soon(@address(field), value) }
 
 // Sets the field and returns true if it holds `expected`.
 pub fn Node.compare_swap(self, field: Size, expected: u64, value: u64) -> Bool {
-  @words().compare_swap(@address(field), expected, value)
+  @words.compare_swap(@address(field), expected, value)
 }
 
 // Call this while spinning on a field, such as a lock.
-pub fn Node.pause(self) { @words().pause() }
+pub fn Node.pause(self) { @words.pause() }

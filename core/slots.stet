@@ -19,24 +19,29 @@ const retired: u64 = 2
 
 pub type Count = Size where it >= 1
 
+// The limits keep the address of any word of any slot within a Size, so that a traversal needn't
+// test for overflow.
+pub type FieldCount = Int where 1 <= it <= 1 << 22
+pub type Start = Int where 0 <= it <= 1 << 55
+
 pub data Census { live: Int, retired: Int, free: Int }
 
-// The words hold the top of each stack, on a line of its own, and then the slots.
+// The words hold the slots, and then the top of each stack, on a line of its own.
 pub type Slots<M: Memory> {
   pub readonly words: M,
   format: Format,
   capacity: Capacity,
-  pub readonly fields: Count,
+  pub readonly fields: FieldCount,
   pub readonly stacks: Count,
 }
 
 pub fn Slots.new(
   make: fn(Size) -> M?,
   capacity: Capacity,
-  fields: Count,
+  fields: FieldCount,
   stacks: Count,
 ) -> Slots<M> {
-  words = memory.reserve(make, stacks * line_words, capacity, first_field + fields)
+  words = memory.reserve(make, capacity * (first_field + fields), stacks, line_words)
   slots = Slots { words, format: Format.new(capacity), capacity, fields, stacks }
   slots.deal_out()
   slots
@@ -51,22 +56,22 @@ fn Slots.deal_out(self) {
       top = @mark_free(@format.first_handle(u32(index)), top)
     }
 
-    @words.set(top_word(stack), top)
+    @words.set(@top_word(stack), top)
   }
 }
 
-fn top_word(stack: Size) -> Int { stack * line_words }
-
-fn Slots.start_of(self, index: u32) -> Int {
-  @stacks * line_words + index * (first_field + @fields)
+fn Slots.top_word(self, stack: Size) -> Int {
+  @capacity * (first_field + @fields) + (stack + 1) * line_words - 1
 }
+
+fn Slots.start_of(self, index: u32) -> Int { index * (first_field + @fields) }
 
 pub fn Slots.index(self, handle: Handle) -> u32 { @format.index(handle) }
 
 fn Slots.start(self, handle: Handle) -> Int { @start_of(@index(handle)) }
 
 // Where the slot's fields begin in `words`.
-pub fn Slots.fields_start(self, handle: Handle) -> Int { @start(handle) + first_field }
+pub fn Slots.fields_start(self, handle: Handle) -> Start { @start(handle) + first_field }
 
 // A handle can be made from any number, so its index may be past the end.
 fn Slots.has_slot(self, handle: Handle) -> Bool { @index(handle) < @capacity }
@@ -84,9 +89,9 @@ pub fn Slots.birth(self, handle: Handle) -> Epoch { @words.get(@start(handle) + 
 // the top is still the same handle, the link that was read is still right.
 pub fn Slots.pop_free(self, stack: Size) -> Handle? {
   loop {
-    top = try Handle.from_link(@words.get(top_word(stack)))
+    top = try Handle.from_link(@words.get(@top_word(stack)))
     next = @words.get(@start(top) + next_free_word)
-    if @words.compare_swap(top_word(stack), top.bits, next) { return top }
+    if @words.compare_swap(@top_word(stack), top.bits, next) { return top }
   }
 }
 
@@ -119,7 +124,7 @@ pub fn Slots.push_free(self, stack: Size, candidates: [Candidate]) {
   }
 
   if bottom is some(handle) {
-    memory.push_chain(@words, top_word(stack), top, @start(handle) + next_free_word)
+    memory.push_chain(@words, @top_word(stack), top, @start(handle) + next_free_word)
   }
 }
 

@@ -72,7 +72,7 @@ fn no_words(_size: Size) -> FakeWords? { none }
 
 test "a table that can't be made is refused" {
   expect Slots.new(no_words, 1, 1, 1) fails OutOfMemory {}
-  expect Slots.new(fake_words, 1 << 32, 1 << 56, 1 << 56) fails OutOfMemory {}
+  expect Slots.new(fake_words, 1 << 32, 1 << 22, 1 << 56) fails OutOfMemory {}
 }
 
 test "threads that share a stack neither lose a slot nor get the same one" (_order: u64) {
