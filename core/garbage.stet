@@ -14,28 +14,81 @@ pub data Candidate { handle: Handle, lifetime: Span }
 
 // The candidates that one reader's span overlapped at the last sweep.
 type Pin { span: Span? = none, held: List<Candidate> = [] }
+  claim every candidate in @held { holds_back(@span, candidate) }
 
 // A candidate that survives a sweep is filed under a reader that holds it back, and isn't looked at
 // again until that reader moves on. So a sleeper doesn't slow sweeps down, however much it holds.
 pub type Garbage { unswept: List<Candidate>, pins: List<Pin> }
 
 pub fn Garbage.new(readers: Size) -> Garbage {
+  claim every candidate: Candidate { result.copies_of(candidate) == 0 }
+
   Garbage { unswept: [], pins: List.filled(readers, Pin {}) }
 }
 
-pub fn Garbage.add(edit self, candidate: Candidate) { @unswept.push(candidate) }
+pub fn Garbage.add(edit self, candidate: Candidate) {
+  claim every other: Candidate {
+    @copies_of(other) == (old self).copies_of(other) + Int(other == candidate)
+  }
+
+  @unswept.push(candidate)
+}
 
 pub fn Garbage.unswept_count(self) -> Size { @unswept.size }
 
 pub fn Garbage.size(self) -> Int { @unswept.size + @pins.sum(pin => pin.held.size) }
 
-// Moves the candidates that overlap no span to `freed`. Each reader has its own place in `spans`,
-// which is none while it isn't reading.
+// Moves the candidates that overlap no span to `freed`, which starts empty. Each reader has its own
+// place in `spans`, which is none while it isn't reading.
 pub fn Garbage.sweep(edit self, spans: [Span?], edit freed: List<Candidate>) {
-  require spans.size == @pins.size
+  require spans.size == @pins.size, freed.is_empty()
 
-  for reader, edit pin in @pins { pin.move_to(spans[reader], edit @unswept) }
-  for edit pin in @pins { pin.hold_overlapping(edit @unswept) }
+  // Exactly the candidates that overlap no span are freed, and the rest stay. None is lost, and
+  // none is freed twice.
+  claim every candidate: Candidate {
+    had = (old self).copies_of(candidate)
+    if any span in spans { holds_back(span, candidate) } {
+      @copies_of(candidate) == had and copies(freed, candidate) == 0
+    } else {
+      @copies_of(candidate) == 0 and copies(freed, candidate) == had
+    }
+  }
+
+  // No reader has touched an epoch in which a freed node was alive.
+  claim every candidate in freed {
+    every span in spans {
+      every epoch: Epoch {
+        not (span is some(touched)
+          and includes(touched, epoch)
+          and includes(candidate.lifetime, epoch))
+      }
+    }
+  }
+
+  for reader in 0..spans.size {
+    invariant @pins.size == spans.size
+    invariant every done in 0..reader { @pins[done].span == spans[done] }
+    invariant every candidate: Candidate {
+      @copies_of(candidate) == (old self).copies_of(candidate)
+    }
+
+    @pins[reader].move_to(spans[reader], edit @unswept)
+  }
+
+  for reader in 0..spans.size {
+    invariant @pins.size == spans.size
+    invariant every other in 0..spans.size { @pins[other].span == spans[other] }
+    invariant every candidate in @unswept {
+      every done in 0..reader { not holds_back(spans[done], candidate) }
+    }
+
+    invariant every candidate: Candidate {
+      @copies_of(candidate) == (old self).copies_of(candidate)
+    }
+
+    @pins[reader].hold_overlapping(edit @unswept)
+  }
+
   freed.extend(@unswept)
   @unswept.clear()
 }
@@ -43,6 +96,12 @@ pub fn Garbage.sweep(edit self, spans: [Span?], edit freed: List<Candidate>) {
 // Follows the reader to its current span. Unless that covers the old one, the candidates that it
 // held have to be judged again.
 fn Pin.move_to(edit self, span: Span?, edit unswept: List<Candidate>) {
+  claim @span == span
+  claim every candidate: Candidate {
+    copies(@held, candidate) + copies(unswept, candidate)
+      == copies(old @held, candidate) + copies(old unswept, candidate)
+  }
+
   if not (span is some(current) and @span is some(previous) and current.covers(previous)) {
     unswept.extend(@held)
     @held.clear()
@@ -52,10 +111,39 @@ fn Pin.move_to(edit self, span: Span?, edit unswept: List<Candidate>) {
 }
 
 fn Pin.hold_overlapping(edit self, edit unswept: List<Candidate>) {
+  claim @span == old @span
+  claim every candidate in unswept {
+    (old unswept).has(candidate) and not holds_back(@span, candidate)
+  }
+
+  claim every candidate: Candidate {
+    copies(@held, candidate) + copies(unswept, candidate)
+      == copies(old @held, candidate) + copies(old unswept, candidate)
+  }
+
   span = @span else return
   for candidate in unswept {
     if span.overlaps(candidate.lifetime) { @held.push(candidate) }
   }
 
   unswept.retain(candidate => not span.overlaps(candidate.lifetime))
+}
+
+// The claims above are written in these terms, which are never compiled.
+
+spec fn includes(span: Span, epoch: Epoch) -> Bool { span.first <= epoch <= span.last }
+
+// A reader holds a node back unless it began after the node's retirement, or stopped short of its
+// birth.
+spec fn holds_back(span: Span?, candidate: Candidate) -> Bool {
+  span is some(touched)
+    and not (touched.first > candidate.lifetime.last or touched.last < candidate.lifetime.first)
+}
+
+spec fn copies(candidates: [Candidate], wanted: Candidate) -> Int {
+  candidates.count(candidate => candidate == wanted)
+}
+
+spec fn Garbage.copies_of(self, wanted: Candidate) -> Int {
+  copies(@unswept, wanted) + @pins.sum(pin => copies(pin.held, wanted))
 }
