@@ -11,6 +11,7 @@ pub type Capacity = Int where 1 <= it <= 1 << 32
 
 // Refers to a node. Nothing ties it to one pool, so use it only with the pool that it came from.
 pub type Handle { pub readonly bits: u64 }
+  claim @bits != 0 and @bits & tag_bits == 0
 
 pub Handle is Equal
 
@@ -22,6 +23,7 @@ pub fn Handle.from_link(link: u64) -> Handle? {
 
 // How one pool divides a handle's bits. The mask covers everything below the generation.
 pub type Format { mask: u64 } where mask < 1 << 34
+  claim @mask >= tag_bits and @mask & (@mask + 1) == 0
 
 pub fn Format.new(capacity: Capacity) -> Format {
   Format { mask: (u64(4) << u64(capacity - 1).bit_width()) - 1 }
@@ -30,6 +32,7 @@ pub fn Format.new(capacity: Capacity) -> Format {
 // Generations start at 1, so that no handle is 0.
 pub fn Format.first_handle(self, index: u32) -> Handle {
   require u64(index) * 4 <= @mask
+  claim @index(result) == index
 
   Handle { bits: @mask + 1 + u64(index) * 4 }
 }
@@ -39,5 +42,9 @@ pub fn Format.index(self, handle: Handle) -> u32 { u32((handle.bits & @mask) >> 
 // Returns the handle for the slot's next use, or none after its last generation. Starting over
 // would bring stale handles back to life.
 pub fn Format.next_handle(self, handle: Handle) -> Handle? {
+  // A slot's handles only rise, so none of them comes round again.
+  claim if result is some(next) { next.bits > handle.bits and @index(next) == @index(handle) }
+  claim (result is none) == (handle.bits | @mask == u64.max_value())
+
   Handle { bits: try handle.bits.checked_add(@mask + 1) }
 }
