@@ -1,0 +1,127 @@
+// Runs the pool on real threads and real atomics, which the simulated tests can't.
+import cores
+import random
+import shared_memory
+import ../reclaim { Census, Full, Handle, Member, Pool }
+import ../sorted_list { SortedList }
+
+const threads = 4
+
+data Broken { rule: Text }
+
+fn check(holds: Bool, rule: Str) {
+  if not holds { fail Broken { rule } }
+}
+
+// Expects that a sweep leaves no garbage, and that every slot that isn't live can be allocated.
+fn check_no_slot_lost(pool: Pool, capacity: Int, live: Int) {
+  pool.join((edit member) => {
+    member.sweep()
+    check(pool.census() == Census { live, retired: 0, free: capacity - live }, "slots add up")
+    for _ in live..capacity { _ = member.allocate([0, 0]) }
+  })
+}
+
+// Replaces the root's target, or reads it. A target's fields are a number and its complement.
+fn take_turn(edit member: Member, root_handle: Handle, is_writer: Bool, number: u64) {
+  member.read((reader, edit inside) => {
+    root = reader.protect(root_handle) else panic("the root is never retired")
+    link = root.get(0)
+    handle = Handle.from_link(link) else panic("the root always has a target")
+    target = reader.protect(handle) else return
+    seen = target.get(0)
+    if is_writer {
+      fresh = inside.allocate([number, ~number]) catch Full {} { return }
+      inside.retire(if root.compare_swap(0, link, fresh.bits) { handle } else { fresh })
+    }
+
+    check(target.get(1) == ~seen and target.get(0) == seen, "a node never changes under its reader")
+  })
+}
+
+// With a sweep at every retirement and few slots, each is reused as early as it ever would be.
+fn readers_keep_their_nodes() {
+  pool = Pool.new(shared_memory.new_words, capacity: 16, fields: 2, threads: threads, batch: 1)
+  root = pool.join((edit member) => member.allocate([member.allocate([0, ~u64(0)]).bits, 0]))
+  cores.each(threads, thread => {
+    var rng = random.new(u64(thread))
+    for _ in 0..20_000 {
+      pool.join((edit member) => {
+        for _ in 0..20 {
+          take_turn(edit member, root, rng.below(2) == 0, u64(rng.below(1 << 60)))
+        }
+      })
+    }
+  })
+
+  check_no_slot_lost(pool, 16, live: 2)
+}
+
+// Returns how many more times this thread inserted each key than it removed it.
+fn churn(pool: Pool, list: SortedList, keys: Int, seed: Int) -> List<Int> {
+  var rng = random.new(u64(seed)), balances = List.filled(keys, 0)
+  pool.join((edit member) => {
+    for _ in 0..200_000 {
+      key = rng.below(keys)
+      balances[key] += if rng.below(2) == 0 {
+        Int(list.insert(edit member, key))
+      } else {
+        -Int(list.remove(edit member, key))
+      }
+    }
+  })
+
+  balances
+}
+
+// The pool has room for about a hundredth of the nodes that are made while the reader sleeps.
+fn list_outlasts_a_sleeper() {
+  keys = 64
+  capacity = 4000
+  pool = Pool.new(shared_memory.new_words, capacity, sorted_list.fields, threads + 1, batch: 16)
+  live = pool.join((edit member) => {
+    list = SortedList.new(edit member)
+    for key in 0..keys { _ = list.insert(edit member, key) }
+    var balances = List<List<Int>>()
+    list.each(edit member, key => {
+      if key != keys / 2 { return }
+      balances =
+        cores.map(List.filled_by(threads, seed => seed), seed => churn(pool, list, keys, seed))
+      pool.join((edit adopter) => adopter.sweep())
+      check(
+        pool.census().retired <= keys + threads * 16,
+        "a sleeper holds only its own span's nodes",
+      )
+    })
+
+    var size = 0
+    for key in 0..keys {
+      copies = 1 + balances.sum(balance => balance[key])
+      check(
+        copies == Int(list.has(edit member, key)),
+        "the list has what was inserted and not removed",
+      )
+      size += copies
+    }
+
+    1 + size
+  })
+
+  check_no_slot_lost(pool, capacity, live)
+}
+
+fn large_pool_is_recycled() {
+  share = 1_000_000
+  pool = Pool.new(shared_memory.new_words, share * threads, fields: 2, threads: threads)
+  cores.each(threads, _ => pool.join((edit member) => {
+    for node in List.filled_by(share, _ => member.allocate([0, 0])) { member.retire(node) }
+  }))
+
+  check_no_slot_lost(pool, share * threads, live: 0)
+}
+
+fn main() {
+  readers_keep_their_nodes()
+  list_outlasts_a_sleeper()
+  large_pool_is_recycled()
+}
