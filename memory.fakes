@@ -1,13 +1,13 @@
-// Simulated shared memory, for a test that says `with memory`. Inside `simulate`, the threads of
-// `cores.each` may switch or fall asleep at any access, and a `set_soon` may stay hidden from the
-// other threads for a while, as it does in a processor's store buffer.
+// The weakest memory that the trait allows, for a test that says `with memory`. Inside `simulate`,
+// the threads of `cores.each` may switch or fall asleep at any access, and a `set_soon` may stay
+// hidden from the other threads for a while, as it does in a processor's store buffer.
 import sim { Sim }
 
 pub type FakeWords { start: Size, size: Size }
 
-// Stands in for `shared_memory.new_words`.
-pub fn fake_words(size: Size) -> FakeWords? uses Ram {
-  FakeWords { start: Ram.reserve(size), size }
+// Stands in for `new_words`.
+pub fn fake_words(size: Size) -> FakeWords? uses Buffered {
+  FakeWords { start: Buffered.reserve(size), size }
 }
 
 fn FakeWords.access(self, at: Int) -> Access {
@@ -19,30 +19,30 @@ fn FakeWords.access(self, at: Int) -> Access {
 }
 
 pub FakeWords is Memory {
-  fn get(self, at: Int) -> u64 uses Ram, Sim { Ram.get(@access(at)) }
-  fn set(self, at: Int, value: u64) uses Ram, Sim { Ram.set(@access(at), value) }
+  fn get(self, at: Int) -> u64 uses Buffered, Sim { Buffered.get(@access(at)) }
+  fn set(self, at: Int, value: u64) uses Buffered, Sim { Buffered.set(@access(at), value) }
 
-  fn set_soon(self, at: Int, value: u64) uses Ram, Sim {
+  fn set_soon(self, at: Int, value: u64) uses Buffered, Sim {
     if Sim.is_varied() and Sim.below(4) > 0 {
-      Ram.buffer(@access(at), value)
+      Buffered.buffer(@access(at), value)
     } else {
-      Ram.set(@access(at), value)
+      Buffered.set(@access(at), value)
     }
   }
 
-  fn increment(self, at: Int) uses Ram, Sim { Ram.increment(@access(at)) }
+  fn increment(self, at: Int) uses Buffered, Sim { Buffered.increment(@access(at)) }
 
-  fn compare_swap(self, at: Int, expected: u64, value: u64) -> Bool uses Ram, Sim {
-    Ram.compare_swap(@access(at), expected, value)
+  fn compare_swap(self, at: Int, expected: u64, value: u64) -> Bool uses Buffered, Sim {
+    Buffered.compare_swap(@access(at), expected, value)
   }
 
-  fn pause(self) uses Ram, Sim {
-    Ram.flush_all()
+  fn pause(self) uses Buffered, Sim {
+    Buffered.flush_all()
     sim.sleep(1ms)
   }
 }
 
-pub locked port Ram = FakeRam
+pub locked port Buffered = FakeRam
 
 pub data Access { thread: Int, address: Int }
 
@@ -92,4 +92,4 @@ fn FakeRam.flush(edit self, thread: Int) {
   @buffered.retain(store => store.0.thread != thread)
 }
 
-with Ram = FakeRam.new()
+with Buffered = FakeRam.new()

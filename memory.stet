@@ -1,9 +1,7 @@
-// The atomic words that a pool lives in. A program uses `shared_memory.Words`, and a test uses the
-// `FakeWords` in memory.fakes, since a test has no real shared memory.
+// The atomic words that a pool lives in. `Words` has them behind many small locks, and a pool can
+// use any other type that meets `Memory`.
 
 pub module
-
-import shared_memory { SharedWords, Words }
 
 // Words that start at zero, and that any thread may use. All threads see the calls in one order,
 // except that a `set_soon` may take effect after its own thread's later `get`s.
@@ -18,17 +16,75 @@ pub trait Memory: Owned {
   pause(self)
 }
 
-Words is Memory {
-  fn get(self, at: Int) -> u64 uses SharedWords { @get(at) }
-  fn set(self, at: Int, value: u64) uses tasks { @set(at, value) }
-  fn set_soon(self, at: Int, value: u64) uses tasks { @set_soon(at, value) }
-  fn increment(self, at: Int) uses tasks { _ = @add(at, 1) }
+// Words are dealt out to the stripes a row at a time, so that a small node is mostly in one.
+const stripes = 128
+const row_words = 8
 
-  fn compare_swap(self, at: Int, expected: u64, value: u64) -> Bool uses tasks {
-    @compare_swap(at, expected, value)
+// Holds the words of every pool that's made under it. Provide it around the call that starts the
+// threads, as in `with Ram = memory.new_ram() { … }`. The memory is released when that block ends.
+pub locked port Ram = Stripe
+
+pub port type Stripe { words: List<u64> = [] }
+
+pub fn new_ram() -> List<Stripe> { List.filled_by(stripes, _ => Stripe {}) }
+
+// Each operation's first argument picks the stripe.
+internal fn Stripe.extend(edit self, _stripe: Int, count: Size) -> Size {
+  @words.grow_by(count, 0)
+  @words.size
+}
+
+internal fn Stripe.grow_to(edit self, _stripe: Int, size: Size) {
+  if @words.size < size { @words.grow_to(size, 0) }
+}
+
+internal fn Stripe.get(self, _stripe: Int, index: Int) -> u64 { @words[index] }
+internal fn Stripe.set(edit self, _stripe: Int, index: Int, value: u64) { @words[index] = value }
+internal fn Stripe.increment(edit self, _stripe: Int, index: Int) { @words[index] += 1 }
+
+internal fn Stripe.compare_swap(
+  edit self,
+  _stripe: Int,
+  index: Int,
+  expected: u64,
+  value: u64,
+) -> Bool {
+  if @words[index] != expected { return false }
+  @words[index] = value
+  true
+}
+
+// A block of words in the Ram that it was made under. It begins at `start` in every stripe.
+pub type Words { start: Size, size: Size }
+
+pub fn new_words(size: Size) -> Words? uses Ram {
+  share = size.ceil_div(stripes * row_words) * row_words
+
+  // The first stripe decides where the block goes, in case another thread is making one too.
+  end = Ram.extend(0, share)
+  for stripe in 1..stripes { Ram.grow_to(stripe, end) }
+  Words { start: end - share, size }
+}
+
+fn stripe_of(at: Size) -> Int { at / row_words % stripes }
+
+fn Words.index(self, at: Size) -> Int {
+  require at < @size
+
+  @start + at / (row_words * stripes) * row_words + at % row_words
+}
+
+pub Words is Memory {
+  fn get(self, at: Int) -> u64 uses Ram { Ram.get(stripe_of(at), @index(at)) }
+  fn set(self, at: Int, value: u64) uses Ram { Ram.set(stripe_of(at), @index(at), value) }
+  fn set_soon(self, at: Int, value: u64) uses Ram { Ram.set(stripe_of(at), @index(at), value) }
+  fn increment(self, at: Int) uses Ram { Ram.increment(stripe_of(at), @index(at)) }
+
+  fn compare_swap(self, at: Int, expected: u64, value: u64) -> Bool uses Ram {
+    Ram.compare_swap(stripe_of(at), @index(at), expected, value)
   }
 
-  fn pause(self) uses SharedWords { shared_memory.pause() }
+  fn pause(self) {}
 }
 
 pub data OutOfMemory {}

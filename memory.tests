@@ -30,3 +30,31 @@ test "a thread sees its own set_soon at once" (_order: u64) {
 
   expect seen == [1, 1]
 }
+
+test "real words start at zero, and no two of them overlap" with Ram = new_ram() {
+  sizes: List<Size> = [1, 1023, 1024, 1025]
+  blocks = sizes.filter_map(size => new_words(size))
+  for number, block in blocks {
+    for at in 0..sizes[number] {
+      expect block.compare_swap(at, 0, u64(number * 10_000 + at + 1))
+    }
+  }
+
+  for number, block in blocks {
+    for at in 0..sizes[number] { expect block.get(at) == u64(number * 10_000 + at + 1) }
+  }
+}
+
+test "threads can make and change real words at once" (_order: u64) with Ram = new_ram() {
+  counter = try new_words(1)
+  blocks = simulate(only: [], () => cores.map([1, 2], me => {
+    own = new_words(16) else panic("there's room")
+    own.set(0, u64(me))
+    own.set_soon(15, u64(me))
+    counter.increment(0)
+    own
+  }))
+
+  expect blocks.map(own => own.get(0) + own.get(15)) == [2, 4]
+  expect not counter.compare_swap(0, 1, 9) and counter.get(0) == 2
+}

@@ -8,13 +8,12 @@
 
 pub module
 
-import shared_memory { Words }
 import ./core/garbage { Candidate, Garbage, Span }
 import ./core/handle
 import ./core/orphans { Orphans }
 import ./core/seats { Seats }
 import ./core/slots { Slots }
-import ./memory { Memory }
+import ./memory { Memory, Words }
 
 pub type Capacity = handle.Capacity
 pub type Census = slots.Census
@@ -54,7 +53,7 @@ pub type Pool<M: Memory = Words> {
 }
 
 // Makes `capacity` slots of `fields` words each, for up to `threads` members at a time. For `make`,
-// pass `shared_memory.new_words`. A member sweeps after every `batch` retirements, so a smaller
+// pass `memory.new_words`. A member sweeps after every `batch` retirements, so a smaller
 // batch leaves less garbage and takes more time.
 pub fn Pool.new(
   make: fn(Size) -> M?,

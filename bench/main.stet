@@ -1,7 +1,7 @@
 // Times the pool by itself and under the sorted list, with and without a sleeping reader.
 import cores
 import random
-import shared_memory
+import ../memory { Ram }
 import ../reclaim { Member, Pool }
 import ../sorted_list { SortedList }
 
@@ -23,7 +23,7 @@ fn time<E: Copy>(
 }
 
 fn time_reads(pool: Pool, threads: Int) {
-  turns = 20_000_000
+  turns = 2_000_000
   node = pool.join((edit member) => member.allocate([1, 2]))
   time("read one node", pool, threads, turns, (edit member, _) => {
     for _ in 0..turns {
@@ -33,7 +33,7 @@ fn time_reads(pool: Pool, threads: Int) {
 }
 
 fn time_recycling(label: Str, pool: Pool, threads: Int) {
-  turns = 10_000_000
+  turns = 1_000_000
   time(label, pool, threads, turns, (edit member, _) => {
     for _ in 0..turns { member.retire(member.allocate([1, 2])) }
   })
@@ -41,7 +41,7 @@ fn time_recycling(label: Str, pool: Pool, threads: Int) {
 
 // Half the turns are searches, and the rest are inserts and removals.
 fn time_list(label: Str, pool: Pool, list: SortedList, threads: Int, keys: Int) {
-  turns = 1_000_000
+  turns = 100_000
   time(label, pool, threads, turns, (edit member, thread) => {
     var rng = random.new(u64(thread))
     for _ in 0..turns {
@@ -55,10 +55,10 @@ fn time_list(label: Str, pool: Pool, list: SortedList, threads: Int, keys: Int) 
   })
 }
 
-fn main() {
+fn time_everything() {
   held = 1_000_000
   for threads in [1, 4] {
-    pool = Pool.new(shared_memory.new_words, 2 * held, sorted_list.fields, threads: threads + 1)
+    pool = Pool.new(memory.new_words, 2 * held, sorted_list.fields, threads: threads + 1)
     time_reads(pool, threads)
     time_recycling("allocate and retire", pool, threads)
     pool.join((edit sleeper) => {
@@ -78,4 +78,8 @@ fn main() {
       })
     })
   }
+}
+
+fn main() {
+  with Ram = memory.new_ram() { time_everything() }
 }

@@ -2,7 +2,7 @@
 // nodes a million times. The pool has only a few thousand slots.
 import cores
 import random
-import shared_memory
+import ../memory { Ram }
 import ../reclaim { Pool }
 import ../sorted_list { SortedList }
 
@@ -32,8 +32,8 @@ fn print_census(label: Str, pool: Pool) {
   print_row(label, [census.live, census.retired, census.free].map(count => count.with_commas()))
 }
 
-fn main() {
-  pool = Pool.new(shared_memory.new_words, capacity, sorted_list.fields, threads: writers + 1)
+fn sleep_through_churn() {
+  pool = Pool.new(memory.new_words, capacity, sorted_list.fields, threads: writers + 1)
   pool.join((edit member) => {
     list = SortedList.new(edit member)
     for key in 0..keys { _ = list.insert(edit member, key) }
@@ -54,4 +54,8 @@ fn main() {
     member.sweep()
     print_census("reader done, with {visited} keys", pool)
   })
+}
+
+fn main() {
+  with Ram = memory.new_ram() { sleep_through_churn() }
 }

@@ -1,7 +1,7 @@
-// Runs the pool on real threads and real atomics, which the simulated tests can't.
+// Runs the pool on real threads, which the simulated tests can't.
 import cores
 import random
-import shared_memory
+import ../memory { Ram }
 import ../reclaim { Census, Full, Handle, Member, Pool }
 import ../sorted_list { SortedList }
 
@@ -41,7 +41,7 @@ fn take_turn(edit member: Member, root_handle: Handle, is_writer: Bool, number: 
 
 // With a sweep at every retirement and few slots, each is reused as early as it ever would be.
 fn readers_keep_their_nodes() {
-  pool = Pool.new(shared_memory.new_words, capacity: 16, fields: 2, threads: threads, batch: 1)
+  pool = Pool.new(memory.new_words, capacity: 16, fields: 2, threads: threads, batch: 1)
   root = pool.join((edit member) => member.allocate([member.allocate([0, ~u64(0)]).bits, 0]))
   cores.each(threads, thread => {
     var rng = random.new(u64(thread))
@@ -78,7 +78,7 @@ fn churn(pool: Pool, list: SortedList, keys: Int, seed: Int) -> List<Int> {
 fn list_outlasts_a_sleeper() {
   keys = 64
   capacity = 4000
-  pool = Pool.new(shared_memory.new_words, capacity, sorted_list.fields, threads + 1, batch: 16)
+  pool = Pool.new(memory.new_words, capacity, sorted_list.fields, threads + 1, batch: 16)
   live = pool.join((edit member) => {
     list = SortedList.new(edit member)
     for key in 0..keys { _ = list.insert(edit member, key) }
@@ -112,7 +112,7 @@ fn list_outlasts_a_sleeper() {
 
 fn large_pool_is_recycled() {
   share = 1_000_000
-  pool = Pool.new(shared_memory.new_words, share * threads, fields: 2, threads: threads)
+  pool = Pool.new(memory.new_words, share * threads, fields: 2, threads: threads)
   cores.each(threads, _ => pool.join((edit member) => {
     for node in List.filled_by(share, _ => member.allocate([0, 0])) { member.retire(node) }
   }))
@@ -121,7 +121,9 @@ fn large_pool_is_recycled() {
 }
 
 fn main() {
-  readers_keep_their_nodes()
-  list_outlasts_a_sleeper()
-  large_pool_is_recycled()
+  with Ram = memory.new_ram() {
+    readers_keep_their_nodes()
+    list_outlasts_a_sleeper()
+    large_pool_is_recycled()
+  }
 }
