@@ -20,6 +20,7 @@ fn FakeWords.access(self, at: Int) -> Access {
 
 pub FakeWords is Memory {
   fn get(self, at: Int) -> u64 uses Buffered, Sim { Buffered.get(@access(at)) }
+  fn get_pair(self, at: Int) -> (u64, u64) uses Buffered, Sim { (@get(at), @get(at + 1)) }
   fn set(self, at: Int, value: u64) uses Buffered, Sim { Buffered.set(@access(at), value) }
 
   fn set_soon(self, at: Int, value: u64) uses Buffered, Sim {

@@ -7,6 +7,10 @@ pub module
 // except that a `set_soon` may take effect after its own thread's later `get`s.
 pub trait Memory: Owned {
   get(self, at: Int) -> u64
+
+  // Gets a word and then the next one. It may be cheaper than two calls, but needn't be atomic.
+  get_pair(self, at: Int) -> (u64, u64)
+
   set(self, at: Int, value: u64)
   set_soon(self, at: Int, value: u64)
   increment(self, at: Int)
@@ -39,6 +43,11 @@ internal fn Stripe.grow_to(edit self, _stripe: Int, size: Size) {
 }
 
 internal fn Stripe.get(self, _stripe: Int, index: Int) -> u64 { @words[index] }
+
+internal fn Stripe.get_pair(self, _stripe: Int, index: Int) -> (u64, u64) {
+  (@words[index], @words[index + 1])
+}
+
 internal fn Stripe.set(edit self, _stripe: Int, index: Int, value: u64) { @words[index] = value }
 internal fn Stripe.increment(edit self, _stripe: Int, index: Int) { @words[index] += 1 }
 
@@ -76,6 +85,12 @@ fn Words.index(self, at: Size) -> Int {
 
 pub Words is Memory {
   fn get(self, at: Int) -> u64 uses Ram { Ram.get(stripe_of(at), @index(at)) }
+
+  fn get_pair(self, at: Int) -> (u64, u64) uses Ram {
+    if (at + 1) % row_words == 0 { return (@get(at), @get(at + 1)) }
+    Ram.get_pair(stripe_of(at), @index(at + 1) - 1)
+  }
+
   fn set(self, at: Int, value: u64) uses Ram { Ram.set(stripe_of(at), @index(at), value) }
   fn set_soon(self, at: Int, value: u64) uses Ram { Ram.set(stripe_of(at), @index(at), value) }
   fn increment(self, at: Int) uses Ram { Ram.increment(stripe_of(at), @index(at)) }

@@ -42,6 +42,9 @@ test "real words start at zero, and no two of them overlap" with Ram = new_ram()
 
   for number, block in blocks {
     for at in 0..sizes[number] { expect block.get(at) == u64(number * 10_000 + at + 1) }
+    for at in 0..sizes[number] - 1 {
+      expect block.get_pair(at) == (block.get(at), block.get(at + 1))
+    }
   }
 }
 

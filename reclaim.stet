@@ -8,7 +8,7 @@
 
 pub module
 
-import ./core/garbage { Candidate, Garbage, Span }
+import ./core/garbage { Candidate, Epoch, Garbage, Span }
 import ./core/handle
 import ./core/orphans { Orphans }
 import ./core/seats { Seats }
@@ -105,6 +105,7 @@ pub unique type Member<M: Memory = Words> {
   seat: Size,
   donor: Size,       // Whose stack last had a slot to spare.
   births: Size = 0,  // Since this member last advanced the epoch.
+  reading_since: Epoch? = none,
   garbage: Garbage,
   // Scratch space for sweeps.
   spans: List<Span?>,
@@ -190,20 +191,36 @@ pub fn Member.read<M: Memory, R: Owned, E>(
   edit self,
   work: fn(Reader<M>, edit Member<M>) -> R fails E,
 ) -> R fails E {
-  reader = Reader { slots: @pool.slots, seats: @pool.seats, seat: @seat }
-  is_outermost = not @pool.seats.is_reading(@seat)
-  if is_outermost { reader.seats.open_span(reader.seat) }
+  is_outermost = @reading_since is none
+  first_epoch = @reading_since else @begin_reading()
+  reader = Reader { slots: @pool.slots, seats: @pool.seats, seat: @seat, first_epoch }
   outcome = work(reader, edit self) catch e {
-    if is_outermost { reader.seats.close_span(reader.seat) }
+    if is_outermost { @end_reading() }
     fail e
   }
 
-  if is_outermost { reader.seats.close_span(reader.seat) }
+  if is_outermost { @end_reading() }
   outcome
 }
 
+fn Member.begin_reading(edit self) -> ignorable Epoch {
+  first_epoch = @pool.seats.open_span(@seat)
+  @reading_since = first_epoch
+  first_epoch
+}
+
+fn Member.end_reading(edit self) {
+  @pool.seats.close_span(@seat)
+  @reading_since = none
+}
+
 // Turns handles into nodes, for the length of one `read`.
-pub unique type Reader<M: Memory = Words> { slots: read Slots<M>, seats: read Seats<M>, seat: Size }
+pub unique type Reader<M: Memory = Words> {
+  slots: read Slots<M>,
+  seats: read Seats<M>,
+  seat: Size,
+  first_epoch: Epoch,
+}
 
 // Returns the node, whose slot won't be reused until the `read` ends, or none if the handle is
 // stale. In a traversal, none means that the node was removed meanwhile, so start over.
@@ -211,8 +228,8 @@ pub inline fn Reader.protect(self, node: Handle) -> Node<M>? {
   // A node is safe if it's live at a moment when the span reaches its birth, since any sweep that
   // could free it comes later, and sees that span. Widening alone isn't enough: a sweep may have
   // read the narrower span already.
-  if not @slots.is_live(node) { return none }
-  if @slots.birth(node) > @seats.last_epoch(@seat) {
+  birth = try @slots.birth_if_live(node)
+  if birth > @first_epoch and birth > @seats.last_epoch(@seat) {
     @seats.widen_span(@seat)
     if not @slots.is_live(node) { return none }
   }
@@ -241,6 +258,10 @@ fn Node.address(self, field: Size) -> Int {
 }
 
 pub fn Node.get(self, field: Size) -> u64 { @words.get(@address(field)) }
+
+// Gets a field and then the next one. It's cheaper than two `get`s, and no more atomic.
+pub fn Node.get_pair(self, field: Size) -> (u64, u64) { @words.get_pair(@address(field + 1) - 1) }
+
 pub fn Node.set(self, field: Size, value: u64) { @words.set(@address(field), value) }
 
 // A cheaper `set`, which is enough to publish a node or release a lock. Other threads may see it

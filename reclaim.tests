@@ -23,6 +23,7 @@ test "a node's fields can be read and changed" {
       a.set_soon(1, 6)
       expect b.compare_swap(0, 3, 7) and not b.compare_swap(1, 3, 8)
       expect [a.get(0), a.get(1), b.get(0), b.get(1)] == [5, 6, 7, 4]
+      expect b.get_pair(0) == (7, 4)
     })
   })
 }
@@ -224,7 +225,7 @@ fn Model.take_step(edit self, edit member: Member<FakeWords>, who: Who, action: 
     }
     :begin_read => if @readers[who] is none {
       @readers[who] = ModelReader { first: pool.seats.epoch(), last: pool.seats.epoch() }
-      pool.seats.open_span(member.seat)
+      member.begin_reading()
     }
     :touch(pick) => if @picked(pick) is some(id) and edit @readers[who] is some(reader) {
       node = @nodes[id]
@@ -236,7 +237,7 @@ fn Model.take_step(edit self, edit member: Member<FakeWords>, who: Who, action: 
     }
     :end_read => {
       @readers[who] = none
-      pool.seats.close_span(member.seat)
+      member.end_reading()
     }
     :sweep => {
       @sweep(who)
@@ -275,7 +276,7 @@ fn check_against_model(steps: [(Who, Action)]) {
   }
 
   // No slot was lost: once everyone has gone, all but the live ones can be allocated.
-  for member in members { pool.seats.close_span(member.seat) }
+  for edit member in members { member.end_reading() }
   for member in take members { member.depart() }
   pool.join((edit last) => {
     for _ in model.census().live..model_capacity { expect last.allocate([0]) succeeds }

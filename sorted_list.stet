@@ -78,8 +78,7 @@ pub fn SortedList.remove<M: Memory>(self, edit member: Member<M>, key: Int) -> B
 pub fn SortedList.each<M: Memory, E>(self, edit member: Member<M>, visit: fn(Int) fails E) fails E {
   var latest: Int? = none
   member.read((reader, _) => {
-    _ = @walk_until(reader, node => {
-      key = key_of(node)
+    _ = @walk_until(reader, (key, node) => {
       is_new = not (latest is some(seen) and key <= seen)
       if is_new and not is_removed(node) {
         latest = key
@@ -103,25 +102,28 @@ fn Place.node_with(self, key: Int) -> Node<M>? {
 fn SortedList.find<M: Memory>(self, reader: Reader<M>, key: Int) -> Place<M> {
   from reader
 
-  @walk_until(reader, node => key_of(node) >= key)
+  @walk_until(reader, (found, _) => found >= key)
 }
 
-// Returns the place just before the first node that passes the test. If it comes to a node that was
-// retired meanwhile, it starts over, so it may test a node twice.
+// Returns the place just before the first key and node that pass the test. If it comes to a node
+// that was retired meanwhile, it starts over, so it may test a node twice.
 fn SortedList.walk_until<M: Memory, E>(
   self,
   reader: Reader<M>,
-  is_wanted: fn(Node<M>) -> Bool fails E,
+  is_wanted: fn(Int, Node<M>) -> Bool fails E,
 ) -> Place<M> fails E {
   from reader
 
   loop {
     var before = reader.protect(@head) else panic("the list was made in another pool")
+    var link = before.get(link_field)
     loop {
-      next = Handle.from_link(before.get(link_field)) else return Place { before, after: none }
+      next = Handle.from_link(link) else return Place { before, after: none }
       after = reader.protect(next) else break
-      if is_wanted(after) { return Place { before, after } }
+      (key, next_link) = after.get_pair(key_field)
+      if is_wanted(Int.wrap(key), after) { return Place { before, after } }
       before = after
+      link = next_link
     }
   }
 }

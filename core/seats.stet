@@ -37,15 +37,14 @@ pub fn Seats.occupy(self) -> Size? {
 
 pub fn Seats.vacate(self, seat: Size) { @words.set(start(seat) + taken_word, 0) }
 
-pub fn Seats.is_reading(self, seat: Size) -> Bool { @words.get(start(seat) + first_word) != idle }
-
-// Publishes a span of just the current epoch.
-pub fn Seats.open_span(self, seat: Size) {
+// Publishes a span of just the current epoch, and returns that epoch.
+pub fn Seats.open_span(self, seat: Size) -> ignorable Epoch {
   now = @epoch()
   @words.set_soon(start(seat) + last_word, now)
 
   // This can't be a `set_soon`, since sweeps have to see the span before its reader sees any node.
   @words.set(start(seat) + first_word, now)
+  now
 }
 
 pub fn Seats.close_span(self, seat: Size) { @words.set_soon(start(seat) + first_word, idle) }
@@ -64,6 +63,6 @@ pub fn Seats.widen_span(self, seat: Size) {
 // A seat's last epoch only grows, and is read second. So if the reader moves on between the two
 // reads, the result is too wide and never too narrow.
 pub fn Seats.span(self, seat: Size) -> Span? {
-  first = @words.get(start(seat) + first_word)
-  if first == idle { none } else { Span { first, last: @last_epoch(seat) } }
+  (first, last) = @words.get_pair(start(seat) + first_word)
+  if first == idle { none } else { Span { first, last } }
 }

@@ -11,10 +11,10 @@ test "a span grows only when its reader widens it" {
   expect seats.span(0) is none and seats.span(1) == Span { first: 2, last: 2 }
 
   seats.widen_span(1)
-  expect seats.is_reading(1) and seats.span(1) == Span { first: 2, last: 3 }
+  expect seats.span(1) == Span { first: 2, last: 3 }
 
   seats.close_span(1)
-  expect not seats.is_reading(1) and seats.span(1) is none
+  expect seats.span(1) is none
 
   seats.open_span(1)
   expect seats.span(1) == Span { first: 3, last: 3 }

@@ -76,11 +76,17 @@ pub fn Slots.fields_start(self, handle: Handle) -> Start { @start(handle) + firs
 // A handle can be made from any number, so its index may be past the end.
 fn Slots.has_slot(self, handle: Handle) -> Bool { @index(handle) < @capacity }
 
-pub fn Slots.is_live(self, handle: Handle) -> Bool {
-  @has_slot(handle) and @words.get(@start(handle) + stamp_word) == handle.bits | live
+pub fn Slots.is_live(self, handle: Handle) -> Bool { @birth_if_live(handle) is not none }
+
+// Returns the node's birth, or none if it isn't live. If the slot is reused during the call, the
+// result may be the birth of a later node.
+pub fn Slots.birth_if_live(self, handle: Handle) -> Epoch? {
+  if not @has_slot(handle) { return none }
+  (stamp, birth) = @words.get_pair(@start(handle) + stamp_word)
+  if stamp == handle.bits | live { birth } else { none }
 }
 
-// If the slot has been reused since, this is the birth of a later node.
+// For a node that the caller has retired or adopted.
 pub fn Slots.birth(self, handle: Handle) -> Epoch { @words.get(@start(handle) + birth_word) }
 
 // Takes a slot from any thread's stack, and returns the handle that it will have.
