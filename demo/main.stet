@@ -1,16 +1,16 @@
 // A reader stops halfway along a sorted list, and stays there while four threads replace the list's
-// nodes a million times. The pool has only a few thousand slots.
+// nodes 200,000 times. The pool has only a few thousand slots.
 import cores
 import random
 import ../memory { Ram }
 import ../reclaim { Pool }
 import ../sorted_list { SortedList }
 
-const keys = 500
-const capacity = 8192
+const keys = 100
+const capacity = 4096
 const writers = 4
 const rounds = 5
-const turns = 50_000
+const turns = 10_000
 
 // Gives random keys new nodes. Each writer has keys of its own, so that none ends up missing.
 fn churn(pool: Pool, list: SortedList, writer: Int, seed: Int) {
