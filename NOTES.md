@@ -11,3 +11,13 @@
 4. A stale handle is always rejected.
 5. A reader that falls asleep holds back only the nodes that were alive during its span. Newer ones keep being recycled, so garbage stays small.
 6. The sorted list behaves as a set, however many threads use it at once.
+
+## Other rules
+- The epoch advances at every sweep, and whenever a member has made a batch of nodes since it last advanced it.
+- A member sweeps as it leaves, even by a failure. What's left stays retired until another member's next sweep.
+- `allocate` takes another thread's free slot, and then sweeps, before it fails with `Full`. It can't free what's waiting in another member's batch.
+- A member's own span holds slots back like any other, so `allocate` can fail inside one `read` and succeed in the next.
+- A `read` inside another shares the outer one's span.
+- A census that's taken while threads work counts each slot once, but not all at the same moment.
+- A sorted list takes one slot for its head. Inserting a key that's already there needs no slot.
+- A traversal of the list visits each key that's there throughout, once and in order. It may or may not visit one that's inserted or removed meanwhile.
