@@ -67,16 +67,11 @@ pub fn Garbage.sweep(edit self, spans: [Span?], edit freed: List<Candidate>) {
 
   for reader in 0..spans.size {
     invariant @pins.size == spans.size
-    invariant every done in 0..reader { @pins[done].span == spans[done] }
-    invariant every candidate: Candidate {
-      @copies_of(candidate) == (old self).copies_of(candidate)
-    }
 
     @pins[reader].move_to(spans[reader], edit @unswept)
   }
 
   for reader in 0..spans.size {
-    invariant @pins.size == spans.size
     invariant every other in 0..spans.size { @pins[other].span == spans[other] }
     invariant every candidate in @unswept {
       every done in 0..reader { not holds_back(spans[done], candidate) }
