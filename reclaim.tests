@@ -157,8 +157,8 @@ test "a pool refuses one thread too many, until another departs" {
   expect pool.join(_ => {}) succeeds
 }
 
-// The rest of this file checks the pool against a plain model of SPEC.md. The model takes the
-// current epoch from the pool, since the spec doesn't say when it advances, and nothing else.
+// The rest of this file checks the pool against a plain model of SPEC.md and NOTES.md. The model
+// keeps its own epoch, and takes nothing from the pool but the handles.
 
 type Who = u8 where it < 3
 
@@ -175,9 +175,17 @@ type Model {
   nodes: List<ModelNode> = [],
   readers: List<ModelReader?> = [none, none, none],
   unswept: [Int; 3] = [0; 3],
+  epoch: u64 = 1,
+  births: [Int; 3] = [0; 3],  // Since each member last advanced the epoch.
+}
+
+fn Model.advance_epoch(edit self, who: Who) {
+  @epoch += 1
+  @births[who] = 0
 }
 
 fn Model.sweep(edit self, who: Who) {
+  @advance_epoch(who)
   @unswept[who] = 0
   for edit node in @nodes {
     if node.status is :retired(death, owner) and (owner is none or owner == who) {
@@ -202,20 +210,20 @@ fn Model.take_step(edit self, edit member: Member<FakeWords>, who: Who, action: 
   pool = member.pool
   match action {
     :allocate => {
-      is_dry = @census().free == 0
-      if is_dry { @sweep(who) }
-      birth = pool.seats.epoch() + u64(is_dry)
+      if @census().free == 0 { @sweep(who) }
       if @census().free == 0 {
         expect member.allocate([0]) fails Full {}
       } else {
         node = member.allocate([u64(@nodes.size)])
         expect @nodes.all(other => other.handle != node)
-        @nodes.push(ModelNode { handle: node, birth })
+        @nodes.push(ModelNode { handle: node, birth: @epoch })
+        @births[who] += 1
+        if @births[who] == model_batch { @advance_epoch(who) }
       }
     }
     :retire(pick) => if @picked(pick) is some(id) {
       if @nodes[id].status is :live {
-        @nodes[id].status = :retired(pool.seats.epoch(), who)
+        @nodes[id].status = :retired(@epoch, who)
         member.retire(@nodes[id].handle)
         @unswept[who] += 1
         if @unswept[who] == model_batch { @sweep(who) }
@@ -224,7 +232,7 @@ fn Model.take_step(edit self, edit member: Member<FakeWords>, who: Who, action: 
       }
     }
     :begin_read => if @readers[who] is none {
-      @readers[who] = ModelReader { first: pool.seats.epoch(), last: pool.seats.epoch() }
+      @readers[who] = ModelReader { first: @epoch, last: @epoch }
       member.begin_reading()
     }
     :touch(pick) => if @picked(pick) is some(id) and edit @readers[who] is some(reader) {
@@ -232,7 +240,7 @@ fn Model.take_step(edit self, edit member: Member<FakeWords>, who: Who, action: 
       expect member.value_of(node.handle) == if node.status is :live { u64(id) } else { none }
       if node.status is :live {
         reader.touched.push(id)
-        if node.birth > reader.last { reader.last = pool.seats.epoch() }
+        if node.birth > reader.last { reader.last = @epoch }
       }
     }
     :end_read => {
@@ -268,6 +276,13 @@ fn check_against_model(steps: [(Who, Action)]) {
   for (who, action) in steps {
     model.take_step(edit members[who], who, action)
     expect pool.census() == model.census()
+    expect pool.seats.epoch() == model.epoch
+    for owner, member in members {
+      expect pool.seats.span(member.seat)
+        == model.readers[owner].map(reader => Span { first: reader.first, last: reader.last })
+      expect member.garbage_count()
+        == model.nodes.count(node => node.status is :retired(_, some(keeper)) and keeper == owner)
+    }
 
     // Whatever the epochs say, no reader sees a node's field change under it.
     for id in model.readers.flat_map(reader => reader?.touched else []) {
