@@ -236,6 +236,7 @@ pub inline fn Reader.protect(self, node: Handle) -> Node<M>? {
 
   Node {
     handle: node,
+    reader: self,
     words: @slots.words,
     start: @slots.fields_start(node),
     fields: @slots.fields,
@@ -246,6 +247,8 @@ pub inline fn Reader.protect(self, node: Handle) -> Node<M>? {
 // Reader, so the compiler refuses any use of it after the `read`.
 pub type Node<M: Memory = Words> {
   pub readonly handle: Handle,
+  // `words` alone wouldn't tie the node to its `read`, since they last as long as the pool.
+  reader: read Reader<M>,
   words: read M,
   start: slots.Start,
   fields: FieldCount,
