@@ -74,11 +74,10 @@ fn churn(pool: Pool, list: SortedList, keys: Int, seed: Int) -> List<Int> {
   balances
 }
 
-// The pool has room for about a hundredth of the nodes that are made while the reader sleeps.
-fn list_outlasts_a_sleeper() {
-  keys = 64
-  capacity = 4000
-  pool = Pool.new(memory.new_words, capacity, sorted_list.fields, threads + 1, batch: 16)
+// The pool has room for at most a fiftieth of the nodes that are made while the reader sleeps, and
+// no insert may fail.
+fn list_outlasts_a_sleeper(keys: Int, batch: Int, capacity: Int) {
+  pool = Pool.new(memory.new_words, capacity, sorted_list.fields, threads + 1, batch)
   live = pool.join((edit member) => {
     list = SortedList.new(edit member)
     for key in 0..keys { _ = list.insert(edit member, key) }
@@ -89,7 +88,7 @@ fn list_outlasts_a_sleeper() {
         cores.map(List.filled_by(threads, seed => seed), seed => churn(pool, list, keys, seed))
       pool.join((edit adopter) => adopter.sweep())
       check(
-        pool.census().retired <= keys + threads * 16,
+        pool.census().retired <= keys + threads * batch,
         "a sleeper holds only its own span's nodes",
       )
     })
@@ -123,7 +122,8 @@ fn large_pool_is_recycled() {
 fn main() {
   with Ram = memory.new_ram() {
     readers_keep_their_nodes()
-    list_outlasts_a_sleeper()
+    list_outlasts_a_sleeper(keys: 64, batch: 16, capacity: 4000)
+    list_outlasts_a_sleeper(keys: 8, batch: 1, capacity: 357)  // The example in README.md.
     large_pool_is_recycled()
   }
 }
