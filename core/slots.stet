@@ -5,7 +5,7 @@ import ./garbage { Candidate, Epoch }
 import ./handle { Capacity, Format, Handle, tag_bits }
 import ./proofs/solo { Solo, SoloRam, SoloWords }
 
-part proofs/stamps
+part proofs/stamps, proofs/stacks
 
 // A slot's words. Its stamp is its current handle, with its state in the tag bits, so that one
 // comparison tests both.
