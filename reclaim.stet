@@ -11,9 +11,12 @@ pub module
 import ./core/garbage { Candidate, Epoch, Garbage, Span }
 import ./core/handle
 import ./core/orphans { Orphans }
+import ./core/proofs/solo { Solo, SoloRam, SoloWords }
 import ./core/seats { Seats }
 import ./core/slots { Slots }
 import ./memory { Memory, Words }
+
+part proofs/protection
 
 pub type Capacity = handle.Capacity
 pub type Census = slots.Census
@@ -157,13 +160,18 @@ fn Member.advance_epoch(edit self) {
 // Gives up a node, which makes its handle stale. Unlink it first, or readers that follow a link to
 // it will keep starting over. Those that already have the node can go on using it.
 pub fn Member.retire(edit self, node: Handle) fails Stale {
-  if not @pool.slots.retire(node) { fail Stale {} }
+  lifetime = @pool.end_life(node) else fail Stale {}
+  @garbage.add(Candidate { handle: node, lifetime })
+  if @garbage.unswept_count() >= @pool.batch { @sweep() }
+}
+
+// Stamps a node as retired and returns its lifetime, or none if it wasn't live.
+fn Pool.end_life(self, node: Handle) -> Span? {
+  if not @slots.retire(node) { return none }
 
   // The epoch is read after the stamp has changed. So it's no earlier than the first epoch of any
   // reader that saw the node as live.
-  lifetime = Span { first: @pool.slots.birth(node), last: @pool.seats.epoch() }
-  @garbage.add(Candidate { handle: node, lifetime })
-  if @garbage.unswept_count() >= @pool.batch { @sweep() }
+  Span { first: @slots.birth(node), last: @seats.epoch() }
 }
 
 // Adopts what departed members have left, and frees each of this member's retired nodes whose

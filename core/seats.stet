@@ -14,7 +14,7 @@ const last_word = 2
 // The first epoch of a seat that isn't reading. Real epochs start at 1.
 const idle: Epoch = 0
 
-pub type Seats<M: Memory> { words: M, pub readonly count: Size }
+pub type Seats<M: Memory> { pub readonly words: M, pub readonly count: Size }
 
 pub fn Seats.new(make: fn(Size) -> M?, count: Size) -> Seats<M> {
   words = memory.reserve(make, line_words, count, line_words)
