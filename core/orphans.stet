@@ -2,7 +2,10 @@
 import ../memory { Memory, line_words }
 import ./garbage { Candidate, Span }
 import ./handle { Handle }
+import ./proofs/solo { Solo, SoloRam, SoloWords }
 import ./slots { Slots }
+
+part proofs/adoption
 
 // The top of the stack has the first line to itself.
 const top_word = 0
@@ -25,9 +28,7 @@ pub fn Orphans.leave(self, slots: Slots<M>, candidates: [Candidate]) {
   bottom = candidates.first() else return
   var top: u64 = 0
   for candidate in candidates {
-    at = start(slots.index(candidate.handle))
-    @words.set_soon(at + next_word, top)
-    @words.set_soon(at + retirement_word, candidate.lifetime.last)
+    @record(slots, candidate, top)
     top = candidate.handle.bits
   }
 
@@ -40,9 +41,21 @@ pub fn Orphans.adopt(self, slots: Slots<M>, keep: fn(Candidate)) {
   while link != 0 and not @words.compare_swap(top_word, link, 0) { link = @words.get(top_word) }
 
   while Handle.from_link(link) is some(handle) {
-    at = start(slots.index(handle))
-    lifetime = Span { first: slots.birth(handle), last: @words.get(at + retirement_word) }
-    link = @words.get(at + next_word)
-    keep(Candidate { handle, lifetime })
+    (orphan, next) = @recall(slots, handle)
+    link = next
+    keep(orphan)
   }
+}
+
+fn Orphans.record(self, slots: Slots<M>, candidate: Candidate, next: u64) {
+  at = start(slots.index(candidate.handle))
+  @words.set_soon(at + next_word, next)
+  @words.set_soon(at + retirement_word, candidate.lifetime.last)
+}
+
+// Returns the candidate and the link that were recorded for this handle.
+fn Orphans.recall(self, slots: Slots<M>, handle: Handle) -> (Candidate, u64) {
+  at = start(slots.index(handle))
+  lifetime = Span { first: slots.birth(handle), last: @words.get(at + retirement_word) }
+  (Candidate { handle, lifetime }, @words.get(at + next_word))
 }
