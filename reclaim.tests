@@ -202,6 +202,15 @@ fn Model.census(self) -> Census {
   Census { live, retired, free: model_capacity - live - retired }
 }
 
+// The slots that hold no live or retired node.
+fn Model.free_indexes(self, pool: Pool<FakeWords>) -> List<Int> {
+  List
+    .filled_by(model_capacity, index => index)
+    .filter(
+      index => @nodes.all(node => node.status is :freed or pool.slots.index(node.handle) != index)
+    )
+}
+
 const model_capacity = 5
 const model_batch = 2
 
@@ -276,6 +285,7 @@ fn check_against_model(steps: [(Who, Action)]) {
   for (who, action) in steps {
     model.take_step(edit members[who], who, action)
     expect pool.census() == model.census()
+    expect slots.stacked_indexes(pool.slots) == model.free_indexes(pool)
     expect pool.seats.epoch() == model.epoch
     for owner, member in members {
       expect pool.seats.span(member.seat)
