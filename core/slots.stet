@@ -3,9 +3,10 @@
 import ../memory { Memory, line_words }
 import ./garbage { Candidate, Epoch }
 import ./handle { Capacity, Format, Handle, tag_bits }
+import ./proofs/ledger { Entry, Ledger }
 import ./proofs/solo { Solo, SoloRam, SoloWords }
 
-part proofs/stamps, proofs/stacks
+part proofs/stamps, proofs/stacks, proofs/accounts
 
 // A slot's words. Its stamp is its current handle, with its state in the tag bits, so that one
 // comparison tests both.

@@ -1,0 +1,198 @@
+// Ties the words of a table to a balanced ledger, and shows that one thread's calls keep them so.
+part of slots
+
+spec fn Slots.start_at(self, index: Int) -> Int { index * (first_field + @fields) }
+
+spec fn stamp_of(slots: Slots<SoloWords>, ram: SoloRam, index: Int) -> u64 {
+  opaque
+  ram.word(slots.words, slots.start_at(index) + stamp_word)
+}
+
+spec fn link_of(slots: Slots<SoloWords>, ram: SoloRam, index: Int) -> u64 {
+  opaque
+  ram.word(slots.words, slots.start_at(index) + next_free_word)
+}
+
+spec fn top_of(slots: Slots<SoloWords>, ram: SoloRam, stack: Int) -> u64 {
+  opaque
+  ram.word(slots.words, slots.top_at(stack))
+}
+
+// The link to the lowest `height` slots of a stack.
+spec fn link_to(ledger: Ledger, stack: Int, height: Int) -> u64 {
+  if 0 <= stack < ledger.stacks.size and 0 < height <= ledger.stacks[stack].size {
+    ledger.stacks[stack][height - 1].bits
+  } else {
+    0
+  }
+}
+
+spec fn stamp_for(entry: Entry) -> u64 {
+  match entry.state {
+    :free(_, _) => entry.handle.bits
+    :live => entry.handle.bits | live
+    :retired => entry.handle.bits | retired
+  }
+}
+
+spec fn fits(slots: Slots<SoloWords>, ledger: Ledger) -> Bool {
+  ledger.format == slots.format
+    and ledger.entries.size == slots.capacity
+    and ledger.stacks.size == slots.stacks
+    and ledger.is_balanced()
+}
+
+spec fn stamps_agree(slots: Slots<SoloWords>, ram: SoloRam, ledger: Ledger) -> Bool {
+  every index, entry in ledger.entries { stamp_of(slots, ram, index) == stamp_for(entry) }
+}
+
+spec fn links_agree(slots: Slots<SoloWords>, ram: SoloRam, ledger: Ledger) -> Bool {
+  every index, entry in ledger.entries {
+    if entry.state is :free(stack, height) {
+      link_of(slots, ram, index) == link_to(ledger, stack, height)
+    }
+  }
+}
+
+spec fn tops_agree(slots: Slots<SoloWords>, ram: SoloRam, ledger: Ledger) -> Bool {
+  every stack, handles in ledger.stacks {
+    top_of(slots, ram, stack) == link_to(ledger, stack, handles.size)
+  }
+}
+
+// The ledger is balanced, and the stamps and the links in memory say just what it does.
+pub spec fn is_accounted(slots: Slots<SoloWords>, ram: SoloRam, ledger: Ledger) -> Bool {
+  fits(slots, ledger)
+    and stamps_agree(slots, ram, ledger)
+    and links_agree(slots, ram, ledger)
+    and tops_agree(slots, ram, ledger)
+}
+
+proof fn slots_are_apart(slots: Slots<SoloWords>, index: Int) {
+  claim every other in 0..index {
+    slots.start_at(other) + first_field + slots.fields <= slots.start_at(index)
+  }
+
+  claim every other in index + 1..slots.capacity + 1 {
+    slots.start_at(index) + first_field + slots.fields <= slots.start_at(other)
+  }
+}
+
+// No other slot's stamp or link has changed, and nor has the top of any stack.
+spec fn changes_only(slots: Slots<SoloWords>, before: SoloRam, after: SoloRam, index: Int) -> Bool {
+  (every other in 0..slots.capacity {
+    other == index
+      or (stamp_of(slots, after, other) == stamp_of(slots, before, other)
+        and link_of(slots, after, other) == link_of(slots, before, other))
+  })
+    and every stack in 0..slots.stacks {
+      top_of(slots, after, stack) == top_of(slots, before, stack)
+    }
+}
+
+fn make_live_alone(
+  slots: Slots<SoloWords>,
+  edit ram: SoloRam,
+  handle: Handle,
+  birth: Epoch,
+  values: [u64],
+) {
+  proved require slots.index(handle) < slots.capacity
+  claim stamp_of(slots, ram, slots.index(handle)) == handle.bits | live
+  claim ram.word(slots.words, slots.stamp_at(handle) + birth_word) == birth
+  claim changes_only(slots, old ram, ram, slots.index(handle))
+
+  with Solo = edit ram { slots.make_live(handle, birth, values) }
+  prove every at: Int {
+    0 <= at - slots.stamp_at(handle) < first_field + slots.fields
+      or ram.word(slots.words, at) == (old ram).word(slots.words, at)
+  }
+
+  proof slots_are_apart(slots, slots.index(handle))
+}
+
+fn pop_top(slots: Slots<SoloWords>, edit ram: SoloRam, stack: Size) -> Handle? {
+  claim result == Handle.from_link(top_of(slots, old ram, stack))
+  claim if result is some(taken) {
+    top_of(slots, ram, stack) == link_of(slots, old ram, slots.index(taken))
+  } else {
+    ram == old ram
+  }
+
+  claim every other in 0..slots.stacks {
+    other == stack or top_of(slots, ram, other) == top_of(slots, old ram, other)
+  }
+
+  claim every index in 0..slots.capacity {
+    stamp_of(slots, ram, index) == stamp_of(slots, old ram, index)
+      and link_of(slots, ram, index) == link_of(slots, old ram, index)
+  }
+
+  proof slots_are_apart(slots, slots.capacity)
+  pop_alone(slots, edit ram, stack)
+}
+
+pub fn allocate_accounted(
+  slots: Slots<SoloWords>,
+  edit ram: SoloRam,
+  stack: Size,
+  birth: Epoch,
+  values: [u64],
+  ledger: ProofOnly<Ledger>,
+) -> Handle? {
+  proved require is_accounted(slots, ram, ledger), stack < slots.stacks
+
+  // The top slot becomes live, unless the stack is empty.
+  claim result == ledger.stacks[stack].last()
+  claim if result is none {
+    ram == old ram
+  } else {
+    is_accounted(slots, ram, ledger.allocate(stack))
+  }
+
+  handle = try pop_top(slots, edit ram, stack)
+  make_live_alone(slots, edit ram, handle, birth, values)
+  handle
+}
+
+pub fn retire_accounted(
+  slots: Slots<SoloWords>,
+  edit ram: SoloRam,
+  handle: Handle,
+  ledger: ProofOnly<Ledger>,
+) -> Bool {
+  proved require is_accounted(slots, ram, ledger)
+
+  // A live node becomes retired, and any other handle changes nothing.
+  claim result == ledger.has(handle, :live)
+  claim if result { is_accounted(slots, ram, ledger.retire(handle)) } else { ram == old ram }
+
+  was_live = with Solo = edit ram { slots.retire(handle) }
+  prove changes_only(slots, old ram, ram, slots.index(handle)) by {
+    slots_are_apart(slots, slots.index(handle))
+  }
+
+  prove was_live
+    == (slots.index(handle) < slots.capacity
+      and stamp_of(slots, old ram, slots.index(handle)) == handle.bits | live)
+  prove if was_live {
+    stamp_of(slots, ram, slots.index(handle)) == handle.bits | retired
+  }
+
+  was_live
+}
+
+pub fn look_accounted(
+  slots: Slots<SoloWords>,
+  edit ram: SoloRam,
+  handle: Handle,
+  ledger: ProofOnly<Ledger>,
+) -> Bool {
+  proved require is_accounted(slots, ram, ledger)
+
+  // A live node's handle is accepted, and a stale one is rejected.
+  claim result == ledger.has(handle, :live)
+  claim if ledger.is_stale(handle) { not result }
+
+  with Solo = edit ram { slots.is_live(handle) }
+}
