@@ -46,9 +46,15 @@ spec fn stamps_agree(slots: Slots<SoloWords>, ram: SoloRam, ledger: Ledger) -> B
   every index, entry in ledger.entries { stamp_of(slots, ram, index) == stamp_for(entry) }
 }
 
-spec fn links_agree(slots: Slots<SoloWords>, ram: SoloRam, ledger: Ledger) -> Bool {
+// The bottom of a chain is `unlinked` until the chain is pushed.
+spec fn links_agree(
+  slots: Slots<SoloWords>,
+  ram: SoloRam,
+  ledger: Ledger,
+  unlinked: Handle?,
+) -> Bool {
   every index, entry in ledger.entries {
-    if entry.state is :free(stack, height) {
+    if entry.state is :free(stack, height) and unlinked != entry.handle {
       link_of(slots, ram, index) == link_to(ledger, stack, height)
     }
   }
@@ -64,7 +70,7 @@ spec fn tops_agree(slots: Slots<SoloWords>, ram: SoloRam, ledger: Ledger) -> Boo
 pub spec fn is_accounted(slots: Slots<SoloWords>, ram: SoloRam, ledger: Ledger) -> Bool {
   fits(slots, ledger)
     and stamps_agree(slots, ram, ledger)
-    and links_agree(slots, ram, ledger)
+    and links_agree(slots, ram, ledger, none)
     and tops_agree(slots, ram, ledger)
 }
 

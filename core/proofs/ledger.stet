@@ -79,13 +79,17 @@ pub spec fn Ledger.retire(self, handle: Handle) -> Ledger {
   }
 }
 
+pub spec fn Ledger.can_free(self, stack: Int, handle: Handle) -> Bool {
+  index = @format.index(handle)
+  0 <= stack < @stacks.size and index < @entries.size and @entries[index].state is :retired
+}
+
 // Puts a retired slot on top of a stack, under its next handle.
 pub spec fn Ledger.free(self, stack: Int, handle: Handle) -> Ledger {
-  require @is_balanced(), 0 <= stack < @stacks.size
-  require @format.index(handle) < @entries.size, @entries[@format.index(handle)].state is :retired
-  claim result.is_balanced()
-  claim if handle.bits > @entries[@format.index(handle)].handle.bits { result.keeps_stale(self) }
+  claim if @is_balanced() { result.is_balanced() }
+  claim if not @is_stale(handle) { result.keeps_stale(self) }
 
+  if not @can_free(stack, handle) { return self }
   state = State.free(stack, @stacks[stack].size)
   Ledger {
     ..self,
