@@ -26,8 +26,12 @@ pub type Format { mask: u64 } where mask < 1 << 34
   claim @mask >= tag_bits and @mask & (@mask + 1) == 0
 
 pub fn Format.new(capacity: Capacity) -> Format {
+  claim result.has_room_for(capacity)
+
   Format { mask: (u64(4) << u64(capacity - 1).bit_width()) - 1 }
 }
+
+pub spec fn Format.has_room_for(self, capacity: Int) -> Bool { (capacity - 1) * 4 <= @mask }
 
 // Generations start at 1, so that no handle is 0.
 pub fn Format.first_handle(self, index: u32) -> Handle {

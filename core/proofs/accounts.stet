@@ -28,6 +28,9 @@ spec fn link_to(ledger: Ledger, stack: Int, height: Int) -> u64 {
 }
 
 spec fn stamp_for(entry: Entry) -> u64 {
+  claim (result & tag_bits == live) == (entry.state is :live)
+  claim (result & tag_bits == retired) == (entry.state is :retired)
+
   match entry.state {
     :free(_, _) => entry.handle.bits
     :live => entry.handle.bits | live
@@ -201,4 +204,51 @@ pub fn look_accounted(
   claim if ledger.is_stale(handle) { not result }
 
   with Solo = edit ram { slots.is_live(handle) }
+}
+
+pub fn census_accounted(
+  slots: Slots<SoloWords>,
+  edit ram: SoloRam,
+  ledger: ProofOnly<Ledger>,
+) -> Census {
+  proved require is_accounted(slots, ram, ledger)
+
+  // The census adds up to the capacity, and the slots that it calls free are all on the stacks.
+  claim result.live + result.retired + result.free == slots.capacity
+  claim result.live == ledger.live_count() and result.retired == ledger.retired_count()
+  claim result.free == ledger.stacked_count()
+
+  proof tags_agree(slots, ram, ledger, slots.capacity)
+  census_alone(slots, edit ram)
+}
+
+fn census_alone(slots: Slots<SoloWords>, edit ram: SoloRam) -> Census {
+  claim result.live == tag_count(slots, old ram, slots.capacity, live)
+  claim result.retired == tag_count(slots, old ram, slots.capacity, retired)
+  claim result.free == tag_count(slots, old ram, slots.capacity, free)
+
+  with Solo = edit ram { slots.census() }
+}
+
+spec fn tag_count(slots: Slots<SoloWords>, ram: SoloRam, end: Int, tag: u64) -> Int {
+  range_list(0, end).count(index => ram.word(slots.words, slots.start_at(index)) & tag_bits == tag)
+}
+
+proof fn tags_agree(slots: Slots<SoloWords>, ram: SoloRam, ledger: Ledger, end: Int) {
+  require stamps_agree(slots, ram, ledger), 0 <= end <= ledger.entries.size
+  claim tag_count(slots, ram, end, live)
+    == ledger.entries[..end].count(entry => entry.state is :live)
+  claim tag_count(slots, ram, end, retired)
+    == ledger.entries[..end].count(entry => entry.state is :retired)
+  claim tag_count(slots, ram, end, live)
+      + tag_count(slots, ram, end, retired)
+      + tag_count(slots, ram, end, free)
+    == end
+
+  if end > 0 {
+    tags_agree(slots, ram, ledger, end - 1)
+    prove stamp_of(slots, ram, end - 1) == stamp_for(ledger.entries[end - 1])
+    prove ram.word(slots.words, slots.start_at(end - 1)) == stamp_of(slots, ram, end - 1)
+    prove ledger.entries[..end] == ledger.entries[..end - 1] + [ledger.entries[end - 1]]
+  }
 }
