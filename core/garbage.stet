@@ -135,10 +135,10 @@ spec fn holds_back(span: Span?, candidate: Candidate) -> Bool {
     and not (touched.first > candidate.lifetime.last or touched.last < candidate.lifetime.first)
 }
 
-spec fn copies(candidates: [Candidate], wanted: Candidate) -> Int {
+pub spec fn copies(candidates: [Candidate], wanted: Candidate) -> Int {
   candidates.count(candidate => candidate == wanted)
 }
 
-spec fn Garbage.copies_of(self, wanted: Candidate) -> Int {
+pub spec fn Garbage.copies_of(self, wanted: Candidate) -> Int {
   copies(@unswept, wanted) + @pins.sum(pin => copies(pin.held, wanted))
 }

@@ -1,9 +1,9 @@
 // The retired nodes that departed threads have left behind, on a stack until another adopts them.
 import ../memory { Memory, line_words }
-import ./garbage { Candidate, Span }
+import ./garbage { Candidate, Garbage, Span, copies }
 import ./handle { Handle }
 import ./proofs/solo { Solo, SoloRam, SoloWords }
-import ./slots { Slots }
+import ./slots { Slots, birth_of, other_blocks_are_apart }
 
 part proofs/adoption
 

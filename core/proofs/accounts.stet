@@ -8,6 +8,11 @@ spec fn stamp_of(slots: Slots<SoloWords>, ram: SoloRam, index: Int) -> u64 {
   ram.word(slots.words, slots.start_at(index) + stamp_word)
 }
 
+pub spec fn birth_of(slots: Slots<SoloWords>, ram: SoloRam, index: Int) -> Epoch {
+  opaque
+  ram.word(slots.words, slots.start_at(index) + birth_word)
+}
+
 spec fn link_of(slots: Slots<SoloWords>, ram: SoloRam, index: Int) -> u64 {
   opaque
   ram.word(slots.words, slots.start_at(index) + next_free_word)
@@ -75,6 +80,24 @@ pub spec fn is_accounted(slots: Slots<SoloWords>, ram: SoloRam, ledger: Ledger) 
     and stamps_agree(slots, ram, ledger)
     and links_agree(slots, ram, ledger, none)
     and tops_agree(slots, ram, ledger)
+}
+
+// A write to the seats or the orphans doesn't disturb the table.
+pub proof fn other_blocks_are_apart(slots: Slots<SoloWords>, before: SoloRam, after: SoloRam) {
+  require after.blocks[slots.words.block] == before.blocks[slots.words.block]
+  claim every index: Int {
+    birth_of(slots, after, index) == birth_of(slots, before, index)
+  }
+
+  claim every index: Int {
+    stamp_of(slots, after, index) == stamp_of(slots, before, index)
+  }
+
+  claim every index: Int {
+    link_of(slots, after, index) == link_of(slots, before, index)
+  }
+
+  claim every stack: Int { top_of(slots, after, stack) == top_of(slots, before, stack) }
 }
 
 proof fn slots_are_apart(slots: Slots<SoloWords>, index: Int) {

@@ -15,6 +15,13 @@ pub spec fn SoloRam.word(self, words: SoloWords, at: Int) -> u64 {
   @blocks[words.block].get(at) else 0
 }
 
+// No block but that of these words has changed.
+pub spec fn SoloRam.differs_only_in(self, before: SoloRam, words: SoloWords) -> Bool {
+  every block in 0..3 {
+    block == words.block or @blocks[block] == before.blocks[block]
+  }
+}
+
 pub SoloRam is Solo {
   fn get(self, block: Block, at: Int) -> u64 { @blocks[block][at] }
   fn set(edit self, block: Block, at: Int, value: u64) { @blocks[block][at] = value }
