@@ -8,15 +8,16 @@
 
 pub module
 
-import ./core/garbage { Candidate, Epoch, Garbage, Span }
+import ./core/garbage { Candidate, Epoch, Garbage, Span, copies, holds_back }
 import ./core/handle
 import ./core/orphans { Orphans }
+import ./core/proofs/ledger { Ledger }
 import ./core/proofs/solo { Solo, SoloRam, SoloWords }
 import ./core/seats { Seats }
 import ./core/slots { Slots }
 import ./memory { Memory, Words }
 
-part proofs/protection
+part proofs/protection, proofs/sweeping
 
 pub type Capacity = handle.Capacity
 pub type Census = slots.Census

@@ -130,7 +130,7 @@ spec fn includes(span: Span, epoch: Epoch) -> Bool { span.first <= epoch <= span
 
 // A reader holds a node back unless it began after the node's retirement, or stopped short of its
 // birth.
-spec fn holds_back(span: Span?, candidate: Candidate) -> Bool {
+pub spec fn holds_back(span: Span?, candidate: Candidate) -> Bool {
   span is some(touched)
     and not (touched.first > candidate.lifetime.last or touched.last < candidate.lifetime.first)
 }
@@ -140,5 +140,7 @@ pub spec fn copies(candidates: [Candidate], wanted: Candidate) -> Int {
 }
 
 pub spec fn Garbage.copies_of(self, wanted: Candidate) -> Int {
+  claim result >= 0
+
   copies(@unswept, wanted) + @pins.sum(pin => copies(pin.held, wanted))
 }

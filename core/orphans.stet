@@ -15,7 +15,7 @@ const next_word = 0
 const retirement_word = 1
 const slot_words = 2
 
-pub type Orphans<M: Memory> { words: M }
+pub type Orphans<M: Memory> { pub readonly words: M }
 
 pub fn Orphans.new(make: fn(Size) -> M?, capacity: Size) -> Orphans<M> {
   Orphans { words: memory.reserve(make, line_words, capacity, slot_words) }

@@ -2,6 +2,7 @@
 // touched.
 import ../memory { Memory, line_words }
 import ./garbage { Epoch, Span }
+import ./proofs/solo { SoloRam, SoloWords }
 
 // The epoch has the first line to itself, and each seat has one of the rest.
 const epoch_word = 0
@@ -64,5 +65,12 @@ pub fn Seats.widen_span(self, seat: Size) {
 // reads, the result is too wide and never too narrow.
 pub fn Seats.span(self, seat: Size) -> Span? {
   (first, last) = @words.get_pair(start(seat) + first_word)
+  if first == idle { none } else { Span { first, last } }
+}
+
+// The span that's published at a seat, for claims to name.
+pub spec fn span_at(seats: Seats<SoloWords>, ram: SoloRam, seat: Int) -> Span? {
+  first = ram.word(seats.words, (seat + 1) * line_words + first_word)
+  last = ram.word(seats.words, (seat + 1) * line_words + last_word)
   if first == idle { none } else { Span { first, last } }
 }

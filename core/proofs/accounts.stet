@@ -110,6 +110,13 @@ proof fn slots_are_apart(slots: Slots<SoloWords>, index: Int) {
   }
 }
 
+// No birth has changed, and nor has any word outside the table.
+pub spec fn keeps_births(slots: Slots<SoloWords>, before: SoloRam, after: SoloRam) -> Bool {
+  after.differs_only_in(before, slots.words) and every index in 0..slots.capacity {
+    birth_of(slots, after, index) == birth_of(slots, before, index)
+  }
+}
+
 // No other slot's stamp or link has changed, and nor has the top of any stack.
 spec fn changes_only(slots: Slots<SoloWords>, before: SoloRam, after: SoloRam, index: Int) -> Bool {
   (every other in 0..slots.capacity {

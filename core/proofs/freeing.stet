@@ -50,6 +50,7 @@ pub fn push_free_accounted(
   claim is_accounted(slots, ram, ledger)
   claim frees_just(old ledger, ledger, stack, candidates)
   claim ledger.keeps_stale(old ledger)
+  claim keeps_births(slots, old ram, ram)
 
   var top: u64 = 0, bottom: Handle? = none
   for done, candidate in candidates {
@@ -58,7 +59,7 @@ pub fn push_free_accounted(
       tops_agree(slots, ram, old ledger)
     invariant frees_just(old ledger, ledger, stack, candidates[..done])
     invariant every at in done..candidates.size { ledger.has(candidates[at].handle, :retired) }
-    invariant ledger.keeps_stale(old ledger)
+    invariant ledger.keeps_stale(old ledger), keeps_births(slots, old ram, ram)
     invariant is_chain(old ledger, ledger, stack, top, bottom)
     invariant links_agree(slots, ram, ledger, bottom)
 
@@ -95,6 +96,7 @@ fn mark_slot(slots: Slots<SoloWords>, edit ram: SoloRam, handle: Handle, next: u
   claim result == handle.bits and stamp_of(slots, ram, slots.index(handle)) == handle.bits
   claim link_of(slots, ram, slots.index(handle)) == next
   claim changes_only(slots, old ram, ram, slots.index(handle))
+  claim keeps_births(slots, old ram, ram)
 
   proof slots_are_apart(slots, slots.index(handle))
   mark_free_alone(slots, edit ram, handle, next)
@@ -102,6 +104,7 @@ fn mark_slot(slots: Slots<SoloWords>, edit ram: SoloRam, handle: Handle, next: u
 
 fn push_onto(slots: Slots<SoloWords>, edit ram: SoloRam, stack: Size, top: u64, bottom: Handle) {
   proved require slots.index(bottom) < slots.capacity
+  claim keeps_births(slots, old ram, ram)
   claim every other in 0..slots.stacks {
     top_of(slots, ram, other) == if other == stack { top } else { top_of(slots, old ram, other) }
   }
@@ -125,4 +128,18 @@ fn push_onto(slots: Slots<SoloWords>, edit ram: SoloRam, stack: Size, top: u64, 
     top,
     slots.start(bottom) + next_free_word,
   )
+}
+
+// Restates `frees_just` for handles.
+pub proof fn freeing_by_handle(before: Ledger, after: Ledger, stack: Int, candidates: [Candidate]) {
+  require frees_just(before, after, stack, candidates),
+    are_retired(before, candidates),
+    after.format == before.format
+  claim every candidate in candidates { after.has_recycled(candidate.handle) }
+  claim every handle: Handle { after.has(handle, :live) == before.has(handle, :live) }
+  claim every handle: Handle {
+    if before.has(handle, :retired) and not after.has(handle, :retired) {
+      any candidate in candidates { candidate.handle == handle }
+    }
+  }
 }

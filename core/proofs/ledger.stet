@@ -97,3 +97,11 @@ pub spec fn Ledger.free(self, stack: Int, handle: Handle) -> Ledger {
     stacks: @stacks.with_item_at(stack, @stacks[stack] + [handle]),
   }
 }
+
+// The slot is free under the handle that follows this one. If none does, it stays retired.
+pub spec fn Ledger.has_recycled(self, handle: Handle) -> Bool {
+  next = @format.next_handle(handle) else return @has(handle, :retired)
+  @entries.get(@format.index(handle)) is some(entry)
+    and entry.handle == next
+    and entry.state is :free(_, _)
+}
