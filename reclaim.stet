@@ -17,7 +17,7 @@ import ./core/seats { Seats }
 import ./core/slots { Slots }
 import ./memory { Memory, Words }
 
-part proofs/protection, proofs/sweeping
+part proofs/protection, proofs/sweeping, proofs/members
 
 pub type Capacity = handle.Capacity
 pub type Census = slots.Census

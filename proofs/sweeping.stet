@@ -63,6 +63,7 @@ fn sweep_accounted(
   proved require member.seat < member.pool.slots.stacks,
     member.spans.size == member.pool.seats.count
   claim same as sweep_alone except [books]
+  claim identical(member.pool, old member.pool)
   claim books.are_kept(member.pool, ram, member.garbage)
   claim books.pile == []
     and books.others == before.others

@@ -129,6 +129,20 @@ spec fn changes_only(slots: Slots<SoloWords>, before: SoloRam, after: SoloRam, i
     }
 }
 
+// The node has this birth. No other birth has changed, and nor has any word outside the table.
+pub spec fn is_born(
+  slots: Slots<SoloWords>,
+  before: SoloRam,
+  after: SoloRam,
+  handle: Handle,
+  birth: Epoch,
+) -> Bool {
+  after.differs_only_in(before, slots.words) and every index in 0..slots.capacity {
+    birth_of(slots, after, index)
+      == if index == slots.index(handle) { birth } else { birth_of(slots, before, index) }
+  }
+}
+
 fn make_live_alone(
   slots: Slots<SoloWords>,
   edit ram: SoloRam,
@@ -138,7 +152,7 @@ fn make_live_alone(
 ) {
   proved require slots.index(handle) < slots.capacity
   claim stamp_of(slots, ram, slots.index(handle)) == handle.bits | live
-  claim ram.word(slots.words, slots.stamp_at(handle) + birth_word) == birth
+  claim is_born(slots, old ram, ram, handle, birth)
   claim changes_only(slots, old ram, ram, slots.index(handle))
 
   with Solo = edit ram { slots.make_live(handle, birth, values) }
@@ -152,6 +166,7 @@ fn make_live_alone(
 
 fn pop_top(slots: Slots<SoloWords>, edit ram: SoloRam, stack: Size) -> Handle? {
   claim result == Handle.from_link(top_of(slots, old ram, stack))
+  claim keeps_births(slots, old ram, ram)
   claim if result is some(taken) {
     top_of(slots, ram, stack) == link_of(slots, old ram, slots.index(taken))
   } else {
@@ -189,6 +204,8 @@ pub fn allocate_accounted(
     is_accounted(slots, ram, ledger.allocate(stack))
   }
 
+  claim if result is some(node) { is_born(slots, old ram, ram, node, birth) }
+
   handle = try pop_top(slots, edit ram, stack)
   make_live_alone(slots, edit ram, handle, birth, values)
   handle
@@ -205,6 +222,7 @@ pub fn retire_accounted(
   // A live node becomes retired, and any other handle changes nothing.
   claim result == ledger.has(handle, :live)
   claim if result { is_accounted(slots, ram, ledger.retire(handle)) } else { ram == old ram }
+  claim keeps_births(slots, old ram, ram)
 
   was_live = with Solo = edit ram { slots.retire(handle) }
   prove changes_only(slots, old ram, ram, slots.index(handle)) by {

@@ -70,9 +70,11 @@ pub spec fn Ledger.allocate(self, stack: Int) -> Ledger {
 }
 
 pub spec fn Ledger.retire(self, handle: Handle) -> Ledger {
-  require @is_balanced(), @has(handle, :live)
-  claim result.is_balanced() and result.keeps_stale(self) and result.is_stale(handle)
+  claim if @is_balanced() { result.is_balanced() }
+  claim result.keeps_stale(self)
+  claim if @has(handle, :live) { result.is_stale(handle) }
 
+  if not @has(handle, :live) { return self }
   Ledger {
     ..self,
     entries: @entries.with_item_at(@format.index(handle), Entry { handle, state: :retired }),

@@ -1,0 +1,138 @@
+// A member's other calls keep the books that a sweep relies on, for one thread.
+part of reclaim
+
+// These are the two steps of `Member.allocate` that change the table, for any stack that it picks.
+fn allocate_from(
+  member: Member<SoloWords>,
+  edit ram: SoloRam,
+  stack: Size,
+  birth: Epoch,
+  values: [u64],
+  books: ProofOnly<Books>,
+) -> Handle? {
+  proved require books.are_kept(member.pool, ram, member.garbage), stack < member.pool.slots.stacks
+  claim if result is not none {
+    Books { ..books, ledger: books.ledger.allocate(stack) }.are_kept(
+      member.pool, ram, member.garbage,
+    )
+  }
+
+  // A new node never gets the slot of one that's live or retired.
+  claim every used: Handle {
+    if result is some(node)
+        and (books.ledger.has(used, :live) or books.ledger.has(used, :retired)) {
+      member.pool.slots.index(node) != member.pool.slots.index(used)
+    }
+  }
+
+  slots.allocate_accounted(
+    member.pool.slots,
+    edit ram,
+    stack,
+    birth,
+    values,
+    proof_only(books.ledger),
+  )
+}
+
+fn retire_alone(edit member: Member<SoloWords>, edit ram: SoloRam, node: Handle) {
+  with Solo = edit ram { member.retire(node) }
+}
+
+fn retire_accounted(
+  edit member: Member<SoloWords>,
+  edit ram: SoloRam,
+  node: Handle,
+  edit books: ProofOnly<Books>,
+) {
+  proved require books.are_kept(member.pool, ram, member.garbage)
+  proved require member.seat < member.pool.slots.stacks,
+    member.spans.size == member.pool.seats.count
+  claim same as retire_alone except [books]
+  claim books.are_kept(member.pool, ram, member.garbage)
+
+  // Just a live node can be retired. Its handle is then stale, and no other comes back.
+  claim succeeds == (old books).ledger.has(node, :live)
+  claim if succeeds { books.ledger.is_stale(node) }
+  claim books.ledger.keeps_stale((old books).ledger) and books.others == (old books).others
+
+  if not add_candidate(member.pool, edit ram, edit member.garbage, node, books) { fail Stale {} }
+  books = proof_only(Books { ..books, ledger: books.ledger.retire(node) })
+  if member.garbage.unswept_count() >= member.pool.batch {
+    sweep_accounted(edit member, edit ram, edit books)
+  }
+}
+
+fn add_candidate(
+  pool: Pool<SoloWords>,
+  edit ram: SoloRam,
+  edit own: Garbage,
+  node: Handle,
+  books: ProofOnly<Books>,
+) -> Bool {
+  proved require books.are_kept(pool, ram, own)
+  claim result == books.ledger.has(node, :live)
+  claim Books { ..books, ledger: books.ledger.retire(node) }.are_kept(pool, ram, own)
+
+  if not slots.retire_accounted(pool.slots, edit ram, node, proof_only(books.ledger)) {
+    return false
+  }
+
+  lifetime = with Solo = edit ram {
+    Span { first: pool.slots.birth(node), last: pool.seats.epoch() }
+  }
+
+  prove lifetime.first == slots.birth_of(pool.slots, ram, pool.slots.index(node))
+  own.add(Candidate { handle: node, lifetime })
+  true
+}
+
+fn depart_alone(take member: Member<SoloWords>, edit ram: SoloRam) {
+  with Solo = edit ram { member.depart() }
+}
+
+fn depart_accounted(
+  take member: Member<SoloWords>,
+  edit ram: SoloRam,
+  edit books: ProofOnly<Books>,
+) {
+  proved require books.are_kept(member.pool, ram, member.garbage)
+  proved require member.seat < member.pool.slots.stacks,
+    member.spans.size == member.pool.seats.count
+  claim same as depart_alone except [books]
+  claim books.are_kept(old member.pool, ram, Garbage.new(0))
+  claim books.ledger.keeps_stale((old books).ledger) and books.others == (old books).others
+
+  // No slot is lost: each of the member's candidates, and each orphan, is freed or left for
+  // adoption.
+  claim every candidate: Candidate {
+    if (old member.garbage).copies_of(candidate) + copies((old books).pile, candidate) > 0 {
+      books.ledger.has_recycled(candidate.handle) or copies(books.pile, candidate) == 1
+    }
+  }
+
+  sweep_accounted(edit member, edit ram, edit books)
+  spec kept = member.garbage
+  member.garbage.sweep(List.filled(member.spans.size, none), edit member.freed)
+  leave_seat(member.pool, edit ram, member.seat, member.freed, proof_only(kept), books)
+  books = proof_only(Books { ..books, pile: member.freed })
+}
+
+fn leave_seat(
+  pool: Pool<SoloWords>,
+  edit ram: SoloRam,
+  seat: Size,
+  left: [Candidate],
+  kept: ProofOnly<Garbage>,
+  books: ProofOnly<Books>,
+) {
+  proved require books.are_kept(pool, ram, kept), books.pile == []
+  proved require every candidate: Candidate { copies(left, candidate) == kept.copies_of(candidate) }
+  claim Books { ..books, pile: left }.are_kept(pool, ram, Garbage.new(0))
+
+  proof picked_are_retired(books, kept, left)
+  prove every candidate in left { books.waiting(kept, candidate) > 0 }
+  orphans.leave_accounted(pool.orphans, pool.slots, edit ram, left, proof_only([]))
+  with Solo = edit ram { pool.seats.vacate(seat) }
+  proof slots.other_blocks_are_apart(pool.slots, old ram, ram)
+}
