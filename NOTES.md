@@ -15,7 +15,7 @@
 ## Other rules
 - The epoch advances at every sweep, and whenever a member has made a batch of nodes since it last advanced it.
 - A member sweeps as it leaves, even by a failure. What's left stays retired until another member's next sweep.
-- `allocate` takes another thread's free slot, and then sweeps, before it fails with `Full`. It can't free what's waiting in another member's batch.
+- `allocate` takes another thread's free slot, and then sweeps, before it fails with `Full`. It looks again if another thread freed slots while it was looking. It can't free what's waiting in another member's batch, and doesn't wait for another's sweep to finish.
 - A member's own span holds slots back like any other, so `allocate` can fail inside one `read` and succeed in the next.
 - A `read` inside another shares the outer one's span.
 - A census that's taken while threads work counts each slot once, but not all at the same moment.

@@ -133,7 +133,7 @@ pub fn Member.allocate(edit self, values: [u64]) -> Handle fails Full {
 
   node = @find_free_slot() else {
     @sweep()
-    @find_free_slot() else fail Full {}
+    @search_until_settled() else fail Full {}
   }
 
   @pool.slots.make_live(node, @pool.seats.epoch(), values)
@@ -151,6 +151,16 @@ fn Member.find_free_slot(edit self) -> Handle? {
   }
 
   none
+}
+
+// While one pass goes round, other threads may use up the stacks ahead of it and refill those
+// behind. So it only gives up after a pass during which no sweep finished freeing slots.
+fn Member.search_until_settled(edit self) -> Handle? {
+  loop {
+    pushes = @pool.slots.push_count()
+    if @find_free_slot() is some(found) { return found }
+    if @pool.slots.push_count() == pushes { return none }
+  }
 }
 
 fn Member.advance_epoch(edit self) {

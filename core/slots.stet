@@ -30,7 +30,7 @@ pub type Start = Int where 0 <= it <= 1 << 55
 
 pub data Census { live: Int, retired: Int, free: Int }
 
-// The words hold the slots, and then the top of each stack, on a line of its own.
+// The words hold the slots, and then a line for each stack, with its count of pushes and its top.
 pub type Slots<M: Memory> {
   pub readonly words: M,
   format: Format,
@@ -67,6 +67,8 @@ fn Slots.deal_out(self) {
 fn Slots.top_word(self, stack: Size) -> Int {
   @capacity * (first_field + @fields) + (stack + 1) * line_words - 1
 }
+
+fn Slots.pushes_word(self, stack: Size) -> Int { @top_word(stack) - 1 }
 
 fn Slots.start_of(self, index: u32) -> Int { index * (first_field + @fields) }
 
@@ -135,7 +137,15 @@ pub fn Slots.push_free(self, stack: Size, candidates: [Candidate]) {
 
   if bottom is some(handle) {
     memory.push_chain(@words, @top_word(stack), top, @start(handle) + next_free_word)
+    @words.increment(@pushes_word(stack))
   }
+}
+
+// How many times slots have been pushed. A push is counted only once its slots can be taken.
+pub fn Slots.push_count(self) -> u64 {
+  var count: u64 = 0
+  for stack in 0..@stacks { count += @words.get(@pushes_word(stack)) }
+  count
 }
 
 // Returns a link to the slot.

@@ -128,6 +128,7 @@ fn push_onto(slots: Slots<SoloWords>, edit ram: SoloRam, stack: Size, top: u64, 
     top,
     slots.start(bottom) + next_free_word,
   )
+  with Solo = edit ram { slots.words.increment(slots.pushes_word(stack)) }
 }
 
 // Restates `frees_just` for handles.
