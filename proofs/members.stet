@@ -1,5 +1,38 @@
-// A member's other calls keep the books that a sweep relies on, for one thread.
+// The books that a sweep relies on start out right, and a member's other calls keep them so.
 part of reclaim
+
+// These are the three parts that `Pool.new` makes, each in a block of its own.
+fn new_pool_accounted(
+  edit ram: SoloRam,
+  capacity: Capacity,
+  fields: FieldCount,
+  threads: Count,
+  batch: Count,
+  edit ledger: ProofOnly<Ledger>,
+) -> Pool<SoloWords> {
+  proved require every block in ram.blocks {
+    every word in block { word == 0 }
+  }
+
+  claim if succeeds {
+    Books { ledger, pile: [], others: [] }.are_kept(result, ram, Garbage.new(threads))
+  }
+
+  table =
+    slots.new_accounted(edit ram, SoloWords { block: 0 }, capacity, fields, threads, edit ledger)
+  spec dealt = ram
+  pool = with Solo = edit ram {
+    Pool {
+      slots: table,
+      seats: Seats.new(_ => some(SoloWords { block: 1 }), threads),
+      orphans: Orphans.new(_ => some(SoloWords { block: 2 }), capacity),
+      batch,
+    }
+  }
+
+  proof slots.other_blocks_are_apart(pool.slots, dealt, ram)
+  pool
+}
 
 // These are the two steps of `Member.allocate` that change the table, for any stack that it picks.
 fn allocate_from(

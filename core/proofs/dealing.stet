@@ -30,6 +30,9 @@ pub fn new_accounted(
       and every entry in ledger.entries { entry.state is :free(_, _) }
   }
 
+  claim if succeeds { result.words == words }
+  claim ram.differs_only_in(old ram, words)
+
   _ = memory.reserve(_ => some(words), capacity * (first_field + fields), stacks, line_words)
   slots = Slots { words, format: Format.new(capacity), capacity, fields, stacks }
   ledger = proof_only(undealt(slots))
@@ -39,6 +42,7 @@ pub fn new_accounted(
     invariant fits(slots, ledger),
       links_agree(slots, ram, ledger, none),
       tops_agree(slots, ram, ledger)
+    invariant ram.differs_only_in(old ram, words)
     invariant every later in stack..stacks { ledger.stacks[later].size == 0 }
     invariant every index in 0..capacity {
       is_dealt(slots, ram, ledger, index, index < stack * share)
@@ -51,6 +55,7 @@ pub fn new_accounted(
       invariant fits(slots, ledger),
         links_agree(slots, ram, ledger, none),
         tops_agree(slots, ram, before)
+      invariant ram.differs_only_in(old ram, words)
       invariant top == link_to(ledger, stack, ledger.stacks[stack].size)
       invariant every other in 0..stacks {
         other == stack or ledger.stacks[other] == before.stacks[other]
@@ -101,6 +106,7 @@ spec fn is_dealt(
 }
 
 fn set_top(slots: Slots<SoloWords>, edit ram: SoloRam, stack: Size, top: u64) {
+  claim ram.differs_only_in(old ram, slots.words)
   claim every other in 0..slots.stacks {
     top_of(slots, ram, other) == if other == stack { top } else { top_of(slots, old ram, other) }
   }
