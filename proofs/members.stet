@@ -72,6 +72,8 @@ fn retire_alone(edit member: Member<SoloWords>, edit ram: SoloRam, node: Handle)
   with Solo = edit ram { member.retire(node) }
 }
 
+// Like `sweep_accounted`, this and `depart_accounted` are proved to do just what the real code
+// does.
 fn retire_accounted(
   edit member: Member<SoloWords>,
   edit ram: SoloRam,

@@ -105,14 +105,6 @@ fn sweep_accounted(
 
   member.garbage.sweep(member.spans, edit member.freed)
   spec picked = member.freed
-  prove is_split(before, own, member.garbage, picked)
-  prove every candidate: Candidate {
-    if is_held_back(pool, old ram, candidate) {
-      copies(picked, candidate) == 0
-    } else {
-      member.garbage.copies_of(candidate) == 0
-    }
-  }
 
   proof picked_are_retired(before, own, picked)
 
@@ -173,24 +165,13 @@ proof fn the_rest_stay_retired(
 
   claim every candidate in before.others { after.ledger.has(candidate.handle, :retired) }
 
-  slots.freeing_by_handle(before.ledger, after.ledger, stack, picked)
-  prove every candidate: Candidate {
-    after.waiting(kept, candidate) + copies(picked, candidate) == before.waiting(own, candidate)
-  }
-
   prove every candidate in picked {
     before.waiting(own, candidate) == 1 and after.waiting(kept, candidate) == 0
   }
-
-  prove every candidate in before.others { after.waiting(kept, candidate) > 0 }
 }
 
 proof fn picked_are_retired(books: Books, own: Garbage, picked: [Candidate]) {
   require books.have_retired(own)
   require every candidate: Candidate { copies(picked, candidate) <= books.waiting(own, candidate) }
   claim slots.are_retired(books.ledger, picked)
-
-  prove every candidate in picked {
-    copies(picked, candidate) > 0 and books.waiting(own, candidate) == 1
-  }
 }

@@ -160,8 +160,6 @@ fn make_live_alone(
     0 <= at - slots.stamp_at(handle) < first_field + slots.fields
       or ram.word(slots.words, at) == (old ram).word(slots.words, at)
   }
-
-  proof slots_are_apart(slots, slots.index(handle))
 }
 
 fn pop_top(slots: Slots<SoloWords>, edit ram: SoloRam, stack: Size) -> Handle? {
@@ -182,7 +180,6 @@ fn pop_top(slots: Slots<SoloWords>, edit ram: SoloRam, stack: Size) -> Handle? {
       and link_of(slots, ram, index) == link_of(slots, old ram, index)
   }
 
-  proof slots_are_apart(slots, slots.capacity)
   pop_alone(slots, edit ram, stack)
 }
 

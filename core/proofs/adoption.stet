@@ -111,7 +111,11 @@ pub fn leave_accounted(
   for done, candidate in candidates {
     invariant ram.differs_only_in(old ram, orphans.words), top == link_to(candidates, done)
     invariant ram.word(orphans.words, top_word) == link_to(pile, pile.size)
+
+    // The orphans that were there are left alone.
     invariant is_chained(orphans, slots, ram, pile, pile.size, 0)
+
+    // The candidates so far make a chain of their own.
     invariant is_chained(orphans, slots, ram, candidates, done, 0)
 
     with Solo = edit ram { orphans.record(slots, candidate, top) }

@@ -116,6 +116,5 @@ fn set_top(slots: Slots<SoloWords>, edit ram: SoloRam, stack: Size, top: u64) {
       and link_of(slots, ram, index) == link_of(slots, old ram, index)
   }
 
-  proof slots_are_apart(slots, slots.capacity)
   with Solo = edit ram { slots.words.set(slots.top_word(stack), top) }
 }

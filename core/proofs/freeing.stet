@@ -98,7 +98,6 @@ fn mark_slot(slots: Slots<SoloWords>, edit ram: SoloRam, handle: Handle, next: u
   claim changes_only(slots, old ram, ram, slots.index(handle))
   claim keeps_births(slots, old ram, ram)
 
-  proof slots_are_apart(slots, slots.index(handle))
   mark_free_alone(slots, edit ram, handle, next)
 }
 
@@ -129,18 +128,4 @@ fn push_onto(slots: Slots<SoloWords>, edit ram: SoloRam, stack: Size, top: u64, 
     slots.start(bottom) + next_free_word,
   )
   with Solo = edit ram { slots.words.increment(slots.pushes_word(stack)) }
-}
-
-// Restates `frees_just` for handles.
-pub proof fn freeing_by_handle(before: Ledger, after: Ledger, stack: Int, candidates: [Candidate]) {
-  require frees_just(before, after, stack, candidates),
-    are_retired(before, candidates),
-    after.format == before.format
-  claim every candidate in candidates { after.has_recycled(candidate.handle) }
-  claim every handle: Handle { after.has(handle, :live) == before.has(handle, :live) }
-  claim every handle: Handle {
-    if before.has(handle, :retired) and not after.has(handle, :retired) {
-      any candidate in candidates { candidate.handle == handle }
-    }
-  }
 }
