@@ -91,11 +91,30 @@ fn retire_accounted(
   claim if succeeds { books.ledger.is_stale(node) }
   claim books.ledger.keeps_stale((old books).ledger) and books.others == (old books).others
 
-  if not add_candidate(member.pool, edit ram, edit member.garbage, node, books) { fail Stale {} }
+  // No slot is lost: the node, and each that was waiting, is now freed or waiting for a sweep.
+  claim if succeeds {
+    any candidate: Candidate {
+      candidate.handle == node and books.tracks(member.garbage, candidate)
+    }
+  }
+
+  claim every candidate: Candidate {
+    if (old books).waiting(old member.garbage, candidate) > 0 {
+      books.tracks(member.garbage, candidate)
+    }
+  }
+
+  added = add_candidate(member.pool, edit ram, edit member.garbage, node, books) else fail Stale {}
   books = proof_only(Books { ..books, ledger: books.ledger.retire(node) })
   if member.garbage.unswept_count() >= member.pool.batch {
     sweep_accounted(edit member, edit ram, edit books)
   }
+
+  prove books.tracks(member.garbage, added)
+}
+
+spec fn Books.tracks(self, own: Garbage, candidate: Candidate) -> Bool {
+  @waiting(own, candidate) == 1 or @ledger.has_recycled(candidate.handle)
 }
 
 fn add_candidate(
@@ -104,13 +123,17 @@ fn add_candidate(
   edit own: Garbage,
   node: Handle,
   books: ProofOnly<Books>,
-) -> Bool {
+) -> Candidate? {
   proved require books.are_kept(pool, ram, own)
-  claim result == books.ledger.has(node, :live)
+  claim result?.handle == if books.ledger.has(node, :live) { node } else { none }
+  claim every candidate: Candidate {
+    own.copies_of(candidate) == (old own).copies_of(candidate) + Int(result == candidate)
+  }
+
   claim Books { ..books, ledger: books.ledger.retire(node) }.are_kept(pool, ram, own)
 
   if not slots.retire_accounted(pool.slots, edit ram, node, proof_only(books.ledger)) {
-    return false
+    return none
   }
 
   lifetime = with Solo = edit ram {
@@ -118,8 +141,9 @@ fn add_candidate(
   }
 
   prove lifetime.first == slots.birth_of(pool.slots, ram, pool.slots.index(node))
-  own.add(Candidate { handle: node, lifetime })
-  true
+  added = Candidate { handle: node, lifetime }
+  own.add(added)
+  added
 }
 
 fn depart_alone(take member: Member<SoloWords>, edit ram: SoloRam) {
