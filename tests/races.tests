@@ -1,7 +1,7 @@
 // Threads that use one pool at the same time, switching at any access to its memory.
 import cores
 import ../memory { FakeWords, fake_words }
-import ../reclaim { Census, Full, Handle, Member, Pool, Stale }
+import ../reclaim { Census, Full, Handle, Member, Pool, Reader, Stale }
 
 with memory
 
@@ -31,17 +31,19 @@ fn replace_target(edit member: Member<FakeWords>, root: Handle, value: u64) {
   member.retire(Handle.from_link(replaced) else panic("the root always has a target"))
 }
 
-// Nobody changes a target's value, so it could only change by the slot being freed or reused.
 fn watch_targets(edit member: Member<FakeWords>, root: Handle, count: Int) {
-  member.read((reader, _) => {
-    node = reader.protect(root) else panic("the root is never retired")
-    for _ in 0..count {
-      link = Handle.from_link(node.get(0)) else panic("the root always has a target")
-      target = reader.protect(link) else continue
-      value = target.get(0)
-      expect 1 <= value <= rounds and target.get(0) == value
-    }
-  })
+  member.read((reader, _) => watch_targets_with(reader, root, count))
+}
+
+// Nobody changes a target's value, so it could only change by the slot being freed or reused.
+fn watch_targets_with(reader: Reader<FakeWords>, root: Handle, count: Int) {
+  node = reader.protect(root) else panic("the root is never retired")
+  for _ in 0..count {
+    link = Handle.from_link(node.get(0)) else panic("the root always has a target")
+    target = reader.protect(link) else continue
+    value = target.get(0)
+    expect 1 <= value <= rounds and target.get(0) == value
+  }
 }
 
 fn expect_no_slot_lost(pool: Pool<FakeWords>, capacity: Int, live: Int) {
@@ -106,6 +108,25 @@ test "a node that's protected just as it's retired is either rejected or kept" (
   })))
 
   expect_no_slot_lost(pool, rounds, live: 0)
+}
+
+// The span is older than every target, so each has to be reached by widening it.
+test "a node never changes under any of the threads that share a reader" (_order: u64) {
+  pool = new_pool(2 * rounds)
+  root = new_root(pool)
+  pool.join((edit lender) => lender.read((reader, _) => {
+    simulate(only: [], () => cores.each(4, thread => {
+      if thread == 0 {
+        pool.join((edit writer) => {
+          for round in 2..=rounds { replace_target(edit writer, root, u64(round)) }
+        })
+      } else {
+        watch_targets_with(reader, root, 3 * rounds)
+      }
+    }))
+  }))
+
+  expect_no_slot_lost(pool, 2 * rounds, live: 2)
 }
 
 test "of threads that retire the same node, exactly one succeeds" (_order: u64) {
