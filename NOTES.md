@@ -17,7 +17,7 @@
 - A member sweeps as it leaves, even by a failure. What's left stays retired until another member's next sweep.
 - `allocate` takes another thread's free slot, and then sweeps, before it fails with `Full`. It looks again if another thread freed slots while it was looking. It can't free what's waiting in another member's batch, and doesn't wait for another's sweep to finish.
 - A member's own span holds slots back like any other, so `allocate` can fail inside one `read` and succeed in the next.
-- A `read` inside another shares the outer one's span.
+- A `read` inside another shares the outer one's span, and so do threads that a `read` lends its reader to.
 - A census that's taken while threads work counts each slot once, but not all at the same moment.
 - A sorted list takes one slot for its head. Inserting a key that's already there needs no slot.
 - A traversal of the list visits each key that's there throughout, once and in order. It may or may not visit one that's inserted or removed meanwhile.

@@ -233,7 +233,8 @@ fn Member.end_reading(edit self) {
   @reading_since = none
 }
 
-// Turns handles into nodes, for the length of one `read`.
+// Turns handles into nodes, for the length of one `read`. Threads that the `read` starts may share
+// it.
 pub unique type Reader<M: Memory = Words> {
   slots: read Slots<M>,
   seats: read Seats<M>,
@@ -246,10 +247,11 @@ pub unique type Reader<M: Memory = Words> {
 pub inline fn Reader.protect(self, node: Handle) -> Node<M>? {
   // A node is safe if it's live at a moment when the span reaches its birth, since any sweep that
   // could free it comes later, and sees that span. Widening alone isn't enough: a sweep may have
-  // read the narrower span already.
+  // read the narrower span already. That's so even if the span turns out to be wide enough, since
+  // another thread that shares this reader may only just have widened it.
   birth = try @slots.birth_if_live(node)
-  if birth > @first_epoch and birth > @seats.last_epoch(@seat) {
-    @seats.widen_span(@seat)
+  if birth > @first_epoch {
+    if birth > @seats.last_epoch(@seat) { @seats.widen_span(@seat) }
     if not @slots.is_live(node) { return none }
   }
 
