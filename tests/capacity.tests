@@ -1,8 +1,13 @@
 // Checks README.md's formula for a pool's capacity.
-import ../memory { FakeWords, fake_words }
+import cores
+import sim
+import ../memory { Memory, FakeWords, fake_words }
 import ../reclaim { Count, Full, Handle, Member, Pool }
+import ../sorted_list { SortedList }
+import ./pacing { Pace, Steady, paced_words }
 
 with memory
+with Pace = Steady {}
 
 const readme: [u8] = embed "../README.md"
 
@@ -71,4 +76,49 @@ test "a reader that keeps touching new nodes holds back more each time" {
       expect writer.garbage_count() == touches
     }
   })))
+}
+
+// Returns a list of the keys from 0 up to `size`.
+fn new_list<M: Memory>(pool: Pool<M>, size: Int) -> SortedList {
+  pool.join((edit member) => {
+    list = SortedList.new(edit member)
+    for key in 0..size { expect list.insert(edit member, key) }
+    list
+  })
+}
+
+fn replace_key<M: Memory>(list: SortedList, edit writer: Member<M>, key: Int) {
+  expect list.remove(edit writer, key)
+  expect list.insert(edit writer, key)
+}
+
+test "a list has room while one removal stalls, and the next key's removal waits for it" {
+  stall_at = each(1..30)
+  capacity = Load { live: 5 + 1 + 3, writers: 3, readers: 3, batch: 1 }.capacity()
+  pool = Pool.new(paced_words, capacity, sorted_list.fields, threads: 3, batch: 1)
+  list = new_list(pool, 5)
+  cores.each(3, thread => {
+    with Pace = Steady { stall_at: if thread == 0 { stall_at } else { none }, stall_for: 3h } {
+      sim.sleep(1m * thread)
+      pool.join((edit member) => match thread {
+        0 => { expect list.remove(edit member, 3) }
+        1 => { expect list.remove(edit member, 4) }
+        else => for _ in 0..capacity { replace_key(list, edit member, 0) }
+      })
+    }
+  })
+}
+
+test "a list has room while its visitor is slow at every key" {
+  size = 20
+  capacity = Load { live: size + 1 + 1, writers: 1, readers: 2, batch: 1 }.capacity()
+  pool = Pool.new(fake_words, capacity, sorted_list.fields, threads: 2, batch: 1)
+  list = new_list(pool, size)
+  var visited = List<Int>()
+  pool.join((edit writer) => pool.join((edit slow) => list.each(edit slow, key => {
+    visited.push(key)
+    for other in 0..size { replace_key(list, edit writer, other) }
+  })))
+
+  expect visited == List.filled_by(size, key => key)
 }

@@ -9,13 +9,13 @@ pub port Pace {
   stall(access: Access) -> Duration
 }
 
-// Takes a second for each access, and stalls for an hour before the one that's numbered `stall_at`.
-pub data Steady { stall_at: Int? = none, accesses: Int = 0 }
+// Takes a second for each access, but `stall_for` before the one that's numbered `stall_at`.
+pub data Steady { stall_at: Int? = none, stall_for: Duration = 1h, accesses: Int = 0 }
 
 pub Steady is Pace {
   fn stall(edit self, _access: Access) -> Duration {
     @accesses += 1
-    if @accesses == @stall_at { 1h } else { 1s }
+    if @accesses == @stall_at { @stall_for } else { 1s }
   }
 }
 
