@@ -13,9 +13,8 @@ const readme: [u8] = embed "../README.md"
 
 data Load { live: Int, writers: Int, readers: Int, batch: Count }
 
-fn Load.capacity(self) -> Int {
-  @live + @writers * (@batch + @readers * (@live + @writers * @batch))
-}
+fn Load.capacity(self) -> Int { @live + @writers * @garbage_per_writer() }
+fn Load.garbage_per_writer(self) -> Int { @batch + @readers * (@live + @writers * @batch) }
 
 test "the formula here is the README's" {
   expect readme.contains("live + writers × (batch + readers × (live + writers × batch))")
@@ -121,4 +120,40 @@ test "a list has room while its visitor is slow at every key" {
   })))
 
   expect visited == List.filled_by(size, key => key)
+}
+
+type Call = insert(Int) | remove(Int) | has(Int) | visit_all
+
+fn Call.make<M: Memory>(self, list: SortedList, edit member: Member<M>) {
+  match self {
+    :insert(key) => _ = list.insert(edit member, key)
+    :remove(key) => _ = list.remove(edit member, key)
+    :has(key) => _ = list.has(edit member, key)
+    :visit_all => list.each(edit member, _ => {})
+  }
+}
+
+// The list is 0, 1, 2, 3 and 5. Thread 0 stalls, thread 1 works next to it and may have to wait,
+// and thread 2 keeps replacing the first key, which both have to pass.
+test "garbage stays small wherever a list's call stalls, and whatever waits for it" {
+  stalled: Call = each(:insert(4), :remove(3), :has(3), :visit_all)
+  neighbor: Call = each(:insert(3), :insert(4), :remove(2), :remove(3), :remove(5), :visit_all)
+  stall_at = each(1..70)
+  load = Load { live: 6 + 1 + 3, writers: 3, readers: 3, batch: 1 }
+  pool = Pool.new(paced_words, load.capacity(), sorted_list.fields, threads: 3, batch: 1)
+  list = new_list(pool, 4)
+  pool.join((edit member) => { expect list.insert(edit member, 5) })
+  cores.each(3, thread => {
+    with Pace = Steady { stall_at: if thread == 0 { stall_at } else { none } } {
+      sim.sleep(2m * thread)
+      pool.join((edit member) => match thread {
+        0 => stalled.make(list, edit member)
+        1 => neighbor.make(list, edit member)
+        else => for _ in 0..=load.garbage_per_writer() {
+          replace_key(list, edit member, 0)
+          expect member.garbage_count() <= load.garbage_per_writer()
+        }
+      })
+    }
+  })
 }
