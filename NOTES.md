@@ -21,3 +21,4 @@
 - A census that's taken while threads work counts each slot once, but not all at the same moment.
 - A sorted list takes one slot for its head. Inserting a key that's already there needs no slot.
 - A traversal of the list visits each key that's there throughout, once and in order. It may or may not visit one that's inserted or removed meanwhile.
+- A list's call starts a new span for each try, and a traversal for each key, unless it's made inside another `read`.

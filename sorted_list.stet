@@ -27,8 +27,10 @@ pub fn SortedList.new<M: Memory>(edit member: Member<M>) -> SortedList fails Ful
 }
 
 pub fn SortedList.has<M: Memory>(self, edit member: Member<M>, key: Int) -> Bool {
-  member.read(
-    (reader, _) => @find(reader, key).node_with(key) is some(node) and not is_removed(node)
+  @at_place_of(
+    edit member,
+    key,
+    (place, _) => place.node_with(key) is some(node) and not is_removed(node),
   )
 }
 
@@ -39,55 +41,62 @@ pub fn SortedList.insert<M: Memory>(self, edit member: Member<M>, key: Int) -> B
 }
 
 fn SortedList.try_insert<M: Memory>(self, edit member: Member<M>, key: Int) -> Bool {
-  member.read(
-    (reader, edit inside) => loop {
-      place = @find(reader, key)
-      if place.node_with(key) is some(node) and not is_removed(node) { return false }
+  @at_place_of(edit member, key, (place, edit inside) => {
+    if place.node_with(key) is some(node) and not is_removed(node) { return false }
 
-      // If the key's node is being removed, this waits for it to be unlinked, and then fails.
-      if not lock_if_linked(place.before, place.link()) { continue }
-      fresh = inside.allocate([u64.wrap(key), place.link()]) catch Full {} {
-        place.before.set_soon(link_field, place.link())
-        fail Full {}
-      }
-
-      place.before.set(link_field, fresh.bits)  // This unlocks it too.
-      return true
+    // If the key's node is being removed, this waits for it to be unlinked, and then fails.
+    if not lock_if_linked(place.before, place.link()) { return none }
+    fresh = inside.allocate([u64.wrap(key), place.link()]) catch Full {} {
+      place.before.set_soon(link_field, place.link())
+      fail Full {}
     }
-  )
+
+    place.before.set(link_field, fresh.bits)  // This unlocks it too.
+    true
+  })
 }
 
 // Returns false if the key wasn't there.
 pub fn SortedList.remove<M: Memory>(self, edit member: Member<M>, key: Int) -> Bool {
-  unlinked = member.read(
-    (reader, _) => loop {
-      place = @find(reader, key)
-      node = try place.node_with(key)
-      if not lock_if_linked(place.before, node.handle.bits) { continue }
-      place.before.set_soon(link_field, lock_for_removal(node))  // This unlocks it too.
-      return some(node.handle)
-    }
-  )
+  var unlinked: Handle? = none
+  was_there = @at_place_of(edit member, key, (place, _) => {
+    node = place.node_with(key) else return false
+    if not lock_if_linked(place.before, node.handle.bits) { return none }
+    place.before.set_soon(link_field, lock_for_removal(node))  // This unlocks it too.
+    unlinked = node.handle
+    true
+  })
 
-  member.retire(unlinked else return false) catch _ { panic("only one thread can unlink a node") }
-  true
+  // This comes after the read, whose span would hold the node back.
+  if unlinked is some(node) {
+    member.retire(node) catch _ { panic("only one thread can unlink a node") }
+  }
+
+  was_there
 }
 
 // Visits the keys in rising order. `visit` may take as long as it likes, and no change waits for
 // it. A key that's inserted or removed meanwhile may or may not be visited.
 pub fn SortedList.each<M: Memory, E>(self, edit member: Member<M>, visit: fn(Int) fails E) fails E {
   var latest: Int? = none
-  member.read((reader, _) => {
-    _ = @walk_until(reader, (key, node) => {
+  var link = member.read((reader, _) => @protect_head(reader).get(link_field))
+
+  // Each node has a read of its own. One read for them all would hold back more after every slow
+  // visit.
+  while Handle.from_link(link) is some(next) {
+    link = member.read((reader, _) => {
+      // If the node was retired meanwhile, this starts over.
+      node = reader.protect(next) else return @protect_head(reader).get(link_field)
+      (key, next_link) = (key_of(node), node.get(link_field))
       is_new = not (latest is some(seen) and key <= seen)
-      if is_new and not is_removed(node) {
+      if is_new and next_link & removed == 0 {
         latest = key
         visit(key)
       }
 
-      false
+      next_link
     })
-  })
+  }
 }
 
 // Two nodes that were neighbors when they were read. At the end of the list, there's no `after`.
@@ -99,33 +108,43 @@ fn Place.node_with(self, key: Int) -> Node<M>? {
   if @after is some(node) and key_of(node) == key { node } else { none }
 }
 
-fn SortedList.find<M: Memory>(self, reader: Reader<M>, key: Int) -> Place<M> {
-  from reader
-
-  @walk_until(reader, (found, _) => found >= key)
+// Finds the key's place and passes it to `attempt`, again and again until that has an answer.
+//
+// Each try has a read of its own. A thread may keep trying for as long as another is stalled, and
+// in a single read, it would hold back every node that was made in that time.
+fn SortedList.at_place_of<M: Memory, E>(
+  self,
+  edit member: Member<M>,
+  key: Int,
+  attempt: fn(Place<M>, edit Member<M>) -> Bool? fails E,
+) -> Bool fails E {
+  loop {
+    outcome = member.read((reader, edit inside) => attempt(try @find(reader, key), edit inside))
+    if outcome is some(answer) { return answer }
+  }
 }
 
-// Returns the place just before the first key and node that pass the test. If it comes to a node
-// that was retired meanwhile, it starts over, so it may test a node twice.
-fn SortedList.walk_until<M: Memory, E>(
-  self,
-  reader: Reader<M>,
-  is_wanted: fn(Int, Node<M>) -> Bool fails E,
-) -> Place<M> fails E {
+// Returns the place just before the first key that's at least `key`, or none if it comes to a node
+// that was retired meanwhile.
+fn SortedList.find<M: Memory>(self, reader: Reader<M>, key: Int) -> Place<M>? {
   from reader
 
+  var before = @protect_head(reader)
+  var link = before.get(link_field)
   loop {
-    var before = reader.protect(@head) else panic("the list was made in another pool")
-    var link = before.get(link_field)
-    loop {
-      next = Handle.from_link(link) else return Place { before, after: none }
-      after = reader.protect(next) else break
-      (key, next_link) = after.get_pair(key_field)
-      if is_wanted(Int.wrap(key), after) { return Place { before, after } }
-      before = after
-      link = next_link
-    }
+    next = Handle.from_link(link) else return Place { before, after: none }
+    after = try reader.protect(next)
+    (found, next_link) = after.get_pair(key_field)
+    if Int.wrap(found) >= key { return Place { before, after } }
+    before = after
+    link = next_link
   }
+}
+
+fn SortedList.protect_head<M: Memory>(self, reader: Reader<M>) -> Node<M> {
+  from reader
+
+  reader.protect(@head) else panic("the list was made in another pool")
 }
 
 fn key_of<M: Memory>(node: Node<M>) -> Int { Int.wrap(node.get(key_field)) }
