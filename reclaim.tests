@@ -1,4 +1,6 @@
 import random
+import sim
+import tasks { StopReport }
 import ./memory { FakeWords, fake_words }
 
 with memory
@@ -147,6 +149,37 @@ test "a span ends with the outermost read, even one that fails" {
     member.sweep()
     expect member.garbage_count() == 0
   })
+}
+
+// Swaps a member out of its read, and has its span ended by another read or by its leaving. Returns
+// what's then in a node that was protected while it held 7.
+fn read_after_swap(pool: Pool<FakeWords>, leaves: Bool) -> u64? {
+  pool.join((edit member) => member.read((reader, edit inside) => {
+    node = try reader.protect(inside.allocate([7]))
+    inside.retire(node.handle)
+    inside.sweep()
+    pool.join((edit other) => if leaves {
+      swap(edit inside, edit other)
+    } else {
+      other.read((_, edit theirs) => swap(edit inside, edit theirs))
+    })
+
+    pool.join((edit next) => {
+      next.read((_, _) => {})
+      _ = next.allocate([8])
+    })
+
+    some(node.get(0))
+  }))
+}
+
+// The compiler can't refuse this, since a closure may swap any value that it can edit.
+test "swapping a member out of its read panics before a node can change" {
+  leaves = each(false, true)
+  pool = new_pool(1)
+  sim.allow_panics(1)
+  expect tasks.isolated(() => read_after_swap(pool, leaves)) fails StopReport { reason: :panic, .. }
+  expect pool.census() == Census { live: 0, retired: 1, free: 0 }
 }
 
 test "a pool refuses one thread too many, until another departs" {
