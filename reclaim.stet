@@ -117,6 +117,9 @@ pub unique type Member<M: Memory = Words> {
 }
 
 fn Member.depart(take self) {
+  // The seat's next thread would overwrite the span of a member that was swapped out of its `read`.
+  require @reading_since is none
+
   @sweep()
 
   // With no spans, the garbage gives up everything that's left.
@@ -205,7 +208,7 @@ pub fn Member.sweep(edit self) {
 pub fn Member.garbage_count(self) -> Int { @garbage.size() }
 
 // Runs `work` with a span published. It gets this member back too, so that it can allocate and
-// retire. A `read` inside another shares the outer one's span.
+// retire, and mustn't swap it for another. A `read` inside another shares the outer one's span.
 pub fn Member.read<M: Memory, R: Owned, E>(
   edit self,
   work: fn(Reader<M>, edit Member<M>) -> R fails E,
@@ -214,11 +217,11 @@ pub fn Member.read<M: Memory, R: Owned, E>(
   first_epoch = @reading_since else @begin_reading()
   reader = Reader { slots: @pool.slots, seats: @pool.seats, seat: @seat, first_epoch }
   outcome = work(reader, edit self) catch e {
-    if is_outermost { @end_reading() }
+    if is_outermost { @end_reading(reader.seat) }
     fail e
   }
 
-  if is_outermost { @end_reading() }
+  if is_outermost { @end_reading(reader.seat) }
   outcome
 }
 
@@ -228,7 +231,10 @@ fn Member.begin_reading(edit self) -> ignorable Epoch {
   first_epoch
 }
 
-fn Member.end_reading(edit self) {
+// If `work` swapped its member for another, this would end a span that's still in use.
+fn Member.end_reading(edit self, seat: Size) {
+  require seat == @seat
+
   @pool.seats.close_span(@seat)
   @reading_since = none
 }

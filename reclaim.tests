@@ -287,7 +287,7 @@ fn Model.take_step(edit self, edit member: Member<FakeWords>, who: Who, action: 
     }
     :end_read => {
       @readers[who] = none
-      member.end_reading()
+      member.end_reading(member.seat)
     }
     :sweep => {
       @sweep(who)
@@ -334,7 +334,7 @@ fn check_against_model(steps: [(Who, Action)]) {
   }
 
   // No slot was lost: once everyone has gone, all but the live ones can be allocated.
-  for edit member in members { member.end_reading() }
+  for edit member in members { member.end_reading(member.seat) }
   for member in take members { member.depart() }
   pool.join((edit last) => {
     for _ in model.census().live..model_capacity { expect last.allocate([0]) succeeds }
