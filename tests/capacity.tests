@@ -65,6 +65,41 @@ test "two thirds of the formula's capacity can be too few" {
   expect load.run_worst_case(load.capacity() * 2 / 3) fails Full {}
 }
 
+// Like `replace_under_sleepers`, but the writer then leaves, and `idler` adopts what's held back.
+fn adopt_under_sleepers(
+  pool: Pool<FakeWords>,
+  edit idler: Member<FakeWords>,
+  edit nodes: List<Handle>,
+  sleepers: Int,
+) {
+  if sleepers == 0 { return }
+  pool.join((edit sleeper) => sleeper.read((_, _) => {
+    pool.join((edit writer) => {
+      for turn in 0..40 { replace_node(edit writer, edit nodes[turn % nodes.size]) }
+    })
+
+    if sleepers == 1 { idler.sweep() }
+    adopt_under_sleepers(pool, edit idler, edit nodes, sleepers - 1)
+  }))
+}
+
+fn stall_idlers(pool: Pool<FakeWords>, edit nodes: List<Handle>, idlers: Int, readers: Int) {
+  if idlers == 0 { return }
+  pool.join((edit idler) => {
+    adopt_under_sleepers(pool, edit idler, edit nodes, readers)
+    stall_idlers(pool, edit nodes, idlers - 1, readers)
+  })
+}
+
+test "the formula's capacity is enough when threads only sweep, and then go idle" {
+  idlers = each(1, 2, 5)
+  load = Load { live: 9, writers: 1, readers: each(1, 3), batch: 1 }
+  threads = 1 + idlers + load.readers
+  pool = Pool.new(fake_words, load.capacity(), fields: 1, threads: threads, batch: 1)
+  var nodes = pool.join((edit member) => List.filled_by(load.live, _ => member.allocate([0])))
+  expect stall_idlers(pool, edit nodes, idlers, load.readers) succeeds
+}
+
 test "a reader that keeps touching new nodes holds back more each time" {
   pool = Pool.new(fake_words, capacity: 50, fields: 1, threads: 2, batch: 1)
   pool.join((edit writer) => pool.join((edit slow) => slow.read((reader, _) => {
