@@ -21,6 +21,11 @@ test "the formula here is the README's" {
   expect readme.contains("{Load { live: 13, writers: 4, readers: 5, batch: 1 }.capacity()} slots")
 }
 
+test "the README's stack has the capacity that the formula asks for" {
+  load = Load { live: 1 + 4, writers: 4, readers: 4, batch: 64 }
+  expect readme.contains("capacity: {load.capacity()}, fields: 2, threads: 4)")
+}
+
 fn replace_node(edit writer: Member<FakeWords>, edit node: Handle) {
   writer.retire(node)
   node = writer.allocate([0])
@@ -93,8 +98,8 @@ fn stall_idlers(pool: Pool<FakeWords>, edit nodes: List<Handle>, idlers: Int, re
 
 test "the formula's capacity is enough when threads only sweep, and then go idle" {
   idlers = each(1, 2, 5)
-  load = Load { live: 9, writers: 1, readers: each(1, 3), batch: 1 }
-  threads = 1 + idlers + load.readers
+  load = Load { live: 9, writers: 1 + idlers, readers: each(1, 3), batch: 1 }
+  threads = load.writers + load.readers
   pool = Pool.new(fake_words, load.capacity(), fields: 1, threads: threads, batch: 1)
   var nodes = pool.join((edit member) => List.filled_by(load.live, _ => member.allocate([0])))
   expect stall_idlers(pool, edit nodes, idlers, load.readers) succeeds
