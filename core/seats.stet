@@ -68,6 +68,11 @@ pub fn Seats.span(self, seat: Size) -> Span? {
   if first == idle { none } else { Span { first, last } }
 }
 
+// The current epoch, for claims to name.
+pub spec fn epoch_in(seats: Seats<SoloWords>, ram: SoloRam) -> Epoch {
+  ram.word(seats.words, epoch_word)
+}
+
 // The span that's published at a seat, for claims to name.
 pub spec fn span_at(seats: Seats<SoloWords>, ram: SoloRam, seat: Int) -> Span? {
   first = ram.word(seats.words, (seat + 1) * line_words + first_word)

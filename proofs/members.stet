@@ -80,6 +80,8 @@ fn retire_accounted(
   node: Handle,
   edit books: ProofOnly<Books>,
 ) {
+  spec retiree = retired_now(old member.pool, old ram, node)
+
   proved require books.are_kept(member.pool, ram, member.garbage)
   proved require member.seat < member.pool.slots.stacks,
     member.spans.size == member.pool.seats.count
@@ -92,16 +94,24 @@ fn retire_accounted(
   claim books.ledger.keeps_stale((old books).ledger) and books.others == (old books).others
 
   // No slot is lost: the node, and each that was waiting, is now freed or waiting for a sweep.
-  claim if succeeds {
-    any candidate: Candidate {
-      candidate.handle == node and books.tracks(member.garbage, candidate)
-    }
-  }
-
+  claim if succeeds { books.tracks(member.garbage, retiree) }
   claim every candidate: Candidate {
     if (old books).waiting(old member.garbage, candidate) > 0 {
       books.tracks(member.garbage, candidate)
     }
+  }
+
+  // No reader loses a node: none is freed while a span overlaps its lifetime, or while it's live.
+  claim every candidate: Candidate {
+    if ((old books).waiting(old member.garbage, candidate) > 0
+          or (succeeds and candidate == retiree))
+        and is_held_back(old member.pool, old ram, candidate) {
+      books.waiting(member.garbage, candidate) == 1
+    }
+  }
+
+  claim every other: Handle {
+    other == node or books.ledger.has(other, :live) == (old books).ledger.has(other, :live)
   }
 
   added = add_candidate(member.pool, edit ram, edit member.garbage, node, books) else fail Stale {}
@@ -111,6 +121,12 @@ fn retire_accounted(
   }
 
   prove books.tracks(member.garbage, added)
+}
+
+// The node, with a lifetime that runs from its birth to the current epoch.
+spec fn retired_now(pool: Pool<SoloWords>, ram: SoloRam, node: Handle) -> Candidate {
+  birth = slots.birth_of(pool.slots, ram, pool.slots.index(node))
+  Candidate { handle: node, lifetime: Span { first: birth, last: seats.epoch_in(pool.seats, ram) } }
 }
 
 spec fn Books.tracks(self, own: Garbage, candidate: Candidate) -> Bool {
@@ -125,7 +141,9 @@ fn add_candidate(
   books: ProofOnly<Books>,
 ) -> Candidate? {
   proved require books.are_kept(pool, ram, own)
-  claim result?.handle == if books.ledger.has(node, :live) { node } else { none }
+  claim result
+    == if books.ledger.has(node, :live) { retired_now(pool, old ram, node) } else { none }
+  claim ram.differs_only_in(old ram, pool.slots.words)
   claim every candidate: Candidate {
     own.copies_of(candidate) == (old own).copies_of(candidate) + Int(result == candidate)
   }
@@ -162,12 +180,20 @@ fn depart_accounted(
   claim books.are_kept(old member.pool, ram, Garbage.new(0))
   claim books.ledger.keeps_stale((old books).ledger) and books.others == (old books).others
 
-  // No slot is lost: each of the member's candidates, and each orphan, is freed or left for
-  // adoption.
+  // Each of the member's candidates, and each orphan, is left for adoption if a span overlaps its
+  // lifetime, and freed if none does.
   claim every candidate: Candidate {
     if (old member.garbage).copies_of(candidate) + copies((old books).pile, candidate) > 0 {
-      books.ledger.has_recycled(candidate.handle) or copies(books.pile, candidate) == 1
+      if is_held_back(old member.pool, old ram, candidate) {
+        copies(books.pile, candidate) == 1
+      } else {
+        books.ledger.has_recycled(candidate.handle)
+      }
     }
+  }
+
+  claim every handle: Handle {
+    books.ledger.has(handle, :live) == (old books).ledger.has(handle, :live)
   }
 
   sweep_accounted(edit member, edit ram, edit books)
