@@ -151,6 +151,21 @@ test "a span ends with the outermost read, even one that fails" {
   })
 }
 
+test "a span outlasts an inner read that fails" {
+  pool = Pool.new(fake_words, capacity: 1, fields: 1, threads: 2, batch: 1)
+  var a = pool.arrive(), b = pool.arrive()
+  kept = a.allocate([7])
+  a.read((reader, edit outer) => {
+    node = reader.protect(kept) else panic("it's live")
+    expect outer.read((_, edit inner) => inner.allocate([8])) fails Full {}
+    b.retire(kept)
+    expect b.allocate([8]) fails Full {}
+    expect node.get(0) == 7
+  })
+
+  expect b.allocate([8]) succeeds
+}
+
 // Swaps a member out of its read, and has its span ended by another read or by its leaving. Returns
 // what's then in a node that was protected while it held 7.
 fn read_after_swap(pool: Pool<FakeWords>, leaves: Bool) -> u64? {
@@ -196,7 +211,15 @@ test "a pool refuses one thread too many, until another departs" {
 type Who = u8 where it < 3
 
 // A number picks one of the nodes that were ever made, whether or not it's stale.
-type Action = allocate | retire(u8) | begin_read | touch(u8) | end_read | sweep | replace_thread
+type Action =
+  | allocate
+  | retire(u8)
+  | begin_read
+  | touch(u8)
+  | end_read
+  | brief_read(Bool)
+  | sweep
+  | replace_thread
 
 // An orphan has no owner.
 type Status = live | retired(u64, Who?) | freed
@@ -289,6 +312,10 @@ fn Model.take_step(edit self, edit member: Member<FakeWords>, who: Who, action: 
       @readers[who] = none
       member.end_reading(member.seat)
     }
+    // Whether it returns or fails, and inside another read or not, it leaves the span as it was.
+    :brief_read(gives_up) => member.read((_, _) => {
+      if gives_up { fail Abandoned {} }
+    }) catch Abandoned {} {}
     :sweep => {
       @sweep(who)
       member.sweep()
@@ -358,6 +385,7 @@ test "the pool agrees with the model over a long run" (seed: u64) {
       :touch(pick),
       :begin_read,
       :end_read,
+      :brief_read(pick % 2 == 0),
       :sweep,
       :replace_thread,
     ]
