@@ -26,7 +26,7 @@ test "the README's stack has the capacity that the formula asks for" {
   expect readme.contains("capacity: {load.capacity()}, fields: 2, threads: 4)")
 }
 
-fn replace_node(edit writer: Member<FakeWords>, edit node: Handle) {
+fn replace_node<M: Memory>(edit writer: Member<M>, edit node: Handle) {
   writer.retire(node)
   node = writer.allocate([0])
 }
@@ -103,6 +103,39 @@ test "the formula's capacity is enough when threads only sweep, and then go idle
   pool = Pool.new(fake_words, load.capacity(), fields: 1, threads: threads, batch: 1)
   var nodes = pool.join((edit member) => List.filled_by(load.live, _ => member.allocate([0])))
   expect stall_idlers(pool, edit nodes, idlers, load.readers) succeeds
+}
+
+// Three reads in turn each hold back every node. A member keeps what the first held, and stalls in
+// a sweep once the second's have been left for adoption. The third comes during that stall.
+test "the formula's capacity is enough wherever a sweep stalls" {
+  stall_at = each(1..100)
+  load = Load { live: 8, writers: 2, readers: 1, batch: 1 }
+  pool = Pool.new(paced_words, load.capacity(), fields: 1, threads: 3, batch: 1)
+  cores.each(2, thread => {
+    with Pace = Steady {} {
+      pool.join((edit member) => if thread == 0 {
+        nodes = List.filled_by(load.live, _ => member.allocate([0]))
+        sim.sleep(2h)
+        for node in nodes { member.retire(node) }
+        sim.sleep(3h)
+
+        var pace = Steady { stall_at, stall_for: 10h }
+        with Pace = edit pace { member.sweep() }
+        expect pace.accesses < 100
+      } else {
+        sim.sleep(1h)
+        member.read((_, _) => sim.sleep(2h))
+        var nodes = List.filled_by(load.live, _ => member.allocate([0]))
+        for _ in 0..2 {
+          member.read((_, _) => pool.join((edit writer) => {
+            for edit node in nodes { replace_node(edit writer, edit node) }
+          }))
+
+          sim.sleep(4h)
+        }
+      })
+    }
+  })
 }
 
 test "a reader that keeps touching new nodes holds back more each time" {
