@@ -192,12 +192,17 @@ fn Pool.end_life(self, node: Handle) -> Span? {
 // lifetime overlaps no reader's span. `retire` does this once per batch. Call it yourself before a
 // long idle spell, since nobody else sweeps for a member that hasn't departed.
 pub fn Member.sweep(edit self) {
-  // Adopting comes first. Spans say nothing about a node that's retired after they're read.
-  @pool.orphans.adopt(@pool.slots, orphan => @garbage.add(orphan))
-
   // Readers that start from here on can't hold back these candidates.
   @advance_epoch()
 
+  // Its own garbage goes first, or a member that stalled here would keep the orphans as well.
+  @free_unheld()
+  @pool.orphans.adopt(@pool.slots, orphan => @garbage.add(orphan))
+  if @garbage.unswept_count() > 0 { @free_unheld() }
+}
+
+// Spans say nothing about a node that's retired after they're read, so this reads them afresh.
+fn Member.free_unheld(edit self) {
   for seat, edit span in @spans { span = @pool.seats.span(seat) }
   @garbage.sweep(@spans, edit @freed)
   @pool.slots.push_free(@seat, @freed)
