@@ -135,6 +135,30 @@ test "a member's garbage is adopted, whether it returns or fails" {
   expect stayer.allocate([8]) succeeds
 }
 
+test "an empty join frees each orphan once the last read that held it has ended" {
+  pool = Pool.new(fake_words, capacity: 2000, fields: 1, threads: 3)
+  var a = pool.arrive(), b = pool.arrive()
+  held_by_both = List.filled_by(1000, _ => a.allocate([0]))
+  a.begin_reading()
+  b.sweep()
+  held_by_b = List.filled_by(1000, _ => b.allocate([0]))
+  b.begin_reading()
+  pool.join((edit c) => {
+    for node in held_by_both + held_by_b { c.retire(node) }
+  })
+
+  b_ends_first = each(false, true)
+  if b_ends_first { swap(edit a, edit b) }
+  a.end_reading(a.seat)
+  pool.join(_ => {})
+  freed = if b_ends_first { 1000 } else { 0 }
+  expect pool.census() == Census { live: 0, retired: 2000 - freed, free: freed }
+
+  b.end_reading(b.seat)
+  pool.join(_ => {})
+  expect pool.census() == Census { live: 0, retired: 0, free: 2000 }
+}
+
 test "a span ends with the outermost read, even one that fails" {
   pool = new_pool(1)
   pool.join((edit member) => {

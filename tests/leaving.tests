@@ -1,6 +1,6 @@
 // What becomes of the nodes that departed members leave, and what they cost the other members.
-import ../memory { Memory }
-import ../reclaim { Handle, Member, Pool, Reader }
+import ../memory { Memory, fake_words }
+import ../reclaim { Census, Handle, Member, Pool, Reader }
 import ./pacing { Pace, PacedWords, Steady, paced_words }
 
 with memory
@@ -13,6 +13,18 @@ fn allocate_many<M: Memory>(edit member: Member<M>, count: Size) -> List<Handle>
 fn retire_and_leave<M: Memory>(pool: Pool<M>, nodes: [Handle]) {
   pool.join((edit member) => {
     for node in nodes { member.retire(node) }
+  })
+}
+
+test "a node that was left is freed once the read that held it ends, though another begins" {
+  pool = Pool.new(fake_words, capacity: 1000, fields: 1, threads: 2)
+  pool.join((edit sleeper) => {
+    nodes = allocate_many(edit sleeper, 1000)
+    sleeper.read((_, _) => retire_and_leave(pool, nodes))
+    sleeper.read((_, _) => pool.join((edit newcomer) => {
+      expect newcomer.allocate([0]) succeeds
+      expect pool.census() == Census { live: 1, retired: 0, free: 999 }
+    }))
   })
 }
 
