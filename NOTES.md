@@ -16,7 +16,7 @@
 - Using the right pool and the right `Ram` is the caller's duty, so that the package needs no grants and handles keep their bits.
 - A member that panics doesn't leave, since it may have left the structure half changed. Each one costs a seat for good, and after `threads` of them, every `join` fails.
 - The epoch advances at every sweep, and whenever a member has made a batch of nodes since it last advanced it.
-- A member sweeps as it leaves, even by a failure. What's left stays retired until another member's next sweep.
+- A member sweeps as it leaves, even by a failure. Each node that's still held back is left to one of the reads that hold it, and the first sweep after that read ends adopts it.
 - `allocate` takes another thread's free slot, and then sweeps, before it fails with `Full`. It looks again if another thread freed slots while it was looking. It can't free what's waiting in another member's batch, and doesn't wait for another's sweep to finish.
 - A member's own span holds slots back like any other, so `allocate` can fail inside one `read` and succeed in the next.
 - A span lasts until its outermost `read` ends. A `read` inside another shares it, even one that fails, and so do threads that a `read` lends its reader to.

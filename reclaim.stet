@@ -10,7 +10,7 @@ pub module
 
 import ./core/garbage { Candidate, Epoch, Garbage, Span, copies, holds_back }
 import ./core/handle
-import ./core/orphans { Orphans }
+import ./core/orphans { Orphans, Pile }
 import ./core/proofs/ledger { Ledger }
 import ./core/proofs/solo { Solo, SoloRam, SoloWords }
 import ./core/seats { Seats }
@@ -69,7 +69,7 @@ pub fn Pool.new(
   Pool {
     slots: Slots.new(make, capacity, fields, threads),
     seats: Seats.new(make, threads),
-    orphans: Orphans.new(make, capacity),
+    orphans: Orphans.new(make, capacity, threads),
     batch,
   }
 }
@@ -120,12 +120,27 @@ fn Member.depart(take self) {
   // The seat's next thread would overwrite the span of a member that was swapped out of its `read`.
   require @reading_since is none
 
-  @sweep()
+  loop {
+    @sweep()
+    if @leave_garbage() { break }
+  }
 
-  // With no spans, the garbage gives up everything that's left.
-  @garbage.sweep(List.filled(@spans.size, none), edit @freed)
-  @pool.orphans.leave(@pool.slots, @freed)
   @pool.seats.vacate(@seat)
+}
+
+// Leaves what the last sweep kept to the reads that hold it back. Returns false if another member
+// has since left nodes to a different read at one of their seats, which takes a sweep to sort out.
+fn Member.leave_garbage(edit self) -> Bool {
+  for seat, span in @spans {
+    holder = span else continue
+    if not @pool.orphans.leave(@pool.slots, seat, holder.first, @garbage.held_by(seat)) {
+      return false
+    }
+
+    @garbage.forget(seat)
+  }
+
+  true
 }
 
 // Makes a node with a value for each field. If no slot is free, it sweeps before it gives up.
@@ -188,17 +203,24 @@ fn Pool.end_life(self, node: Handle) -> Span? {
   Span { first: @slots.birth(node), last: @seats.epoch() }
 }
 
-// Adopts what departed members have left, and frees each of this member's retired nodes whose
-// lifetime overlaps no reader's span. `retire` does this once per batch. Call it yourself before a
-// long idle spell, since nobody else sweeps for a member that hasn't departed.
+// Frees each node that this member has retired, or a departed one has left, whose lifetime overlaps
+// no reader's span. `retire` does this once per batch. Call it yourself before a long idle spell,
+// since nobody else sweeps for a member that hasn't departed.
 pub fn Member.sweep(edit self) {
   // Readers that start from here on can't hold back these candidates.
   @advance_epoch()
 
   // Its own garbage goes first, or a member that stalled here would keep the orphans as well.
   @free_unheld()
-  @pool.orphans.adopt(@pool.slots, orphan => @garbage.add(orphan))
+  @adopt_orphans()
   if @garbage.unswept_count() > 0 { @free_unheld() }
+}
+
+// Adopts the nodes that were left to reads that have since ended. The rest are still held back.
+fn Member.adopt_orphans(edit self) {
+  for seat in 0..@pool.seats.count {
+    @pool.orphans.adopt(@pool.slots, @pool.seats, seat, orphan => @garbage.add(orphan))
+  }
 }
 
 // Spans say nothing about a node that's retired after they're read, so this reads them afresh.

@@ -129,7 +129,7 @@ test "a member's garbage is adopted, whether it returns or fails" {
     }) catch Abandoned {} {}
 
     member.sweep()
-    expect member.garbage_count() == 1 and pool.census().retired == 1
+    expect member.garbage_count() == 0 and pool.census().retired == 1
   })
 
   expect stayer.allocate([8]) succeeds
@@ -234,6 +234,8 @@ test "a pool refuses one thread too many, until another departs" {
 
 type Who = u8 where it < 3
 
+const everyone: List<Who> = [0, 1, 2]
+
 // A number picks one of the nodes that were ever made, whether or not it's stale.
 type Action =
   | allocate
@@ -248,12 +250,14 @@ type Action =
 // An orphan has no owner.
 type Status = live | retired(u64, Who?) | freed
 
-data ModelNode { handle: Handle, birth: u64, status: Status = :live }
+// A retired node's holder is the reader that a sweep found holding it back, until that read ends.
+data ModelNode { handle: Handle, birth: u64, status: Status = :live, holder: Who? = none }
 data ModelReader { first: u64, last: u64, touched: List<Size> = [] }
 
 type Model {
   nodes: List<ModelNode> = [],
   readers: List<ModelReader?> = [none, none, none],
+  seats: [Int; 3] = [0, 1, 2],
   unswept: [Int; 3] = [0; 3],
   epoch: u64 = 1,
   births: [Int; 3] = [0; 3],  // Since each member last advanced the epoch.
@@ -269,9 +273,16 @@ fn Model.sweep(edit self, who: Who) {
   @unswept[who] = 0
   for edit node in @nodes {
     if node.status is :retired(death, owner) and (owner is none or owner == who) {
-      is_held =
-        @readers.any(reader => reader is some(r) and max(r.first, node.birth) <= min(r.last, death))
-      node.status = if is_held { :retired(death, who) } else { :freed }
+      holders = everyone.filter(
+        other => @readers[other] is some(r) and max(r.first, node.birth) <= min(r.last, death)
+      )
+
+      if holders.is_empty() {
+        node.status = :freed
+      } else if node.holder is none {
+        node.status = :retired(death, who)
+        node.holder = holders.min_by(other => @seats[other])
+      }
     }
   }
 }
@@ -334,6 +345,10 @@ fn Model.take_step(edit self, edit member: Member<FakeWords>, who: Who, action: 
     }
     :end_read => {
       @readers[who] = none
+      for edit node in @nodes {
+        if node.holder == who { node.holder = none }
+      }
+
       member.end_reading(member.seat)
     }
     // Whether it returns or fails, and inside another read or not, it leaves the span as it was.
@@ -352,6 +367,7 @@ fn Model.take_step(edit self, edit member: Member<FakeWords>, who: Who, action: 
         }
       }
 
+      @seats[who] = 0 + 1 + 2 + 3 - @seats.sum()  // The one that's vacant.
       replace(edit member, pool.arrive()).depart()
     }
   }

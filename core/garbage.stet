@@ -38,6 +38,24 @@ pub fn Garbage.unswept_count(self) -> Size { @unswept.size }
 
 pub fn Garbage.size(self) -> Int { @unswept.size + @pins.sum(pin => pin.held.size) }
 
+// The candidates that the last sweep filed under this reader.
+pub fn Garbage.held_by(self, reader: Size) -> [Candidate] {
+  claim result == @filed_under(reader)
+  claim every candidate: Candidate { copies(result, candidate) <= @copies_of(candidate) }
+
+  @pins[reader].held
+}
+
+// Drops those candidates, once they've been left for adoption.
+pub fn Garbage.forget(edit self, reader: Size) {
+  claim every candidate: Candidate {
+    @copies_of(candidate)
+      == (old self).copies_of(candidate) - copies((old self).filed_under(reader), candidate)
+  }
+
+  @pins[reader].held.clear()
+}
+
 // Moves the candidates that overlap no span to `freed`, which starts empty. Each reader has its own
 // place in `spans`, which is none while it isn't reading.
 pub fn Garbage.sweep(edit self, spans: [Span?], edit freed: List<Candidate>) {
@@ -64,6 +82,8 @@ pub fn Garbage.sweep(edit self, spans: [Span?], edit freed: List<Candidate>) {
       }
     }
   }
+
+  claim @is_filed_by(spans)
 
   for reader in 0..spans.size {
     invariant @pins.size == spans.size
@@ -137,6 +157,17 @@ pub spec fn holds_back(span: Span?, candidate: Candidate) -> Bool {
 
 pub spec fn copies(candidates: [Candidate], wanted: Candidate) -> Int {
   candidates.count(candidate => candidate == wanted)
+}
+
+pub spec fn Garbage.filed_under(self, reader: Int) -> List<Candidate> {
+  if 0 <= reader < @pins.size { @pins[reader].held } else { [] }
+}
+
+// Each candidate is filed under a reader whose span holds it back.
+pub spec fn Garbage.is_filed_by(self, spans: [Span?]) -> Bool {
+  @unswept == [] and @pins.size == spans.size and every reader, pin in @pins {
+    every candidate in pin.held { holds_back(spans[reader], candidate) }
+  }
 }
 
 pub spec fn Garbage.copies_of(self, wanted: Candidate) -> Int {

@@ -1,45 +1,69 @@
-// The retired nodes that departed threads have left behind, on a stack until another adopts them.
-import ../memory { Memory, line_words }
-import ./garbage { Candidate, Garbage, Span, copies }
+// The retired nodes that departed threads have left behind. Each seat has a stack of those that one
+// of its reads holds back, which nobody looks through until that read has ended.
+//
+// A read is known by its first epoch. A seat's last epoch only grows, so while its first stays the
+// same, its span still overlaps all that it did.
+import ../memory { Memory }
+import ./garbage { Candidate, Epoch, Garbage, Span, copies }
 import ./handle { Handle }
 import ./proofs/solo { Solo, SoloRam, SoloWords }
+import ./seats { Seats, span_at }
 import ./slots { Slots, birth_of, other_blocks_are_apart }
 
 part proofs/adoption
 
-// The top of the stack has the first line to itself.
-const top_word = 0
-
 // A slot's words. A reader may still be using an orphan's fields, so they can't hold these.
 const next_word = 0
 const retirement_word = 1
-const slot_words = 2
+const read_word = 2  // For the top of a stack, the read that the stack was left to.
+const slot_words = 3
 
-pub type Orphans<M: Memory> { pub readonly words: M }
+// The words hold the top of each seat's stack, and then the slots.
+pub type Orphans<M: Memory> { pub readonly words: M, pub readonly stacks: Size }
 
-pub fn Orphans.new(make: fn(Size) -> M?, capacity: Size) -> Orphans<M> {
-  Orphans { words: memory.reserve(make, line_words, capacity, slot_words) }
+pub fn Orphans.new(make: fn(Size) -> M?, capacity: Size, stacks: Size) -> Orphans<M> {
+  Orphans { words: memory.reserve(make, stacks, capacity, slot_words), stacks }
 }
 
-fn start(index: u32) -> Int { line_words + Int(index) * slot_words }
+fn Orphans.start(self, slots: Slots<M>, handle: Handle) -> Int {
+  @stacks + Int(slots.index(handle)) * slot_words
+}
 
-// Chains the candidates together, and pushes them in one step.
-pub fn Orphans.leave(self, slots: Slots<M>, candidates: [Candidate]) {
-  bottom = candidates.first() else return
-  var top: u64 = 0
+// Chains together the candidates that a seat's read holds back, and pushes them in one step.
+// Returns false, and leaves none, if the stack is another read's. One of the two reads has then
+// ended, and if they shared a stack, adopting its nodes would mean going through the other's too.
+//
+// The top may be adopted and left again between the test and the push, but only to the same read or
+// a later one. If it's later, this read has ended, and so the next sweep adopts the whole stack.
+pub fn Orphans.leave(
+  self,
+  slots: Slots<M>,
+  seat: Size,
+  first_epoch: Epoch,
+  candidates: [Candidate],
+) -> Bool {
+  bottom = candidates.first() else return true
+  var top = bottom.handle  // The bottom links to itself until the push.
   for candidate in candidates {
-    @record(slots, candidate, top)
-    top = candidate.handle.bits
+    @record(slots, candidate, top.bits)
+    top = candidate.handle
   }
 
-  memory.push_chain(@words, top_word, top, start(slots.index(bottom.handle)) + next_word)
+  @words.set_soon(@start(slots, top) + read_word, first_epoch)
+  loop {
+    below = @words.get(seat)
+    if Handle.from_link(below) is some(other) and @read_of(slots, other) != first_epoch {
+      return false
+    }
+
+    @words.set_soon(@start(slots, bottom.handle) + next_word, below)
+    if @words.compare_swap(seat, below, top.bits) { return true }
+  }
 }
 
-// Takes the whole stack in one step, and passes each of its candidates to `keep`.
-pub fn Orphans.adopt(self, slots: Slots<M>, keep: fn(Candidate)) {
-  var link = @words.get(top_word)
-  while link != 0 and not @words.compare_swap(top_word, link, 0) { link = @words.get(top_word) }
-
+// If the read that a seat's stack was left to has ended, passes each of its candidates to `keep`.
+pub fn Orphans.adopt(self, slots: Slots<M>, seats: Seats<M>, seat: Size, keep: fn(Candidate)) {
+  var link = @take_if_ended(slots, seats, seat)
   while Handle.from_link(link) is some(handle) {
     (orphan, next) = @recall(slots, handle)
     link = next
@@ -47,15 +71,31 @@ pub fn Orphans.adopt(self, slots: Slots<M>, keep: fn(Candidate)) {
   }
 }
 
+// Takes the whole stack in one step, and returns the link to it, or 0.
+fn Orphans.take_if_ended(self, slots: Slots<M>, seats: Seats<M>, seat: Size) -> u64 {
+  loop {
+    top = Handle.from_link(@words.get(seat)) else return 0
+
+    // The span comes second, or a read that has only just begun could seem to have ended.
+    first_epoch = @read_of(slots, top)
+    if seats.span(seat) is some(span) and span.first == first_epoch { return 0 }
+    if @words.compare_swap(seat, top.bits, 0) { return top.bits }
+  }
+}
+
+fn Orphans.read_of(self, slots: Slots<M>, top: Handle) -> Epoch {
+  @words.get(@start(slots, top) + read_word)
+}
+
 fn Orphans.record(self, slots: Slots<M>, candidate: Candidate, next: u64) {
-  at = start(slots.index(candidate.handle))
+  at = @start(slots, candidate.handle)
   @words.set_soon(at + next_word, next)
   @words.set_soon(at + retirement_word, candidate.lifetime.last)
 }
 
 // Returns the candidate and the link that were recorded for this handle.
 fn Orphans.recall(self, slots: Slots<M>, handle: Handle) -> (Candidate, u64) {
-  at = start(slots.index(handle))
+  at = @start(slots, handle)
   lifetime = Span { first: slots.birth(handle), last: @words.get(at + retirement_word) }
   (Candidate { handle, lifetime }, @words.get(at + next_word))
 }

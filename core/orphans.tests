@@ -15,9 +15,9 @@ fn candidates_in<M: Memory>(slots: Slots<M>) -> List<Candidate> {
   candidates
 }
 
-fn Orphans.adopted(self, slots: Slots<M>) -> List<Candidate> {
+fn Orphans.adopted(self, slots: Slots<M>, seats: Seats<M>, seat: Size) -> List<Candidate> {
   var adopted = List<Candidate>()
-  @adopt(slots, candidate => adopted.push(candidate))
+  @adopt(slots, seats, seat, candidate => adopted.push(candidate))
   adopted
 }
 
@@ -25,25 +25,44 @@ fn by_birth(candidates: [Candidate]) -> List<Candidate> {
   candidates.sorted_by(candidate => candidate.lifetime.first)
 }
 
-test "orphans are adopted once, with their lifetimes" {
+test "orphans are adopted once, with their lifetimes, when their read has ended" {
   slots = Slots.new(fake_words, 3, 1, 1)
-  orphans = Orphans.new(fake_words, 3)
+  seats = Seats.new(fake_words, 2)
+  orphans = Orphans.new(fake_words, 3, 2)
   candidates = candidates_in(slots)
   split = each(0..4)
-  orphans.leave(slots, candidates[..split])
-  orphans.leave(slots, candidates[split..])
-  expect by_birth(orphans.adopted(slots)) == candidates
-  expect orphans.adopted(slots) == []
+  first_epoch = seats.open_span(1)
+  expect orphans.leave(slots, 1, first_epoch, candidates[..split])
+  seats.advance_epoch()
+  seats.widen_span(1)
+  expect orphans.leave(slots, 1, first_epoch, candidates[split..])
+  expect orphans.adopted(slots, seats, 1) == []
+
+  seats.close_span(1)
+  if each(false, true) { seats.open_span(1) }
+  expect orphans.adopted(slots, seats, 0) == []
+  expect by_birth(orphans.adopted(slots, seats, 1)) == candidates
+  expect orphans.adopted(slots, seats, 1) == []
+}
+
+test "the orphans of two reads don't share a stack" {
+  slots = Slots.new(fake_words, 3, 1, 1)
+  orphans = Orphans.new(fake_words, 3, 1)
+  candidates = candidates_in(slots)
+  expect orphans.leave(slots, 0, 2, candidates[..1])
+  expect not orphans.leave(slots, 0, each(1, 3), candidates[1..])
+  expect orphans.adopted(slots, Seats.new(fake_words, 1), 0) == candidates[..1]
 }
 
 test "threads that leave and adopt at once neither lose an orphan nor share one" (_order: u64) {
   slots = Slots.new(fake_words, 6, 1, 1)
-  orphans = Orphans.new(fake_words, 6)
+  seats = Seats.new(fake_words, 1)
+  orphans = Orphans.new(fake_words, 6, 1)
   candidates = candidates_in(slots)
   adopted = simulate(only: [], () => cores.map([0, 2, 4], from => {
-    orphans.leave(slots, candidates[from..from + 2])
-    orphans.leave(slots, orphans.adopted(slots))
-    orphans.adopted(slots)
+    expect orphans.leave(slots, 0, 1, candidates[from..from + 2])
+    expect orphans.leave(slots, 0, 1, orphans.adopted(slots, seats, 0))
+    orphans.adopted(slots, seats, 0)
   }))
 
   expect by_birth(adopted.flatten()) == candidates

@@ -73,9 +73,13 @@ pub spec fn epoch_in(seats: Seats<SoloWords>, ram: SoloRam) -> Epoch {
   ram.word(seats.words, epoch_word)
 }
 
+// The last epoch of a seat's latest span, even if that has ended, for claims to name.
+pub spec fn last_epoch_at(seats: Seats<SoloWords>, ram: SoloRam, seat: Int) -> Epoch {
+  ram.word(seats.words, (seat + 1) * line_words + last_word)
+}
+
 // The span that's published at a seat, for claims to name.
 pub spec fn span_at(seats: Seats<SoloWords>, ram: SoloRam, seat: Int) -> Span? {
   first = ram.word(seats.words, (seat + 1) * line_words + first_word)
-  last = ram.word(seats.words, (seat + 1) * line_words + last_word)
-  if first == idle { none } else { Span { first, last } }
+  if first == idle { none } else { Span { first, last: last_epoch_at(seats, ram, seat) } }
 }

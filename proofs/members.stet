@@ -15,7 +15,11 @@ fn new_pool_accounted(
   }
 
   claim if succeeds {
-    Books { ledger, pile: [], others: [] }.are_kept(result, ram, Garbage.new(threads))
+    Books {
+      ledger,
+      piles: range_list(0, threads).map(_ => Pile { first_epoch: 0, nodes: [] }),
+      others: [],
+    }.are_kept(result, ram, Garbage.new(threads))
   }
 
   table =
@@ -25,7 +29,7 @@ fn new_pool_accounted(
     Pool {
       slots: table,
       seats: Seats.new(_ => some(SoloWords { block: 1 }), threads),
-      orphans: Orphans.new(_ => some(SoloWords { block: 2 }), capacity),
+      orphans: Orphans.new(_ => some(SoloWords { block: 2 }), capacity, threads),
       batch,
     }
   }
@@ -183,9 +187,9 @@ fn depart_accounted(
   // Each of the member's candidates, and each orphan, is left for adoption if a span overlaps its
   // lifetime, and freed if none does.
   claim every candidate: Candidate {
-    if (old member.garbage).copies_of(candidate) + copies((old books).pile, candidate) > 0 {
+    if (old member.garbage).copies_of(candidate) + (old books).orphaned(candidate) > 0 {
       if is_held_back(old member.pool, old ram, candidate) {
-        copies(books.pile, candidate) == 1
+        books.orphaned(candidate) == 1
       } else {
         books.ledger.has_recycled(candidate.handle)
       }
@@ -196,28 +200,111 @@ fn depart_accounted(
     books.ledger.has(handle, :live) == (old books).ledger.has(handle, :live)
   }
 
-  sweep_accounted(edit member, edit ram, edit books)
-  spec kept = member.garbage
-  member.garbage.sweep(List.filled(member.spans.size, none), edit member.freed)
-  leave_seat(member.pool, edit ram, member.seat, member.freed, proof_only(kept), books)
-  books = proof_only(Books { ..books, pile: member.freed })
+  loop {
+    invariant identical(member, old member), ram == old ram, books == old books
+
+    sweep_accounted(edit member, edit ram, edit books)
+    if leave_accounted(edit member, edit ram, edit books) { break }
+  }
+
+  vacate_accounted(member.pool, edit ram, member.seat, proof_only(member.garbage), books)
 }
 
-fn leave_seat(
+fn leave_alone(edit member: Member<SoloWords>, edit ram: SoloRam) -> Bool {
+  with Solo = edit ram { member.leave_garbage() }
+}
+
+fn leave_accounted(
+  edit member: Member<SoloWords>,
+  edit ram: SoloRam,
+  edit books: ProofOnly<Books>,
+) -> Bool {
+  spec before = old books
+  spec own = old member.garbage
+
+  proved require books.are_kept(member.pool, ram, member.garbage), is_swept(member, ram)
+  proved require member.spans.size == member.pool.seats.count
+  proved require every seat, pile in books.piles {
+    pile.nodes == [] or pile.is_left_to(member.spans[seat])
+  }
+
+  claim same as leave_alone except [books]
+  claim identical(member.pool, old member.pool)
+  claim result and books.are_kept(member.pool, ram, member.garbage)
+  claim books.ledger == before.ledger and books.others == before.others
+  claim every candidate: Candidate {
+    member.garbage.copies_of(candidate) == 0
+      and books.orphaned(candidate) == before.orphaned(candidate) + own.copies_of(candidate)
+  }
+
+  pool = member.pool
+  for seat, span in member.spans {
+    invariant ram.differs_only_in(old ram, pool.orphans.words)
+    invariant books.ledger == before.ledger, books.others == before.others
+    invariant books.piles.size == before.piles.size
+    invariant every later in seat..books.piles.size { books.piles[later] == before.piles[later] }
+    invariant orphans.are_piled(pool.orphans, pool.slots, ram, books.piles)
+    invariant are_reached(pool.seats, old ram, books.piles)
+    invariant member.garbage.is_filed_by(member.spans)
+    invariant every done in 0..seat { member.garbage.filed_under(done) == [] }
+    invariant every candidate: Candidate {
+      books.waiting(member.garbage, candidate) == before.waiting(own, candidate)
+    }
+
+    holder = span else continue
+    held = member.garbage.held_by(seat)
+    spec pile = Pile { first_epoch: holder.first, nodes: books.piles[seat].nodes + held }
+    prove books.have_retired(member.garbage)
+    proof held_are_apart(books, member.garbage, held)
+    if not orphans.leave_accounted(
+      pool.orphans,
+      pool.slots,
+      edit ram,
+      seat,
+      holder.first,
+      held,
+      proof_only(books.piles),
+    ) {
+      return false
+    }
+
+    member.garbage.forget(seat)
+    books = proof_only(Books { ..books, piles: books.piles.with_item_at(seat, pile) })
+  }
+
+  proof slots.other_blocks_are_apart(pool.slots, old ram, ram)
+  true
+}
+
+// No two of these candidates have the same slot, and none has an orphan's.
+proof fn held_are_apart(books: Books, own: Garbage, held: [Candidate]) {
+  require books.have_retired(own)
+  require every candidate: Candidate { copies(held, candidate) <= own.copies_of(candidate) }
+  claim every at, candidate in held {
+    index = books.ledger.format.index(candidate.handle)
+    (every pile in books.piles {
+      every orphan in pile.nodes { books.ledger.format.index(orphan.handle) != index }
+    }) and every earlier in 0..at { books.ledger.format.index(held[earlier].handle) != index }
+  }
+
+  picked_are_retired(books, own, held)
+  piled_are_orphaned(books)
+  prove every candidate in held {
+    own.copies_of(candidate) > 0 and books.orphaned(candidate) == 0
+  }
+}
+
+fn vacate_accounted(
   pool: Pool<SoloWords>,
   edit ram: SoloRam,
   seat: Size,
-  left: [Candidate],
-  kept: ProofOnly<Garbage>,
+  emptied: ProofOnly<Garbage>,
   books: ProofOnly<Books>,
 ) {
-  proved require books.are_kept(pool, ram, kept), books.pile == []
-  proved require every candidate: Candidate { copies(left, candidate) == kept.copies_of(candidate) }
-  claim Books { ..books, pile: left }.are_kept(pool, ram, Garbage.new(0))
+  proved require books.are_kept(pool, ram, emptied)
+  proved require every candidate: Candidate { emptied.copies_of(candidate) == 0 }
+  claim books.are_kept(pool, ram, Garbage.new(0))
 
-  proof picked_are_retired(books, kept, left)
-  prove every candidate in left { books.waiting(kept, candidate) > 0 }
-  orphans.leave_accounted(pool.orphans, pool.slots, edit ram, left, proof_only([]))
   with Solo = edit ram { pool.seats.vacate(seat) }
   proof slots.other_blocks_are_apart(pool.slots, old ram, ram)
 }

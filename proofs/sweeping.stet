@@ -1,12 +1,18 @@
 // The law for a whole sweep, from the spans in memory to the stacks of free slots, for one thread.
 part of reclaim
 
-// Where the slots are, which nodes are orphans, and what the other members have retired.
-spec data Books { ledger: Ledger, pile: List<Candidate>, others: List<Candidate> }
+// Where the slots are, which orphans each seat has, and what the other members have retired.
+spec data Books { ledger: Ledger, piles: List<Pile>, others: List<Candidate> }
+
+spec fn Books.orphaned(self, candidate: Candidate) -> Int {
+  claim result >= 0
+
+  @piles.sum(pile => copies(pile.nodes, candidate))
+}
 
 // How many times a candidate is waiting for a sweep, by this member or any other.
 spec fn Books.waiting(self, own: Garbage, candidate: Candidate) -> Int {
-  own.copies_of(candidate) + copies(@pile, candidate) + copies(@others, candidate)
+  own.copies_of(candidate) + @orphaned(candidate) + copies(@others, candidate)
 }
 
 // The books agree with memory. Each candidate is a retired node with its true birth, and is waiting
@@ -14,10 +20,24 @@ spec fn Books.waiting(self, own: Garbage, candidate: Candidate) -> Int {
 spec fn Books.are_kept(self, pool: Pool<SoloWords>, ram: SoloRam, own: Garbage) -> Bool {
   pool.seats.words.block != pool.slots.words.block
     and pool.seats.words.block != pool.orphans.words.block
+    and pool.slots.words.block != pool.orphans.words.block
+    and @piles.size == pool.seats.count
     and slots.is_accounted(pool.slots, ram, @ledger)
-    and orphans.is_piled(pool.orphans, pool.slots, ram, @pile)
+    and orphans.are_piled(pool.orphans, pool.slots, ram, @piles)
+    and are_reached(pool.seats, ram, @piles)
     and @have_retired(own)
     and @have_births(pool, ram, own)
+}
+
+// No orphan was retired before its pile's read began, or born after its seat's last epoch. So that
+// read holds it back for as long as it lasts.
+spec fn are_reached(table: Seats<SoloWords>, ram: SoloRam, piles: [Pile]) -> Bool {
+  every seat, pile in piles {
+    last = seats.last_epoch_at(table, ram, seat)
+    last <= seats.epoch_in(table, ram) and every orphan in pile.nodes {
+      pile.first_epoch <= orphan.lifetime.last and orphan.lifetime.first <= last
+    }
+  }
 }
 
 spec fn Books.have_retired(self, own: Garbage) -> Bool {
@@ -45,6 +65,30 @@ spec fn is_held_back(pool: Pool<SoloWords>, ram: SoloRam, candidate: Candidate) 
   any seat in 0..pool.seats.count { holds_back(seats.span_at(pool.seats, ram, seat), candidate) }
 }
 
+// The member's last sweep read the spans that are published now, and filed its garbage by them.
+spec fn is_swept(member: Member<SoloWords>, ram: SoloRam) -> Bool {
+  member.garbage.is_filed_by(member.spans)
+    and every seat, span in member.spans { span == seats.span_at(member.pool.seats, ram, seat) }
+}
+
+// The piles whose reads have ended are emptied, and the rest are as they were.
+spec fn without_ended(
+  pool: Pool<SoloWords>,
+  ram: SoloRam,
+  before: [Pile],
+  after: [Pile],
+  end: Int,
+) -> Bool {
+  after.size == before.size and every seat, pile in before {
+    after[seat]
+      == if seat >= end or pile.is_left_to(seats.span_at(pool.seats, ram, seat)) {
+        pile
+      } else {
+        Pile { ..pile, nodes: [] }
+      }
+  }
+}
+
 fn sweep_alone(edit member: Member<SoloWords>, edit ram: SoloRam) {
   with Solo = edit ram { member.sweep() }
 }
@@ -63,18 +107,25 @@ fn sweep_accounted(
   proved require member.seat < member.pool.slots.stacks,
     member.spans.size == member.pool.seats.count
   claim same as sweep_alone except [books]
-  claim identical(member.pool, old member.pool)
-  claim books.are_kept(member.pool, ram, member.garbage)
-  claim books.pile == []
-    and books.others == before.others
-    and books.ledger.keeps_stale(before.ledger)
+  claim identical(member.pool, old member.pool) and member.seat == old member.seat
+  claim member.spans.size == old member.spans.size
+  claim books.are_kept(member.pool, ram, member.garbage) and is_swept(member, ram)
+  claim books.others == before.others and books.ledger.keeps_stale(before.ledger)
+  claim every seat in 0..member.pool.seats.count {
+    seats.span_at(member.pool.seats, ram, seat) == seats.span_at(member.pool.seats, old ram, seat)
+  }
+
+  // It adopts the orphans whose reads have ended, and leaves the rest where they are.
+  claim without_ended(member.pool, old ram, before.piles, books.piles, before.piles.size)
 
   // Each of the member's candidates, and each orphan, is kept if a span overlaps its lifetime. If
   // none does, its slot is freed, unless that has no generation left.
   claim every candidate: Candidate {
-    if own.copies_of(candidate) + copies(before.pile, candidate) > 0 {
+    if own.copies_of(candidate) + before.orphaned(candidate) > 0 {
       if is_held_back(member.pool, old ram, candidate) {
-        member.garbage.copies_of(candidate) == 1 and books.ledger.has(candidate.handle, :retired)
+        member.garbage.copies_of(candidate) + books.orphaned(candidate) == 1
+          and member.garbage.copies_of(candidate) >= own.copies_of(candidate)
+          and books.ledger.has(candidate.handle, :retired)
       } else {
         books.ledger.has_recycled(candidate.handle)
       }
@@ -88,20 +139,155 @@ fn sweep_accounted(
 
   claim every candidate in before.others { books.ledger.has(candidate.handle, :retired) }
 
+  advance_accounted(edit member, edit ram, books)
+  free_accounted(edit member, edit ram, edit books)
+  adopt_accounted(edit member, edit ram, edit books)
+  prove every seat in 0..member.pool.seats.count {
+    seats.span_at(member.pool.seats, ram, seat) == seats.span_at(member.pool.seats, old ram, seat)
+  }
+
+  prove every candidate: Candidate {
+    is_held_back(member.pool, ram, candidate) == is_held_back(member.pool, old ram, candidate)
+  }
+
+  if member.garbage.unswept_count() > 0 { free_accounted(edit member, edit ram, edit books) }
+}
+
+fn advance_accounted(edit member: Member<SoloWords>, edit ram: SoloRam, books: ProofOnly<Books>) {
+  proved require books.are_kept(member.pool, ram, member.garbage)
+  claim identical(member.pool, old member.pool) and member.seat == old member.seat
+  claim member.garbage == old member.garbage and member.spans == old member.spans
+  claim books.are_kept(member.pool, ram, member.garbage)
+  claim every seat in 0..member.pool.seats.count {
+    seats.span_at(member.pool.seats, ram, seat) == seats.span_at(member.pool.seats, old ram, seat)
+  }
+
+  with Solo = edit ram { member.advance_epoch() }
+  proof slots.other_blocks_are_apart(member.pool.slots, old ram, ram)
+}
+
+fn adopt_alone(edit member: Member<SoloWords>, edit ram: SoloRam) {
+  with Solo = edit ram { member.adopt_orphans() }
+}
+
+fn adopt_accounted(
+  edit member: Member<SoloWords>,
+  edit ram: SoloRam,
+  edit books: ProofOnly<Books>,
+) {
+  spec before = old books
+  spec own = old member.garbage
+
+  proved require books.are_kept(member.pool, ram, member.garbage)
+  claim same as adopt_alone except [books]
+  claim identical(member.pool, old member.pool) and member.seat == old member.seat
+  claim member.spans == old member.spans and ram.differs_only_in(old ram, member.pool.orphans.words)
+  claim books.are_kept(member.pool, ram, member.garbage)
+  claim books.ledger == before.ledger and books.others == before.others
+  claim without_ended(member.pool, old ram, before.piles, books.piles, before.piles.size)
+  claim member.garbage == own or member.garbage.unswept_count() > 0
+  claim every candidate: Candidate {
+    books.waiting(member.garbage, candidate) == before.waiting(own, candidate)
+      and member.garbage.copies_of(candidate) >= own.copies_of(candidate)
+  }
+
+  // Each orphan that it passes over is held back.
+  claim every candidate: Candidate {
+    if books.orphaned(candidate) > 0 { is_held_back(member.pool, old ram, candidate) }
+  }
+
   pool = member.pool
-  orphans.adopt_accounted(
-    pool.orphans,
-    pool.slots,
-    edit ram,
-    edit member.garbage,
-    proof_only(books.pile),
-  )
+  for seat in 0..pool.seats.count {
+    invariant ram.differs_only_in(old ram, pool.orphans.words)
+    invariant books.ledger == before.ledger, books.others == before.others
+    invariant without_ended(pool, old ram, before.piles, books.piles, seat)
+    invariant orphans.are_piled(pool.orphans, pool.slots, ram, books.piles)
+    invariant member.garbage == own or member.garbage.unswept_count() > 0
+    invariant every candidate: Candidate {
+      books.waiting(member.garbage, candidate) == before.waiting(own, candidate)
+        and member.garbage.copies_of(candidate) >= own.copies_of(candidate)
+    }
+
+    spec pile = books.piles[seat]
+    proof slots.other_blocks_are_apart(pool.slots, old ram, ram)
+    proof piled_are_orphaned(before)
+    prove every orphan in pile.nodes { before.waiting(own, orphan) > 0 }
+    prove seats.span_at(pool.seats, ram, seat) == seats.span_at(pool.seats, old ram, seat)
+    orphans.adopt_accounted(
+      pool.orphans,
+      pool.slots,
+      pool.seats,
+      edit ram,
+      seat,
+      edit member.garbage,
+      proof_only(books.piles),
+    )
+    books = proof_only(
+      if pile.is_left_to(seats.span_at(pool.seats, old ram, seat)) {
+        books
+      } else {
+        Books { ..books, piles: books.piles.with_item_at(seat, Pile { ..pile, nodes: [] }) }
+      }
+    )
+  }
+
+  proof slots.other_blocks_are_apart(pool.slots, old ram, ram)
+  proof piled_are_orphaned(books)
+  prove every seat, pile in books.piles {
+    every orphan in pile.nodes { holds_back(seats.span_at(pool.seats, old ram, seat), orphan) }
+  }
+}
+
+proof fn piled_are_orphaned(books: Books) {
+  claim every pile in books.piles {
+    every orphan in pile.nodes { books.orphaned(orphan) > 0 }
+  }
+
+  claim every candidate: Candidate {
+    if books.orphaned(candidate) > 0 {
+      any pile in books.piles { pile.nodes.has(candidate) }
+    }
+  }
+}
+
+fn free_alone(edit member: Member<SoloWords>, edit ram: SoloRam) {
+  with Solo = edit ram { member.free_unheld() }
+}
+
+fn free_accounted(edit member: Member<SoloWords>, edit ram: SoloRam, edit books: ProofOnly<Books>) {
+  spec before = old books
+  spec own = old member.garbage
+
+  proved require books.are_kept(member.pool, ram, member.garbage)
+  proved require member.seat < member.pool.slots.stacks,
+    member.spans.size == member.pool.seats.count
+  claim same as free_alone except [books]
+  claim identical(member.pool, old member.pool) and member.seat == old member.seat
+  claim member.spans.size == old member.spans.size
+  claim ram.differs_only_in(old ram, member.pool.slots.words)
+  claim books.are_kept(member.pool, ram, member.garbage) and is_swept(member, ram)
+  claim books.piles == before.piles
+    and books.others == before.others
+    and books.ledger.keeps_stale(before.ledger)
+
+  claim every candidate: Candidate {
+    if own.copies_of(candidate) == 0 or is_held_back(member.pool, old ram, candidate) {
+      member.garbage.copies_of(candidate) == own.copies_of(candidate)
+    } else {
+      books.ledger.has_recycled(candidate.handle)
+    }
+  }
+
+  claim every handle: Handle {
+    books.ledger.has(handle, :live) == before.ledger.has(handle, :live)
+      and if before.ledger.has_recycled(handle) { books.ledger.has_recycled(handle) }
+  }
+
+  pool = member.pool
   read_spans(edit member, edit ram)
   prove every seat in 0..pool.seats.count {
     member.spans[seat] == seats.span_at(pool.seats, old ram, seat)
   }
-
-  proof slots.other_blocks_are_apart(pool.slots, old ram, ram)
 
   member.garbage.sweep(member.spans, edit member.freed)
   spec picked = member.freed
@@ -111,7 +297,7 @@ fn sweep_accounted(
   var ledger: ProofOnly<Ledger> = proof_only(books.ledger)
   slots.push_free_accounted(pool.slots, edit ram, member.seat, member.freed, edit ledger)
   member.freed.clear()
-  books = proof_only(Books { ledger, pile: [], others: books.others })
+  books = proof_only(Books { ..books, ledger })
   proof the_rest_stay_retired(before, books, own, member.garbage, picked, member.seat)
   prove books.have_births(pool, ram, member.garbage)
 }
@@ -119,20 +305,18 @@ fn sweep_accounted(
 fn read_spans(edit member: Member<SoloWords>, edit ram: SoloRam) {
   claim identical(member.pool, old member.pool) and member.seat == old member.seat
   claim member.garbage == old member.garbage and member.spans.size == old member.spans.size
-  claim ram.differs_only_in(old ram, member.pool.seats.words)
+  claim ram == old ram
   claim every seat, span in member.spans { span == seats.span_at(member.pool.seats, old ram, seat) }
 
   with Solo = edit ram {
-    member.advance_epoch()
     for seat, edit span in member.spans { span = member.pool.seats.span(seat) }
   }
 }
 
-// The member's candidates and the orphans are now either kept or picked.
-spec fn is_split(before: Books, own: Garbage, kept: Garbage, picked: [Candidate]) -> Bool {
+// The member's candidates are now either kept or picked.
+spec fn is_split(own: Garbage, kept: Garbage, picked: [Candidate]) -> Bool {
   every candidate: Candidate {
-    kept.copies_of(candidate) + copies(picked, candidate)
-      == own.copies_of(candidate) + copies(before.pile, candidate)
+    kept.copies_of(candidate) + copies(picked, candidate) == own.copies_of(candidate)
   }
 }
 
@@ -144,8 +328,8 @@ proof fn the_rest_stay_retired(
   picked: [Candidate],
   stack: Int,
 ) {
-  require before.have_retired(own), is_split(before, own, kept, picked)
-  require after.pile == [],
+  require before.have_retired(own), is_split(own, kept, picked)
+  require after.piles == before.piles,
     after.others == before.others,
     after.ledger.format == before.ledger.format
   require slots.frees_just(before.ledger, after.ledger, stack, picked),
@@ -163,7 +347,9 @@ proof fn the_rest_stay_retired(
     after.ledger.has(handle, :live) == before.ledger.has(handle, :live)
   }
 
-  claim every candidate in before.others { after.ledger.has(candidate.handle, :retired) }
+  claim every handle: Handle {
+    if before.ledger.has_recycled(handle) { after.ledger.has_recycled(handle) }
+  }
 
   prove every candidate in picked {
     before.waiting(own, candidate) == 1 and after.waiting(kept, candidate) == 0

@@ -71,6 +71,7 @@ test "two thirds of the formula's capacity can be too few" {
 }
 
 // Like `replace_under_sleepers`, but the writer then leaves, and `idler` adopts what's held back.
+// That's because the nodes are left to a read of its own, which ends.
 fn adopt_under_sleepers(
   pool: Pool<FakeWords>,
   edit idler: Member<FakeWords>,
@@ -79,11 +80,12 @@ fn adopt_under_sleepers(
 ) {
   if sleepers == 0 { return }
   pool.join((edit sleeper) => sleeper.read((_, _) => {
-    pool.join((edit writer) => {
+    idler.read((_, _) => pool.join((edit writer) => {
       for turn in 0..40 { replace_node(edit writer, edit nodes[turn % nodes.size]) }
-    })
+    }))
 
-    if sleepers == 1 { idler.sweep() }
+    idler.sweep()
+    expect idler.garbage_count() >= nodes.size
     adopt_under_sleepers(pool, edit idler, edit nodes, sleepers - 1)
   }))
 }

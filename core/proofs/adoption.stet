@@ -24,19 +24,21 @@ pub fn record_then_recall(
   }
 }
 
-// The link to the lowest `height` orphans of a pile, which lists the stack from the bottom up.
-spec fn link_to(pile: [Candidate], height: Int) -> u64 {
-  if 0 < height <= pile.size { pile[height - 1].handle.bits } else { 0 }
+// One seat's stack from the bottom up, and the first epoch of the read that it was left to.
+pub spec data Pile { first_epoch: Epoch, nodes: List<Candidate> }
+
+// The read that the pile was left to is the one that has this span.
+pub spec fn Pile.is_left_to(self, span: Span?) -> Bool {
+  span is some(current) and current.first == @first_epoch
 }
 
-spec fn word_of(
-  orphans: Orphans<SoloWords>,
-  slots: Slots<SoloWords>,
-  ram: SoloRam,
-  orphan: Candidate,
-  word: Int,
-) -> u64 {
-  ram.word(orphans.words, line_words + slots.index(orphan.handle) * slot_words + word)
+// The link to the lowest `height` of these orphans.
+spec fn link_to(nodes: [Candidate], height: Int) -> u64 {
+  if 0 < height <= nodes.size { nodes[height - 1].handle.bits } else { 0 }
+}
+
+spec fn word_of(orphans: Orphans<SoloWords>, ram: SoloRam, index: Int, word: Int) -> u64 {
+  ram.word(orphans.words, orphans.stacks + index * slot_words + word)
 }
 
 // Each orphan's words hold its retirement and a link to the one before. The first links to `below`.
@@ -44,15 +46,15 @@ spec fn is_chained(
   orphans: Orphans<SoloWords>,
   slots: Slots<SoloWords>,
   ram: SoloRam,
-  pile: [Candidate],
+  nodes: [Candidate],
   height: Int,
   below: u64,
 ) -> Bool {
-  every at, orphan in pile {
+  every at, orphan in nodes {
     if at < height {
-      word_of(orphans, slots, ram, orphan, retirement_word) == orphan.lifetime.last
-        and word_of(orphans, slots, ram, orphan, next_word)
-          == if at == 0 { below } else { link_to(pile, at) }
+      word_of(orphans, ram, slots.index(orphan.handle), retirement_word) == orphan.lifetime.last
+        and word_of(orphans, ram, slots.index(orphan.handle), next_word)
+          == if at == 0 { below } else { link_to(nodes, at) }
     }
   }
 }
@@ -63,126 +65,208 @@ pub spec fn have_births(slots: Slots<SoloWords>, ram: SoloRam, candidates: [Cand
   }
 }
 
-// The stack in memory holds just these orphans, with these lifetimes.
+// The seat's stack in memory holds just these orphans, with these retirements, for this read.
 pub spec fn is_piled(
   orphans: Orphans<SoloWords>,
   slots: Slots<SoloWords>,
   ram: SoloRam,
-  pile: [Candidate],
+  seat: Int,
+  pile: Pile,
 ) -> Bool {
-  orphans.words.block != slots.words.block
-    and ram.word(orphans.words, top_word) == link_to(pile, pile.size)
-    and is_chained(orphans, slots, ram, pile, pile.size, 0)
-    and have_births(slots, ram, pile)
+  ram.word(orphans.words, seat) == link_to(pile.nodes, pile.nodes.size)
+    and is_chained(orphans, slots, ram, pile.nodes, pile.nodes.size, 0)
+    and if pile.nodes.last() is some(top) {
+      word_of(orphans, ram, slots.index(top.handle), read_word) == pile.first_epoch
+    }
+}
+
+pub spec fn are_piled(
+  orphans: Orphans<SoloWords>,
+  slots: Slots<SoloWords>,
+  ram: SoloRam,
+  piles: [Pile],
+) -> Bool {
+  piles.size == orphans.stacks
+    and every seat, pile in piles { is_piled(orphans, slots, ram, seat, pile) }
 }
 
 pub fn leave_alone(
   orphans: Orphans<SoloWords>,
   slots: Slots<SoloWords>,
   edit ram: SoloRam,
+  seat: Size,
+  first_epoch: Epoch,
   candidates: [Candidate],
-) {
-  with Solo = edit ram { orphans.leave(slots, candidates) }
+) -> Bool {
+  with Solo = edit ram { orphans.leave(slots, seat, first_epoch, candidates) }
 }
 
-// This repeats the loop of `leave` with invariants, and is proved to leave the same words.
+// This repeats the loops of `leave` with invariants, and is proved to leave the same words.
 pub fn leave_accounted(
   orphans: Orphans<SoloWords>,
   slots: Slots<SoloWords>,
   edit ram: SoloRam,
+  seat: Size,
+  first_epoch: Epoch,
   candidates: [Candidate],
-  pile: ProofOnly<List<Candidate>>,
-) {
-  proved require is_piled(orphans, slots, ram, pile), have_births(slots, ram, candidates)
+  piles: ProofOnly<List<Pile>>,
+) -> Bool {
+  proved require are_piled(orphans, slots, ram, piles), seat < piles.size
+  proved require piles[seat].nodes == [] or piles[seat].first_epoch == first_epoch
   proved require every at, candidate in candidates {
     index = slots.index(candidate.handle)
-    (every orphan in pile { slots.index(orphan.handle) != index })
-      and every earlier in 0..at { slots.index(candidates[earlier].handle) != index }
+    (every pile in piles {
+      every orphan in pile.nodes { slots.index(orphan.handle) != index }
+    }) and every earlier in 0..at { slots.index(candidates[earlier].handle) != index }
   }
 
   claim same as leave_alone
 
-  // Every candidate joins the orphans, and those that were there stay.
-  claim is_piled(orphans, slots, ram, pile + candidates)
+  // Every candidate joins the seat's orphans, and all those that were there stay.
+  claim result
+  claim are_piled(orphans, slots, ram, piles.with_item_at(seat, Pile {
+    first_epoch,
+    nodes: piles[seat].nodes + candidates,
+  }))
+
   claim ram.differs_only_in(old ram, orphans.words)
 
-  bottom = candidates.first() else return
-  var top: u64 = 0
+  spec under = piles[seat].nodes
+  bottom = candidates.first() else return true
+  var top = bottom.handle
   for done, candidate in candidates {
-    invariant ram.differs_only_in(old ram, orphans.words), top == link_to(candidates, done)
-    invariant ram.word(orphans.words, top_word) == link_to(pile, pile.size)
+    invariant ram.differs_only_in(old ram, orphans.words)
+    invariant top == candidates[max(done - 1, 0)].handle
 
     // The orphans that were there are left alone.
-    invariant is_chained(orphans, slots, ram, pile, pile.size, 0)
+    invariant are_piled(orphans, slots, ram, piles)
 
     // The candidates so far make a chain of their own.
-    invariant is_chained(orphans, slots, ram, candidates, done, 0)
+    invariant is_chained(orphans, slots, ram, candidates, done, bottom.handle.bits)
 
-    with Solo = edit ram { orphans.record(slots, candidate, top) }
-    top = candidate.handle.bits
+    with Solo = edit ram { orphans.record(slots, candidate, top.bits) }
+    top = candidate.handle
   }
 
   with Solo = edit ram {
-    memory.push_chain(orphans.words, top_word, top, start(slots.index(bottom.handle)) + next_word)
+    words = orphans.words
+    words.set_soon(orphans.start(slots, top) + read_word, first_epoch)
+    spec chained = ram
+    prove are_piled(orphans, slots, ram, piles)
+    prove is_chained(orphans, slots, ram, candidates, candidates.size, bottom.handle.bits)
+    loop {
+      invariant ram == chained
+
+      below = words.get(seat)
+      prove below == link_to(under, under.size)
+      if Handle.from_link(below) is some(other) and orphans.read_of(slots, other) != first_epoch {
+        return false
+      }
+
+      words.set_soon(orphans.start(slots, bottom.handle) + next_word, below)
+      prove are_piled(orphans, slots, ram, piles)
+      if words.compare_swap(seat, below, top.bits) {
+        prove is_chained(orphans, slots, ram, under, under.size, 0)
+        prove is_chained(orphans, slots, ram, candidates, candidates.size, below)
+        prove is_piled(orphans, slots, ram, seat, Pile { first_epoch, nodes: under + candidates })
+        prove every other, pile in piles {
+          other == seat or is_piled(orphans, slots, ram, other, pile)
+        }
+
+        return true
+      }
+    }
+  }
+}
+
+fn take_alone(
+  orphans: Orphans<SoloWords>,
+  slots: Slots<SoloWords>,
+  seats: Seats<SoloWords>,
+  edit ram: SoloRam,
+  seat: Size,
+  pile: ProofOnly<Pile>,
+) -> u64 {
+  proved require is_piled(orphans, slots, ram, seat, pile)
+  claim if pile.is_left_to(span_at(seats, old ram, seat)) {
+    result == 0 and ram == old ram
+  } else {
+    result == link_to(pile.nodes, pile.nodes.size) and ram.word(orphans.words, seat) == 0
   }
 
-  proof other_blocks_are_apart(slots, old ram, ram)
-  prove is_chained(orphans, slots, ram, pile, pile.size, 0)
-  prove is_chained(orphans, slots, ram, candidates, candidates.size, link_to(pile, pile.size))
+  claim ram.differs_only_in(old ram, orphans.words)
+  claim every at: Int {
+    at == seat or ram.word(orphans.words, at) == (old ram).word(orphans.words, at)
+  }
+
+  with Solo = edit ram { orphans.take_if_ended(slots, seats, seat) }
 }
 
 pub fn adopt_alone(
   orphans: Orphans<SoloWords>,
   slots: Slots<SoloWords>,
+  seats: Seats<SoloWords>,
   edit ram: SoloRam,
+  seat: Size,
   edit garbage: Garbage,
 ) {
-  with Solo = edit ram { orphans.adopt(slots, orphan => garbage.add(orphan)) }
+  with Solo = edit ram {
+    orphans.adopt(slots, seats, seat, orphan => garbage.add(orphan))
+  }
 }
 
 // This does the same for `adopt`.
 pub fn adopt_accounted(
   orphans: Orphans<SoloWords>,
   slots: Slots<SoloWords>,
+  seats: Seats<SoloWords>,
   edit ram: SoloRam,
+  seat: Size,
   edit garbage: Garbage,
-  pile: ProofOnly<List<Candidate>>,
+  piles: ProofOnly<List<Pile>>,
 ) {
-  proved require is_piled(orphans, slots, ram, pile)
+  spec pile = piles[seat]
+  spec nodes = piles[seat].nodes
+
+  proved require are_piled(orphans, slots, ram, piles), seat < piles.size
+  proved require orphans.words.block != slots.words.block, have_births(slots, ram, nodes)
   claim same as adopt_alone
 
-  // Every orphan is adopted once, with the lifetime that it was left with.
-  claim every candidate: Candidate {
-    garbage.copies_of(candidate) == (old garbage).copies_of(candidate) + copies(pile, candidate)
+  // While its read lasts, the stack is left alone. After that, each of its orphans is adopted once,
+  // with the lifetime that it was left with.
+  claim if pile.is_left_to(span_at(seats, old ram, seat)) {
+    ram == old ram and garbage == old garbage
+  } else {
+    are_piled(orphans, slots, ram, piles.with_item_at(seat, Pile { ..pile, nodes: [] }))
+      and every candidate: Candidate {
+        garbage.copies_of(candidate)
+          == (old garbage).copies_of(candidate) + copies(nodes, candidate)
+      }
   }
 
-  claim is_piled(orphans, slots, ram, []) and ram.differs_only_in(old ram, orphans.words)
+  claim ram.differs_only_in(old ram, orphans.words)
+  claim garbage == old garbage or garbage.unswept_count() > 0
 
-  with Solo = edit ram {
-    words = orphans.words
-    var link = words.get(top_word)
-    while link != 0 and not words.compare_swap(top_word, link, 0) {
-      invariant ram == old ram, link == link_to(pile, pile.size)
-
-      link = words.get(top_word)
+  var link = take_alone(orphans, slots, seats, edit ram, seat, proof_only(pile))
+  spec emptied = ram
+  spec taken = if pile.is_left_to(span_at(seats, old ram, seat)) { 0 } else { nodes.size }
+  spec var left = taken
+  proof other_blocks_are_apart(slots, old ram, ram)
+  prove is_chained(orphans, slots, ram, nodes, nodes.size, 0), have_births(slots, ram, nodes)
+  prove every other, kept in piles { other == seat or is_piled(orphans, slots, ram, other, kept) }
+  while Handle.from_link(link) is some(handle) {
+    invariant ram == emptied, 0 <= left <= taken, link == link_to(nodes, left)
+    invariant if left == taken { garbage == old garbage } else { garbage.unswept_count() > 0 }
+    invariant every candidate: Candidate {
+      garbage.copies_of(candidate)
+        == (old garbage).copies_of(candidate) + copies(nodes[left..taken], candidate)
     }
 
-    spec emptied = ram
-    spec var left = pile.size
-    prove is_chained(orphans, slots, ram, pile, pile.size, 0), have_births(slots, ram, pile)
-    while Handle.from_link(link) is some(handle) {
-      invariant ram == emptied, 0 <= left <= pile.size, link == link_to(pile, left)
-      invariant every candidate: Candidate {
-        garbage.copies_of(candidate)
-          == (old garbage).copies_of(candidate) + copies(pile[left..], candidate)
-      }
-
-      (orphan, next) = orphans.recall(slots, handle)
-      prove left > 0 and orphan == pile[left - 1]
-      prove pile[left - 1..] == [orphan] + pile[left..]
-      link = next
-      garbage.add(orphan)
-      spec left -= 1
-    }
+    (orphan, next) = with Solo = edit ram { orphans.recall(slots, handle) }
+    prove left > 0 and orphan == nodes[left - 1]
+    prove nodes[left - 1..taken] == [orphan] + nodes[left..taken]
+    link = next
+    garbage.add(orphan)
+    spec left -= 1
   }
 }
