@@ -72,6 +72,40 @@ fn allocate_from(
   )
 }
 
+// The books say that each seat's last epoch reaches its orphans' births. So this and the next two
+// cover the ways that a reader changes its span.
+fn begin_accounted(edit member: Member<SoloWords>, edit ram: SoloRam, books: ProofOnly<Books>) {
+  proved require books.are_kept(member.pool, ram, member.garbage)
+  claim books.are_kept(member.pool, ram, member.garbage)
+
+  with Solo = edit ram { member.begin_reading() }
+  proof slots.other_blocks_are_apart(member.pool.slots, old ram, ram)
+}
+
+fn protect_accounted(
+  member: Member<SoloWords>,
+  edit ram: SoloRam,
+  first_epoch: Epoch,
+  node: Handle,
+  books: ProofOnly<Books>,
+) {
+  proved require books.are_kept(member.pool, ram, member.garbage)
+  claim books.are_kept(member.pool, ram, member.garbage)
+
+  pool = member.pool
+  reader = Reader { slots: pool.slots, seats: pool.seats, seat: member.seat, first_epoch }
+  with Solo = edit ram { _ = reader.protect(node) }
+  proof slots.other_blocks_are_apart(pool.slots, old ram, ram)
+}
+
+fn end_accounted(edit member: Member<SoloWords>, edit ram: SoloRam, books: ProofOnly<Books>) {
+  proved require books.are_kept(member.pool, ram, member.garbage)
+  claim books.are_kept(member.pool, ram, member.garbage)
+
+  with Solo = edit ram { member.end_reading(member.seat) }
+  proof slots.other_blocks_are_apart(member.pool.slots, old ram, ram)
+}
+
 fn retire_alone(edit member: Member<SoloWords>, edit ram: SoloRam, node: Handle) {
   with Solo = edit ram { member.retire(node) }
 }
