@@ -1,6 +1,8 @@
 // What becomes of the nodes that departed members leave, and what they cost the other members.
+import cores
+import sim
 import ../memory { Memory, fake_words }
-import ../reclaim { Census, Handle, Member, Pool, Reader }
+import ../reclaim { Census, Full, Handle, Member, Pool, Reader }
 import ./pacing { Pace, PacedWords, Steady, paced_words }
 
 with memory
@@ -82,4 +84,151 @@ test "no call costs more for the number of nodes that were left to a sleeper" (
   is_sleeper_first: Bool,
 ) {
   expect costs(steps, most_left, is_sleeper_first) == costs(steps, 1, is_sleeper_first)
+}
+
+// No join below makes this many accesses as it arrives and leaves.
+const many = 96
+
+// Only arriving and leaving go at the caller's pace.
+fn retire_then_stall(pool: Pool<PacedWords>, nodes: [Handle]) {
+  pool.join((edit member) => with Pace = Steady {} {
+    for node in nodes { member.retire(node) }
+  })
+}
+
+fn expect_all_free<M: Memory>(pool: Pool<M>, capacity: Size) {
+  pool.join((edit member) => {
+    expect allocate_many(edit member, capacity) succeeds
+    expect member.allocate([0]) fails Full {}
+    expect pool.census() == Census { live: capacity, retired: 0, free: 0 }
+  })
+}
+
+// A member stalls on its way out, with two nodes that a read held. They're its own, or else orphans
+// that it's adopting. Meanwhile that read ends, and `left` nodes are left to the next at that seat.
+// Returns how many accesses the stalled member makes, and how many an empty join does afterward.
+fn costs_after_stall(stall_at: Int, is_adopting: Bool, left: Size) -> List<Int> {
+  pool = Pool.new(paced_words, 2 + most_left, fields: 1, threads: 3)
+  (early, late) = pool.join(
+    (edit member) => (allocate_many(edit member, 2), allocate_many(edit member, most_left))
+  )
+  cores.map([0, 1], thread => {
+    with Pace = Steady {} {
+      if thread == 0 {
+        var pace = Steady { stall_at, stall_for: 3h }
+        sim.sleep(10m)
+        with Pace = edit pace {
+          retire_then_stall(pool, if is_adopting { [] } else { early })
+        }
+
+        expect pace.accesses < many
+        return pace.accesses
+      }
+
+      pool.join((edit sleeper) => {
+        sleeper.read((_, _) => if is_adopting {
+          retire_and_leave(pool, early)
+        } else {
+          sim.sleep(1h)
+        })
+
+        if is_adopting { sim.sleep(1h) }
+        sleeper.sweep()
+        sleeper.read((_, _) => {
+          // This doesn't wait for the stalled member.
+          start = Clock.monotonic()
+          retire_and_leave(pool, late[..left])
+          expect Clock.monotonic() - start < 1h
+          sim.sleep(4h)
+
+          var pace = Steady {}
+          with Pace = edit pace {
+            pool.join(_ => {})
+          }
+
+          expect pool.census() == Census { live: most_left - left, retired: left, free: 2 }
+          pace.accesses
+        })
+      })
+    }
+  })
+}
+
+test "wherever a leaving member stalls, its nodes are freed, and the next read's are left alone" {
+  stall_at = each(3..many)  // Before that, it's looking for a seat, and has retired nothing.
+  is_adopting = each(false, true)
+  expect costs_after_stall(stall_at, is_adopting, most_left)
+    == costs_after_stall(stall_at, is_adopting, 1)
+}
+
+// The stalled member has one node for the sleeper, and one for a read that ends meanwhile. A third
+// node is then left to the next read at that seat, which ends too, while another still holds it.
+test "wherever a leaving member stalls, no node is freed under a reader, or freed twice" {
+  stall_at = each(5..many)  // Before that, it's looking for a seat.
+  pool = Pool.new(paced_words, capacity: 3, fields: 1, threads: 5)
+  pool.join((edit sleeper) => {
+    first = sleeper.allocate([7])
+    sleeper.read((_, edit inside) => {
+      inside.sweep()
+      second = inside.allocate([7])
+      cores.each(2, thread => with Pace = Steady {} {
+        if thread == 0 {
+          var pace = Steady { stall_at, stall_for: 3h }
+          sim.sleep(10m)
+          with Pace = edit pace { retire_then_stall(pool, [first, second]) }
+          expect pace.accesses < many
+          return
+        }
+
+        pool.join((edit brief) => pool.join((edit slow) => {
+          brief.read((_, _) => sim.sleep(1h))
+          brief.sweep()
+          third = brief.allocate([7])
+          slow.read((reader, _) => {
+            node = reader.protect(third) else panic("it's live")
+            brief.read((_, _) => retire_and_leave(pool, [third]))
+            sim.sleep(4h)
+            pool.join(_ => {})
+            expect node.get(0) == 7
+            expect pool.census() == Census { live: 0, retired: 2, free: 1 }
+          })
+        }))
+      })
+    })
+  })
+
+  expect_all_free(pool, 3)
+}
+
+// Three members leave nodes to one read just as it ends, and more are left to the next.
+test "members that leave as one read follows another free nothing early, and nothing late" (
+  _order: u64,
+) {
+  pool = Pool.new(fake_words, capacity: 9, fields: 1, threads: 5)
+  nodes = pool.join((edit member) => List.filled_by(9, _ => member.allocate([7])))
+  simulate(only: [], () => cores.each(4, thread => pool.join((edit member) => {
+    if thread < 3 {
+      sim.sleep(1m)
+      for node in nodes[2 * thread..2 * thread + 2] { member.retire(node) }
+      sim.sleep(59m + 200ms * thread)
+      return
+    }
+
+    member.read((_, edit inside) => {
+      sim.sleep(30m)
+      inside.sweep()  // So the next read begins in a later epoch than those retirements.
+      sim.sleep(30m)
+    })
+
+    member.read((reader, _) => {
+      held = nodes[6..].filter_map(node => reader.protect(node))
+      for node in held { retire_and_leave(pool, [node.handle]) }
+      sim.sleep(1h)
+      pool.join(_ => {})
+      expect pool.census() == Census { live: 0, retired: 3, free: 6 }
+      expect held.map(node => node.get(0)) == [7, 7, 7]
+    })
+  })))
+
+  expect_all_free(pool, 9)
 }
