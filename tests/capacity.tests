@@ -4,7 +4,7 @@ import sim
 import ../memory { Memory, FakeWords, fake_words }
 import ../reclaim { Count, Full, Handle, Member, Pool }
 import ../sorted_list { SortedList }
-import ./pacing { Pace, Steady, paced_words }
+import ./pacing { Access, Pace, Steady, paced_words }
 
 with memory
 with Pace = Steady {}
@@ -107,10 +107,19 @@ test "the formula's capacity is enough when threads only sweep, and then go idle
   expect stall_idlers(pool, edit nodes, idlers, load.readers) succeeds
 }
 
-// Three reads in turn each hold back every node. A member keeps what the first held, and stalls in
-// a sweep once the second's have been left for adoption. The third comes during that stall.
-test "the formula's capacity is enough wherever a sweep stalls" {
-  stall_at = each(1..100)
+// Stalls for 3 hours at one access, and for 10 at another.
+data TwoStalls { short_at: Int?, long_at: Int, accesses: Int = 0 }
+
+TwoStalls is Pace {
+  fn stall(edit self, _access: Access) -> Duration {
+    @accesses += 1
+    if @accesses == @long_at { 10h } else if @accesses == @short_at { 3h } else { 1s }
+  }
+}
+
+// Three reads in turn each hold back every node. A member keeps what the first held. The second
+// comes before its next sweep, or during a short stall in it, and the third during a long one.
+fn sweep_between_reads(short_at: Int?, long_at: Int) {
   load = Load { live: 8, writers: 2, readers: 1, batch: 1 }
   pool = Pool.new(paced_words, load.capacity(), fields: 1, threads: 3, batch: 1)
   cores.each(2, thread => {
@@ -119,9 +128,9 @@ test "the formula's capacity is enough wherever a sweep stalls" {
         nodes = List.filled_by(load.live, _ => member.allocate([0]))
         sim.sleep(2h)
         for node in nodes { member.retire(node) }
-        sim.sleep(3h)
+        if short_at is none { sim.sleep(3h) }
 
-        var pace = Steady { stall_at, stall_for: 10h }
+        var pace = TwoStalls { short_at, long_at }
         with Pace = edit pace { member.sweep() }
         expect pace.accesses < 100
       } else {
@@ -138,6 +147,16 @@ test "the formula's capacity is enough wherever a sweep stalls" {
       })
     }
   })
+}
+
+test "the formula's capacity is enough wherever a sweep stalls" {
+  expect sweep_between_reads(none, each(1..100)) succeeds
+}
+
+// The short stall is in the sweep's first few accesses, which last until it looks for orphans.
+test "the formula's capacity is enough if a sweep stalls, and then stalls again" {
+  short_at = each(1..10)
+  expect sweep_between_reads(short_at, short_at + each(1..40)) succeeds
 }
 
 test "a reader that keeps touching new nodes holds back more each time" {
