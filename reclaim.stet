@@ -218,8 +218,8 @@ pub fn Member.sweep(edit self) {
 
 // Adopts the nodes that were left to reads that have since ended. The rest are still held back.
 fn Member.adopt_orphans(edit self) {
-  for seat in 0..@pool.seats.count {
-    @pool.orphans.adopt(@pool.slots, @pool.seats, seat, orphan => @garbage.add(orphan))
+  for seat, seen in @spans {
+    @pool.orphans.adopt(@pool.slots, @pool.seats, seat, seen, orphan => @garbage.add(orphan))
   }
 }
 

@@ -62,8 +62,18 @@ pub fn Orphans.leave(
 }
 
 // If the read that a seat's stack was left to has ended, passes each of its candidates to `keep`.
-pub fn Orphans.adopt(self, slots: Slots<M>, seats: Seats<M>, seat: Size, keep: fn(Candidate)) {
-  var link = @take_if_ended(slots, seats, seat)
+//
+// `seen` is the seat's span when the caller judged its own garbage. What's been left to a later
+// read stays, or a slow caller could be keeping the nodes of both.
+pub fn Orphans.adopt(
+  self,
+  slots: Slots<M>,
+  seats: Seats<M>,
+  seat: Size,
+  seen: Span?,
+  keep: fn(Candidate),
+) {
+  var link = @take_if_ended(slots, seats, seat, seen)
   while Handle.from_link(link) is some(handle) {
     (orphan, next) = @recall(slots, handle)
     link = next
@@ -72,13 +82,13 @@ pub fn Orphans.adopt(self, slots: Slots<M>, seats: Seats<M>, seat: Size, keep: f
 }
 
 // Takes the whole stack in one step, and returns the link to it, or 0.
-fn Orphans.take_if_ended(self, slots: Slots<M>, seats: Seats<M>, seat: Size) -> u64 {
+fn Orphans.take_if_ended(self, slots: Slots<M>, seats: Seats<M>, seat: Size, seen: Span?) -> u64 {
   loop {
     top = Handle.from_link(@words.get(seat)) else return 0
-
-    // The span comes second, or a read that has only just begun could seem to have ended.
     first_epoch = @read_of(slots, top)
-    if seats.span(seat) is some(span) and span.first == first_epoch { return 0 }
+
+    // If the seat was idle, it may be that the stack's read hadn't begun yet.
+    if (seen else seats.span(seat)) is some(span) and span.first <= first_epoch { return 0 }
     if @words.compare_swap(seat, top.bits, 0) { return top.bits }
   }
 }

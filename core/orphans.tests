@@ -17,7 +17,7 @@ fn candidates_in<M: Memory>(slots: Slots<M>) -> List<Candidate> {
 
 fn Orphans.adopted(self, slots: Slots<M>, seats: Seats<M>, seat: Size) -> List<Candidate> {
   var adopted = List<Candidate>()
-  @adopt(slots, seats, seat, candidate => adopted.push(candidate))
+  @adopt(slots, seats, seat, seats.span(seat), candidate => adopted.push(candidate))
   adopted
 }
 

@@ -72,8 +72,8 @@ fn allocate_from(
   )
 }
 
-// The books say that each seat's last epoch reaches its orphans' births. So this and the next two
-// cover the ways that a reader changes its span.
+// The books tie each seat's span to its orphans. So this and the next two cover the ways that a
+// reader changes its span.
 fn begin_accounted(edit member: Member<SoloWords>, edit ram: SoloRam, books: ProofOnly<Books>) {
   proved require books.are_kept(member.pool, ram, member.garbage)
   claim books.are_kept(member.pool, ram, member.garbage)

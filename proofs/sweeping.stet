@@ -30,13 +30,16 @@ spec fn Books.are_kept(self, pool: Pool<SoloWords>, ram: SoloRam, own: Garbage) 
 }
 
 // No orphan was retired before its pile's read began, or born after its seat's last epoch. So that
-// read holds it back for as long as it lasts.
+// read holds it back for as long as it lasts. Nothing is from the future.
 spec fn are_reached(table: Seats<SoloWords>, ram: SoloRam, piles: [Pile]) -> Bool {
   every seat, pile in piles {
+    span = seats.span_at(table, ram, seat)
     last = seats.last_epoch_at(table, ram, seat)
-    last <= seats.epoch_in(table, ram) and every orphan in pile.nodes {
-      pile.first_epoch <= orphan.lifetime.last and orphan.lifetime.first <= last
-    }
+    max(pile.first_epoch, max(span?.first else 0, last)) <= seats.epoch_in(table, ram)
+      and pile.is_not_after(span)
+      and every orphan in pile.nodes {
+        pile.first_epoch <= orphan.lifetime.last and orphan.lifetime.first <= last
+      }
   }
 }
 
@@ -179,6 +182,7 @@ fn adopt_accounted(
   spec own = old member.garbage
 
   proved require books.are_kept(member.pool, ram, member.garbage)
+  proved require member.spans.size == member.pool.seats.count, is_swept(member, ram)
   claim same as adopt_alone except [books]
   claim identical(member.pool, old member.pool) and member.seat == old member.seat
   claim member.spans == old member.spans and ram.differs_only_in(old ram, member.pool.orphans.words)
@@ -197,7 +201,7 @@ fn adopt_accounted(
   }
 
   pool = member.pool
-  for seat in 0..pool.seats.count {
+  for seat, seen in member.spans {
     invariant ram.differs_only_in(old ram, pool.orphans.words)
     invariant books.ledger == before.ledger, books.others == before.others
     invariant without_ended(pool, old ram, before.piles, books.piles, seat)
@@ -219,11 +223,12 @@ fn adopt_accounted(
       pool.seats,
       edit ram,
       seat,
+      seen,
       edit member.garbage,
       proof_only(books.piles),
     )
     books = proof_only(
-      if pile.is_left_to(seats.span_at(pool.seats, old ram, seat)) {
+      if pile.is_left_to(seen) {
         books
       } else {
         Books { ..books, piles: books.piles.with_item_at(seat, Pile { ..pile, nodes: [] }) }

@@ -32,6 +32,11 @@ pub spec fn Pile.is_left_to(self, span: Span?) -> Bool {
   span is some(current) and current.first == @first_epoch
 }
 
+// The read that the pile was left to isn't a later one than has this span.
+pub spec fn Pile.is_not_after(self, span: Span?) -> Bool {
+  if span is some(current) { @first_epoch <= current.first }
+}
+
 // The link to the lowest `height` of these orphans.
 spec fn link_to(nodes: [Candidate], height: Int) -> u64 {
   if 0 < height <= nodes.size { nodes[height - 1].handle.bits } else { 0 }
@@ -185,10 +190,12 @@ fn take_alone(
   seats: Seats<SoloWords>,
   edit ram: SoloRam,
   seat: Size,
+  seen: Span?,
   pile: ProofOnly<Pile>,
 ) -> u64 {
+  proved require seen == span_at(seats, ram, seat), pile.is_not_after(seen)
   proved require is_piled(orphans, slots, ram, seat, pile)
-  claim if pile.is_left_to(span_at(seats, old ram, seat)) {
+  claim if pile.is_left_to(seen) {
     result == 0 and ram == old ram
   } else {
     result == link_to(pile.nodes, pile.nodes.size) and ram.word(orphans.words, seat) == 0
@@ -199,7 +206,7 @@ fn take_alone(
     at == seat or ram.word(orphans.words, at) == (old ram).word(orphans.words, at)
   }
 
-  with Solo = edit ram { orphans.take_if_ended(slots, seats, seat) }
+  with Solo = edit ram { orphans.take_if_ended(slots, seats, seat, seen) }
 }
 
 pub fn adopt_alone(
@@ -208,10 +215,11 @@ pub fn adopt_alone(
   seats: Seats<SoloWords>,
   edit ram: SoloRam,
   seat: Size,
+  seen: Span?,
   edit garbage: Garbage,
 ) {
   with Solo = edit ram {
-    orphans.adopt(slots, seats, seat, orphan => garbage.add(orphan))
+    orphans.adopt(slots, seats, seat, seen, orphan => garbage.add(orphan))
   }
 }
 
@@ -222,6 +230,7 @@ pub fn adopt_accounted(
   seats: Seats<SoloWords>,
   edit ram: SoloRam,
   seat: Size,
+  seen: Span?,
   edit garbage: Garbage,
   piles: ProofOnly<List<Pile>>,
 ) {
@@ -230,11 +239,12 @@ pub fn adopt_accounted(
 
   proved require are_piled(orphans, slots, ram, piles), seat < piles.size
   proved require orphans.words.block != slots.words.block, have_births(slots, ram, nodes)
+  proved require seen == span_at(seats, ram, seat), pile.is_not_after(seen)
   claim same as adopt_alone
 
   // While its read lasts, the stack is left alone. After that, each of its orphans is adopted once,
   // with the lifetime that it was left with.
-  claim if pile.is_left_to(span_at(seats, old ram, seat)) {
+  claim if pile.is_left_to(seen) {
     ram == old ram and garbage == old garbage
   } else {
     are_piled(orphans, slots, ram, piles.with_item_at(seat, Pile { ..pile, nodes: [] }))
@@ -247,9 +257,9 @@ pub fn adopt_accounted(
   claim ram.differs_only_in(old ram, orphans.words)
   claim garbage == old garbage or garbage.unswept_count() > 0
 
-  var link = take_alone(orphans, slots, seats, edit ram, seat, proof_only(pile))
+  var link = take_alone(orphans, slots, seats, edit ram, seat, seen, proof_only(pile))
   spec emptied = ram
-  spec taken = if pile.is_left_to(span_at(seats, old ram, seat)) { 0 } else { nodes.size }
+  spec taken = if pile.is_left_to(seen) { 0 } else { nodes.size }
   spec var left = taken
   proof other_blocks_are_apart(slots, old ram, ram)
   prove is_chained(orphans, slots, ram, nodes, nodes.size, 0), have_births(slots, ram, nodes)
