@@ -1,5 +1,8 @@
 # Notes
 
+## Open questions
+- **Should the formula for capacity cover a late leaver followed by a stalled adopter?** It doesn't, and README.md says so. A sweep takes a whole stack of orphans at once, so one that stalls just then can hold two reads' nodes for one seat. Covering that would take more slots, or adopting one node at a time, which is only safe if ending a `read` becomes a full `set`.
+
 ## Rules that must always hold
 1. A node that I'm reading stays mine to read: its slot is never reused while any reader's span overlaps its lifetime, whoever retired it, and whether or not they've left.
 2. A sweep frees every candidate whose lifetime overlaps no reader's span. Where calls don't overlap, that includes each node that a departed member left and no present member has adopted.
