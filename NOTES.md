@@ -1,7 +1,7 @@
 # Notes
 
 ## Open questions
-- **Should the formula for capacity cover a late leaver followed by a stalled adopter?** It doesn't, and README.md says so. A sweep takes a whole stack of orphans at once, so one that stalls just then can hold two reads' nodes for one seat. Covering that would take more slots, or adopting one node at a time, which is only safe if ending a `read` becomes a full `set`.
+- **Should the formula for capacity cover a late leaver followed by a stalled adopter?** It doesn't, and README.md says so. A sweep takes a whole stack of orphans at once, so one that stalls just then can hold two reads' nodes for one seat. Covering that would take more slots, or adopting one node at a time, which would likely need a full `set` at the end of every `read`.
 
 ## Rules that must always hold
 1. A node that I'm reading stays mine to read: its slot is never reused while any reader's span overlaps its lifetime, whoever retired it, and whether or not they've left.
