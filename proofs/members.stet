@@ -95,7 +95,6 @@ fn protect_accounted(
   pool = member.pool
   reader = Reader { slots: pool.slots, seats: pool.seats, seat: member.seat, first_epoch }
   with Solo = edit ram { _ = reader.protect(node) }
-  proof slots.other_blocks_are_apart(pool.slots, old ram, ram)
 }
 
 fn end_accounted(edit member: Member<SoloWords>, edit ram: SoloRam, books: ProofOnly<Books>) {
@@ -323,9 +322,6 @@ proof fn held_are_apart(books: Books, own: Garbage, held: [Candidate]) {
 
   picked_are_retired(books, own, held)
   piled_are_orphaned(books)
-  prove every candidate in held {
-    own.copies_of(candidate) > 0 and books.orphaned(candidate) == 0
-  }
 }
 
 fn vacate_accounted(

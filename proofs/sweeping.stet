@@ -206,7 +206,6 @@ fn adopt_accounted(
     invariant books.ledger == before.ledger, books.others == before.others
     invariant without_ended(pool, old ram, before.piles, books.piles, seat)
     invariant orphans.are_piled(pool.orphans, pool.slots, ram, books.piles)
-    invariant member.garbage == own or member.garbage.unswept_count() > 0
     invariant every candidate: Candidate {
       books.waiting(member.garbage, candidate) == before.waiting(own, candidate)
         and member.garbage.copies_of(candidate) >= own.copies_of(candidate)
@@ -215,8 +214,6 @@ fn adopt_accounted(
     spec pile = books.piles[seat]
     proof slots.other_blocks_are_apart(pool.slots, old ram, ram)
     proof piled_are_orphaned(before)
-    prove every orphan in pile.nodes { before.waiting(own, orphan) > 0 }
-    prove seats.span_at(pool.seats, ram, seat) == seats.span_at(pool.seats, old ram, seat)
     orphans.adopt_accounted(
       pool.orphans,
       pool.slots,
@@ -238,9 +235,6 @@ fn adopt_accounted(
 
   proof slots.other_blocks_are_apart(pool.slots, old ram, ram)
   proof piled_are_orphaned(books)
-  prove every seat, pile in books.piles {
-    every orphan in pile.nodes { holds_back(seats.span_at(pool.seats, old ram, seat), orphan) }
-  }
 }
 
 proof fn piled_are_orphaned(books: Books) {
@@ -290,9 +284,6 @@ fn free_accounted(edit member: Member<SoloWords>, edit ram: SoloRam, edit books:
 
   pool = member.pool
   read_spans(edit member, edit ram)
-  prove every seat in 0..pool.seats.count {
-    member.spans[seat] == seats.span_at(pool.seats, old ram, seat)
-  }
 
   member.garbage.sweep(member.spans, edit member.freed)
   spec picked = member.freed

@@ -140,7 +140,6 @@ pub fn leave_accounted(
   bottom = candidates.first() else return true
   var top = bottom.handle
   for done, candidate in candidates {
-    invariant ram.differs_only_in(old ram, orphans.words)
     invariant top == candidates[max(done - 1, 0)].handle
 
     // The orphans that were there are left alone.
@@ -158,7 +157,6 @@ pub fn leave_accounted(
     words.set_soon(orphans.start(slots, top) + read_word, first_epoch)
     spec chained = ram
     prove are_piled(orphans, slots, ram, piles)
-    prove is_chained(orphans, slots, ram, candidates, candidates.size, bottom.handle.bits)
     loop {
       invariant ram == chained
 
@@ -171,12 +169,7 @@ pub fn leave_accounted(
       words.set_soon(orphans.start(slots, bottom.handle) + next_word, below)
       prove are_piled(orphans, slots, ram, piles)
       if words.compare_swap(seat, below, top.bits) {
-        prove is_chained(orphans, slots, ram, under, under.size, 0)
-        prove is_chained(orphans, slots, ram, candidates, candidates.size, below)
         prove is_piled(orphans, slots, ram, seat, Pile { first_epoch, nodes: under + candidates })
-        prove every other, pile in piles {
-          other == seat or is_piled(orphans, slots, ram, other, pile)
-        }
 
         return true
       }
@@ -263,7 +256,6 @@ pub fn adopt_accounted(
   spec var left = taken
   proof other_blocks_are_apart(slots, old ram, ram)
   prove is_chained(orphans, slots, ram, nodes, nodes.size, 0), have_births(slots, ram, nodes)
-  prove every other, kept in piles { other == seat or is_piled(orphans, slots, ram, other, kept) }
   while Handle.from_link(link) is some(handle) {
     invariant ram == emptied, 0 <= left <= taken, link == link_to(nodes, left)
     invariant if left == taken { garbage == old garbage } else { garbage.unswept_count() > 0 }
@@ -274,7 +266,6 @@ pub fn adopt_accounted(
 
     (orphan, next) = with Solo = edit ram { orphans.recall(slots, handle) }
     prove left > 0 and orphan == nodes[left - 1]
-    prove nodes[left - 1..taken] == [orphan] + nodes[left..taken]
     link = next
     garbage.add(orphan)
     spec left -= 1
