@@ -78,8 +78,7 @@ pub fn Pool.new(
 // came.
 pub fn Pool.census(self) -> Census { @slots.census() }
 
-// Runs `work` as a member of the pool. When it returns or fails, the member sweeps, and leaves
-// whatever can't be freed yet for another to adopt.
+// Runs `work` as a member of the pool. When it returns or fails, the member sweeps.
 pub fn Pool.join<M: Memory, R: Owned, E>(self, work: fn(edit Member<M>) -> R fails E) -> R
     fails E | TooManyThreads {
   var member = @arrive()
@@ -120,27 +119,8 @@ fn Member.depart(take self) {
   // The seat's next thread would overwrite the span of a member that was swapped out of its `read`.
   require @reading_since is none
 
-  loop {
-    @sweep()
-    if @leave_garbage() { break }
-  }
-
+  @sweep()
   @pool.seats.vacate(@seat)
-}
-
-// Leaves what the last sweep kept to the reads that hold it back. Returns false if another member
-// has since left nodes to a different read at one of their seats, which takes a sweep to sort out.
-fn Member.leave_garbage(edit self) -> Bool {
-  for seat, span in @spans {
-    holder = span else continue
-    if not @pool.orphans.leave(@pool.slots, seat, holder.first, @garbage.held_by(seat)) {
-      return false
-    }
-
-    @garbage.forget(seat)
-  }
-
-  true
 }
 
 // Makes a node with a value for each field. If no slot is free, it sweeps before it gives up.
@@ -203,17 +183,24 @@ fn Pool.end_life(self, node: Handle) -> Span? {
   Span { first: @slots.birth(node), last: @seats.epoch() }
 }
 
-// Frees each node that this member has retired, or a departed one has left, whose lifetime overlaps
-// no reader's span. `retire` does this once per batch. Call it yourself before a long idle spell,
-// since nobody else sweeps for a member that hasn't departed.
+// Frees each node that this member has retired, or that any sweep has left, whose lifetime overlaps
+// no reader's span. `retire` does this once per batch.
 pub fn Member.sweep(edit self) {
   // Readers that start from here on can't hold back these candidates.
   @advance_epoch()
+  @settle()
+}
 
-  // Its own garbage goes first, or a member that stalled here would keep the orphans as well.
-  @free_unheld()
-  @adopt_orphans()
-  if @garbage.unswept_count() > 0 { @free_unheld() }
+// Frees each candidate in hand, or else leaves it to a read that holds it back. It does the same
+// for the orphans of reads that have ended.
+fn Member.settle(edit self) {
+  loop {
+    // What's in hand goes first, or a member that stalled here would keep the orphans as well.
+    @free_unheld()
+    @adopt_orphans()
+    if @garbage.unswept_count() > 0 { @free_unheld() }
+    if @leave_garbage() { return }
+  }
 }
 
 // Adopts the nodes that were left to reads that have since ended. The rest are still held back.
@@ -231,7 +218,22 @@ fn Member.free_unheld(edit self) {
   @freed.clear()
 }
 
-// How many retired nodes are waiting for this member to free them.
+// Leaves the candidates that were kept to the reads that hold them back. Returns false if another
+// member has since left nodes to a different read at one of their seats.
+fn Member.leave_garbage(edit self) -> Bool {
+  for seat, span in @spans {
+    holder = span else continue
+    if not @pool.orphans.leave(@pool.slots, seat, holder.first, @garbage.held_by(seat)) {
+      return false
+    }
+
+    @garbage.forget(seat)
+  }
+
+  true
+}
+
+// How many of the nodes that this member has retired no sweep has looked at yet.
 pub fn Member.garbage_count(self) -> Int { @garbage.size() }
 
 // Runs `work` with a span published. It gets this member back too, so that it can allocate and

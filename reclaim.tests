@@ -135,6 +135,20 @@ test "a member's garbage is adopted, whether it returns or fails" {
   expect stayer.allocate([8]) succeeds
 }
 
+test "what a read held back is freed by another's sweep, while the member that retired it idles" {
+  pool = new_pool(3)
+  var idler = pool.arrive(), other = pool.arrive()
+  nodes = List.filled_by(3, _ => idler.allocate([7]))
+  other.read((_, _) => {
+    for node in nodes { idler.retire(node) }
+    idler.sweep()
+  })
+
+  expect pool.census() == Census { live: 0, retired: 3, free: 0 }
+  other.sweep()
+  expect pool.census() == Census { live: 0, retired: 0, free: 3 }
+}
+
 test "an empty join frees each orphan once the last read that held it has ended" {
   pool = Pool.new(fake_words, capacity: 2000, fields: 1, threads: 3)
   var a = pool.arrive(), b = pool.arrive()
@@ -166,12 +180,12 @@ test "a span ends with the outermost read, even one that fails" {
     member.read((_, edit outer) => {
       outer.read((_, edit inner) => inner.retire(node))
       outer.sweep()
-      expect outer.garbage_count() == 1
+      expect pool.census().retired == 1
       fail Abandoned {}
     }) catch Abandoned {} {}
 
     member.sweep()
-    expect member.garbage_count() == 0
+    expect pool.census().retired == 0
   })
 }
 
@@ -247,17 +261,15 @@ type Action =
   | sweep
   | replace_thread
 
-// An orphan has no owner.
+// A retired node belongs to the member that retired it, until a sweep looks at it.
 type Status = live | retired(u64, Who?) | freed
 
-// A retired node's holder is the reader that a sweep found holding it back, until that read ends.
-data ModelNode { handle: Handle, birth: u64, status: Status = :live, holder: Who? = none }
+data ModelNode { handle: Handle, birth: u64, status: Status = :live }
 data ModelReader { first: u64, last: u64, touched: List<Size> = [] }
 
 type Model {
   nodes: List<ModelNode> = [],
   readers: List<ModelReader?> = [none, none, none],
-  seats: [Int; 3] = [0, 1, 2],
   unswept: [Int; 3] = [0; 3],
   epoch: u64 = 1,
   births: [Int; 3] = [0; 3],  // Since each member last advanced the epoch.
@@ -277,12 +289,7 @@ fn Model.sweep(edit self, who: Who) {
         other => @readers[other] is some(r) and max(r.first, node.birth) <= min(r.last, death)
       )
 
-      if holders.is_empty() {
-        node.status = :freed
-      } else if node.holder is none {
-        node.status = :retired(death, who)
-        node.holder = holders.min_by(other => @seats[other])
-      }
+      node.status = if holders.is_empty() { :freed } else { :retired(death, none) }
     }
   }
 }
@@ -345,10 +352,6 @@ fn Model.take_step(edit self, edit member: Member<FakeWords>, who: Who, action: 
     }
     :end_read => {
       @readers[who] = none
-      for edit node in @nodes {
-        if node.holder == who { node.holder = none }
-      }
-
       member.end_reading(member.seat)
     }
     // Whether it returns or fails, and inside another read or not, it leaves the span as it was.
@@ -361,13 +364,6 @@ fn Model.take_step(edit self, edit member: Member<FakeWords>, who: Who, action: 
     }
     :replace_thread => if @readers[who] is none {
       @sweep(who)
-      for edit node in @nodes {
-        if node.status is :retired(death, owner) and owner == who {
-          node.status = :retired(death, none)
-        }
-      }
-
-      @seats[who] = 0 + 1 + 2 + 3 - @seats.sum()  // The one that's vacant.
       replace(edit member, pool.arrive()).depart()
     }
   }

@@ -138,7 +138,7 @@ test "garbage stays small while a reader sleeps in the middle of a traversal" {
         expect list.remove(edit writer, turn % size) and list.insert(edit writer, turn % size)
 
         // The nodes that the sleeper could reach, those born in its last epoch, and one batch.
-        expect writer.garbage_count() <= size + batch + batch
+        expect pool.census().retired <= size + batch + batch
       }
     })
   }))

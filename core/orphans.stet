@@ -1,5 +1,5 @@
-// The retired nodes that departed threads have left behind. Each seat has a stack of those that one
-// of its reads holds back, which nobody looks through until that read has ended.
+// The retired nodes that no member is keeping, and any may adopt. Each seat has a stack of those
+// that one of its reads holds back, which nobody looks through until that read has ended.
 //
 // A read is known by its first epoch. A seat's last epoch only grows, so while its first stays the
 // same, its span still overlaps all that it did.

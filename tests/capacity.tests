@@ -45,7 +45,7 @@ fn replace_under_sleepers(
   }))
 }
 
-// Each writer in turn collects all that the readers can hold back, and then stalls with it.
+// Each writer in turn retires all that the readers can hold back, and then idles.
 fn stall_writers(pool: Pool<FakeWords>, edit nodes: List<Handle>, writers: Int, readers: Int) {
   if writers == 0 { return }
   pool.join((edit writer) => {
@@ -65,13 +65,56 @@ test "the formula's capacity is enough when every reader and every writer stalls
   expect load.run_worst_case(load.capacity()) succeeds
 }
 
-test "two thirds of the formula's capacity can be too few" {
-  load = Load { live: 13, writers: 4, readers: 5, batch: 1 }
-  expect load.run_worst_case(load.capacity() * 2 / 3) fails Full {}
+// A round is a day. Readers fall asleep an hour apart, and one writer replaces every node under
+// each. They all wake, and one of the other writers sweeps, and stalls until after the last round.
+fn Load.stall_sweeps(self, capacity: Int, stall_at: Int) {
+  pool = Pool.new(paced_words, capacity, fields: 1, threads: @writers + @readers, batch: @batch)
+  start = Clock.monotonic()
+  cores.each(@writers + @readers, thread => with Pace = Steady {} {
+    pool.join((edit member) => {
+      if thread == 0 {
+        var nodes = List.filled_by(@live, _ => member.allocate([0]))
+        for round in 0..@writers {
+          for reader in 0..@readers {
+            sleep_until(start + 24h * round + 1h * (1 + reader) + 1m)
+            for edit node in nodes { replace_node(edit member, edit node) }
+          }
+        }
+      } else if thread < @writers {
+        sleep_until(start + 24h * thread - 1h)
+        var pace = Steady { stall_at, stall_for: 24h * @writers }
+        with Pace = edit pace { member.sweep() }
+        expect pace.accesses < @many_accesses()
+      } else {
+        for round in 0..@writers {
+          sleep_until(start + 24h * round + 1h * (1 + thread - @writers))
+          member.read((_, _) => sleep_until(start + 24h * round + 12h))
+        }
+      }
+
+      sleep_until(start + 24h * @writers)
+    })
+  })
 }
 
-// Like `replace_under_sleepers`, but the writer then leaves, and `idler` adopts what's held back.
-// That's because the nodes are left to a read of its own, which ends.
+fn Load.many_accesses(self) -> Int { 50 + 6 * @live * @readers }
+
+fn sleep_until(time: MonotonicTime) { sim.sleep(time - Clock.monotonic()) }
+
+test "the formula's capacity is enough wherever all the other writers' sweeps stall" {
+  load = Load { live: 8, writers: each(2, 3), readers: each(1, 2), batch: 1 }
+  expect load.stall_sweeps(load.capacity(), each(1..load.many_accesses())) succeeds
+}
+
+test "two thirds of the formula's capacity can be too few" {
+  load = Load { live: 13, writers: 4, readers: 5, batch: 1 }
+
+  // By this access, a sweep has adopted from every reader, and freed nothing.
+  expect load.stall_sweeps(load.capacity() * 2 / 3, stall_at: 235) fails Full {}
+}
+
+// Like `replace_under_sleepers`, but the writer then leaves, and `idler` adopts what's held back
+// and leaves it again. That's because the nodes are first left to a read of its own, which ends.
 fn adopt_under_sleepers(
   pool: Pool<FakeWords>,
   edit idler: Member<FakeWords>,
@@ -85,7 +128,7 @@ fn adopt_under_sleepers(
     }))
 
     idler.sweep()
-    expect idler.garbage_count() >= nodes.size
+    expect pool.census().retired >= nodes.size
     adopt_under_sleepers(pool, edit idler, edit nodes, sleepers - 1)
   }))
 }
@@ -166,7 +209,7 @@ test "a reader that keeps touching new nodes holds back more each time" {
     for touches in 1..50 {
       expect reader.protect(node) is not none
       replace_node(edit writer, edit node)
-      expect writer.garbage_count() == touches
+      expect pool.census().retired == touches
     }
   })))
 }
@@ -237,15 +280,17 @@ test "garbage stays small wherever a list's call stalls, and whatever waits for 
   pool = Pool.new(paced_words, load.capacity(), sorted_list.fields, threads: 3, batch: 1)
   list = new_list(pool, 4)
   pool.join((edit member) => { expect list.insert(edit member, 5) })
+  start = Clock.monotonic()
   cores.each(3, thread => {
     with Pace = Steady { stall_at: if thread == 0 { stall_at } else { none } } {
       sim.sleep(2m * thread)
       pool.join((edit member) => match thread {
         0 => stalled.make(list, edit member)
         1 => neighbor.make(list, edit member)
-        else => for _ in 0..=load.garbage_per_writer() {
-          replace_key(list, edit member, 0)
-          expect member.garbage_count() <= load.garbage_per_writer()
+        else => {
+          for _ in 0..=load.garbage_per_writer() { replace_key(list, edit member, 0) }
+          expect Clock.monotonic() - start < 1h  // So thread 0 hasn't woken yet.
+          expect pool.census().retired <= load.garbage_per_writer()
         }
       })
     }
