@@ -118,11 +118,11 @@ internal fn reserve<M: Memory>(make: fn(Size) -> M?, extra: Int, count: Size, wi
 }
 
 // Pushes a private chain of links onto the stack whose top is at `top`. `first` is the link to the
-// chain, and `end` is where its last link goes.
-internal fn push_chain<M: Memory>(words: M, top: Int, first: u64, end: Int) {
+// chain, and `end` is where its last link goes. Returns the link to what's below it.
+internal fn push_chain<M: Memory>(words: M, top: Int, first: u64, end: Int) -> ignorable u64 {
   loop {
     below = words.get(top)
     words.set_soon(end, below)
-    if words.compare_swap(top, below, first) { return }
+    if words.compare_swap(top, below, first) { return below }
   }
 }

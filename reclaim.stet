@@ -106,11 +106,14 @@ fn Pool.arrive(self) -> Member<M> {
 pub unique type Member<M: Memory = Words> {
   pool: read Pool<M>,
   seat: Size,
-  donor: Size,       // Whose stack last had a slot to spare.
-  births: Size = 0,  // Since this member last advanced the epoch.
+  donor: Size,            // Whose stack last had a slot to spare.
+  births: Size = 0,       // Since this member last advanced the epoch.
+  retirements: Size = 0,  // Since its last sweep.
+  batch_size: Size = 0,   // As of its last retirement. A sweep may have emptied the batch since.
   reading_since: Epoch? = none,
+  // Scratch space for sweeps. Between calls, the member keeps no node, since it may never run
+  // again.
   garbage: Garbage,
-  // Scratch space for sweeps.
   spans: List<Span?>,
   freed: List<Candidate> = [],
 }
@@ -169,18 +172,20 @@ fn Member.advance_epoch(edit self) {
 // Gives up a node, which makes its handle stale. Unlink it first, or readers that follow a link to
 // it will keep starting over. Those that already have the node can go on using it.
 pub fn Member.retire(edit self, node: Handle) fails Stale {
-  lifetime = @pool.end_life(node) else fail Stale {}
-  @garbage.add(Candidate { handle: node, lifetime })
-  if @garbage.unswept_count() >= @pool.batch { @sweep() }
+  retirement = @pool.end_life(node) else fail Stale {}
+  is_first = @pool.orphans.add_to_batch(@pool.slots, @seat, node, retirement)
+  @batch_size = if is_first { 1 } else { @batch_size + 1 }
+  @retirements += 1
+  if @retirements >= @pool.batch { @sweep() }
 }
 
-// Stamps a node as retired and returns its lifetime, or none if it wasn't live.
-fn Pool.end_life(self, node: Handle) -> Span? {
+// Stamps a node as retired and returns the last epoch of its lifetime, or none if it wasn't live.
+fn Pool.end_life(self, node: Handle) -> Epoch? {
   if not @slots.retire(node) { return none }
 
   // The epoch is read after the stamp has changed. So it's no earlier than the first epoch of any
   // reader that saw the node as live.
-  Span { first: @slots.birth(node), last: @seats.epoch() }
+  @seats.epoch()
 }
 
 // Frees each node that this member has retired, or that any sweep has left, whose lifetime overlaps
@@ -188,7 +193,13 @@ fn Pool.end_life(self, node: Handle) -> Span? {
 pub fn Member.sweep(edit self) {
   // Readers that start from here on can't hold back these candidates.
   @advance_epoch()
+  @retirements = 0
+  @adopt_batch(@seat)
   @settle()
+}
+
+fn Member.adopt_batch(edit self, seat: Size) {
+  @pool.orphans.adopt_batch(@pool.slots, seat, orphan => @garbage.add(orphan))
 }
 
 // Frees each candidate in hand, or else leaves it to a read that holds it back. It does the same
@@ -234,7 +245,9 @@ fn Member.leave_garbage(edit self) -> Bool {
 }
 
 // How many of the nodes that this member has retired no sweep has looked at yet.
-pub fn Member.garbage_count(self) -> Int { @garbage.size() }
+pub fn Member.garbage_count(self) -> Int {
+  if @pool.orphans.has_batch(@seat) { @batch_size } else { 0 }
+}
 
 // Runs `work` with a span published. It gets this member back too, so that it can allocate and
 // retire, and mustn't swap it for another. A `read` inside another shares the outer one's span.

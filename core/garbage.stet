@@ -36,8 +36,6 @@ pub fn Garbage.add(edit self, candidate: Candidate) {
 
 pub fn Garbage.unswept_count(self) -> Size { @unswept.size }
 
-pub fn Garbage.size(self) -> Int { @unswept.size + @pins.sum(pin => pin.held.size) }
-
 // The candidates that the last sweep filed under this reader.
 pub fn Garbage.held_by(self, reader: Size) -> [Candidate] {
   claim result == @filed_under(reader)

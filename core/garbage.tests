@@ -3,6 +3,8 @@ fn node(id: Size, born: Epoch, retired: Epoch) -> Candidate {
   Candidate { handle, lifetime: Span { first: born, last: retired } }
 }
 
+fn Garbage.size(self) -> Int { @unswept.size + @pins.sum(pin => pin.held.size) }
+
 fn Garbage.freed_by(edit self, spans: [Span?]) -> List<Candidate> {
   var freed = List<Candidate>()
   @sweep(spans, edit freed)

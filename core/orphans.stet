@@ -1,9 +1,10 @@
-// The retired nodes that no member is keeping, and any may adopt. Each seat has a stack of those
-// that one of its reads holds back, which nobody looks through until that read has ended.
+// The retired nodes that no member is keeping, and any may adopt. Each seat has two stacks of them.
+// One holds what one of its reads holds back, which nobody looks through until that read has ended.
+// The other is its batch, which its member has retired and no sweep has looked at.
 //
 // A read is known by its first epoch. A seat's last epoch only grows, so while its first stays the
 // same, its span still overlaps all that it did.
-import ../memory { Memory }
+import ../memory { Memory, line_words }
 import ./garbage { Candidate, Epoch, Garbage, Span, copies }
 import ./handle { Handle }
 import ./proofs/solo { Solo, SoloRam, SoloWords }
@@ -18,15 +19,49 @@ const retirement_word = 1
 const read_word = 2  // For the top of a stack, the read that the stack was left to.
 const slot_words = 3
 
-// The words hold the top of each seat's stack, and then the slots.
-pub type Orphans<M: Memory> { pub readonly words: M, pub readonly stacks: Size }
+// The words hold the slots, after a line for the top of each stack. The reads' stacks come first,
+// and have the numbers of their seats.
+pub type Orphans<M: Memory> { pub readonly words: M, pub readonly threads: Size }
 
-pub fn Orphans.new(make: fn(Size) -> M?, capacity: Size, stacks: Size) -> Orphans<M> {
-  Orphans { words: memory.reserve(make, stacks, capacity, slot_words), stacks }
+pub fn Orphans.new(make: fn(Size) -> M?, capacity: Size, threads: Size) -> Orphans<M> {
+  Orphans { words: memory.reserve(make, capacity * slot_words, threads, 2 * line_words), threads }
 }
 
+fn top_word(stack: Int) -> Int { (stack + 1) * line_words - 1 }
+
+pub fn Orphans.batch_stack(self, seat: Size) -> Int { @threads + seat }
+
 fn Orphans.start(self, slots: Slots<M>, handle: Handle) -> Int {
-  @stacks + Int(slots.index(handle)) * slot_words
+  @threads * 2 * line_words + Int(slots.index(handle)) * slot_words
+}
+
+// Adds a node that the seat's member has just retired. Returns whether the batch was empty.
+pub fn Orphans.add_to_batch(
+  self,
+  slots: Slots<M>,
+  seat: Size,
+  handle: Handle,
+  retirement: Epoch,
+) -> Bool {
+  at = @start(slots, handle)
+  @words.set_soon(at + retirement_word, retirement)
+  memory.push_chain(@words, top_word(@batch_stack(seat)), handle.bits, at + next_word) == 0
+}
+
+pub fn Orphans.has_batch(self, seat: Size) -> Bool { @words.get(top_word(@batch_stack(seat))) != 0 }
+
+// Passes each candidate in a seat's batch to `keep`.
+pub fn Orphans.adopt_batch(self, slots: Slots<M>, seat: Size, keep: fn(Candidate)) {
+  @recall_chain(slots, @take_batch(seat), keep)
+}
+
+// Takes the whole batch in one step, and returns the link to it, or 0.
+fn Orphans.take_batch(self, seat: Size) -> u64 {
+  at = top_word(@batch_stack(seat))
+  loop {
+    top = @words.get(at)
+    if top == 0 or @words.compare_swap(at, top, 0) { return top }
+  }
 }
 
 // Chains together the candidates that a seat's read holds back, and pushes them in one step.
@@ -51,13 +86,13 @@ pub fn Orphans.leave(
 
   @words.set_soon(@start(slots, top) + read_word, first_epoch)
   loop {
-    below = @words.get(seat)
+    below = @words.get(top_word(seat))
     if Handle.from_link(below) is some(other) and @read_of(slots, other) != first_epoch {
       return false
     }
 
     @words.set_soon(@start(slots, bottom.handle) + next_word, below)
-    if @words.compare_swap(seat, below, top.bits) { return true }
+    if @words.compare_swap(top_word(seat), below, top.bits) { return true }
   }
 }
 
@@ -73,23 +108,18 @@ pub fn Orphans.adopt(
   seen: Span?,
   keep: fn(Candidate),
 ) {
-  var link = @take_if_ended(slots, seats, seat, seen)
-  while Handle.from_link(link) is some(handle) {
-    (orphan, next) = @recall(slots, handle)
-    link = next
-    keep(orphan)
-  }
+  @recall_chain(slots, @take_if_ended(slots, seats, seat, seen), keep)
 }
 
 // Takes the whole stack in one step, and returns the link to it, or 0.
 fn Orphans.take_if_ended(self, slots: Slots<M>, seats: Seats<M>, seat: Size, seen: Span?) -> u64 {
   loop {
-    top = Handle.from_link(@words.get(seat)) else return 0
+    top = Handle.from_link(@words.get(top_word(seat))) else return 0
     first_epoch = @read_of(slots, top)
 
     // If the seat was idle, it may be that the stack's read hadn't begun yet.
     if (seen else seats.span(seat)) is some(span) and span.first <= first_epoch { return 0 }
-    if @words.compare_swap(seat, top.bits, 0) { return top.bits }
+    if @words.compare_swap(top_word(seat), top.bits, 0) { return top.bits }
   }
 }
 
@@ -101,6 +131,15 @@ fn Orphans.record(self, slots: Slots<M>, candidate: Candidate, next: u64) {
   at = @start(slots, candidate.handle)
   @words.set_soon(at + next_word, next)
   @words.set_soon(at + retirement_word, candidate.lifetime.last)
+}
+
+fn Orphans.recall_chain(self, slots: Slots<M>, top: u64, keep: fn(Candidate)) {
+  var link = top
+  while Handle.from_link(link) is some(handle) {
+    (orphan, next) = @recall(slots, handle)
+    link = next
+    keep(orphan)
+  }
 }
 
 // Returns the candidate and the link that were recorded for this handle.

@@ -21,6 +21,16 @@ fn Orphans.adopted(self, slots: Slots<M>, seats: Seats<M>, seat: Size) -> List<C
   adopted
 }
 
+fn Orphans.add(self, slots: Slots<M>, seat: Size, candidate: Candidate) -> ignorable Bool {
+  @add_to_batch(slots, seat, candidate.handle, candidate.lifetime.last)
+}
+
+fn Orphans.adopted_batch(self, slots: Slots<M>, seat: Size) -> List<Candidate> {
+  var adopted = List<Candidate>()
+  @adopt_batch(slots, seat, candidate => adopted.push(candidate))
+  adopted
+}
+
 fn by_birth(candidates: [Candidate]) -> List<Candidate> {
   candidates.sorted_by(candidate => candidate.lifetime.first)
 }
@@ -63,6 +73,33 @@ test "threads that leave and adopt at once neither lose an orphan nor share one"
     expect orphans.leave(slots, 0, 1, candidates[from..from + 2])
     expect orphans.leave(slots, 0, 1, orphans.adopted(slots, seats, 0))
     orphans.adopted(slots, seats, 0)
+  }))
+
+  expect by_birth(adopted.flatten()) == candidates
+}
+
+test "a batch is adopted once, with its lifetimes, and apart from every other stack" {
+  slots = Slots.new(fake_words, 4, 1, 1)
+  orphans = Orphans.new(fake_words, 4, 2)
+  candidates = candidates_in(slots)
+  expect orphans.add(slots, 1, candidates[0]) and not orphans.add(slots, 1, candidates[1])
+  expect orphans.add(slots, 0, candidates[2]) and orphans.leave(slots, 1, 1, candidates[3..])
+  expect by_birth(orphans.adopted_batch(slots, 1)) == candidates[..2]
+  expect not orphans.has_batch(1) and orphans.adopted_batch(slots, 1) == []
+  expect orphans.has_batch(0) and orphans.adopted_batch(slots, 0) == candidates[2..3]
+  expect orphans.adopted(slots, Seats.new(fake_words, 2), 1) == candidates[3..]
+}
+
+test "threads that adopt a batch as it grows neither lose a node nor share one" (_order: u64) {
+  slots = Slots.new(fake_words, 6, 1, 1)
+  orphans = Orphans.new(fake_words, 6, 1)
+  candidates = candidates_in(slots)
+  adopted = simulate(only: [], () => cores.map([0, 1, 2], thread => {
+    if thread == 0 {
+      for candidate in candidates { orphans.add(slots, 0, candidate) }
+    }
+
+    orphans.adopted_batch(slots, 0) + orphans.adopted_batch(slots, 0)
   }))
 
   expect by_birth(adopted.flatten()) == candidates

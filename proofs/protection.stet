@@ -23,7 +23,8 @@ fn protect_then_retire(
     reader = Reader { slots: pool.slots, seats: pool.seats, seat, first_epoch: opened.first }
     if reader.protect(node) is none { return false }
     if is_retired_later { pool.seats.advance_epoch() }
-    lifetime = pool.end_life(node) else return false
+    retirement = pool.end_life(node) else return false
+    lifetime = Span { first: pool.slots.birth(node), last: retirement }
     pool.seats.span(seat) is some(span)
       and lifetime == Span { first: birth, last: pool.seats.epoch() }
       and max(span.first, lifetime.first) <= min(span.last, lifetime.last)

@@ -43,7 +43,7 @@ spec fn link_to(nodes: [Candidate], height: Int) -> u64 {
 }
 
 spec fn word_of(orphans: Orphans<SoloWords>, ram: SoloRam, index: Int, word: Int) -> u64 {
-  ram.word(orphans.words, orphans.stacks + index * slot_words + word)
+  ram.word(orphans.words, orphans.threads * 2 * line_words + index * slot_words + word)
 }
 
 // Each orphan's words hold its retirement and a link to the one before. The first links to `below`.
@@ -91,7 +91,7 @@ pub spec fn are_piled(
   ram: SoloRam,
   piles: [Pile],
 ) -> Bool {
-  piles.size == orphans.stacks
+  piles.size == 2 * orphans.threads
     and every seat, pile in piles { is_piled(orphans, slots, ram, seat, pile) }
 }
 
