@@ -25,8 +25,8 @@ pub type Count = slots.Count
 pub type FieldCount = slots.FieldCount
 pub type Handle = handle.Handle
 
-// Every slot is live, or retired and either held back by a reader or waiting for another thread's
-// sweep.
+// Every slot is live, held back by a reader, out of generations, or in the hands of another
+// thread's call.
 pub data Full {}
 
 // The handle's node was retired already, or never existed.
@@ -126,14 +126,14 @@ fn Member.depart(take self) {
   @pool.seats.vacate(@seat)
 }
 
-// Makes a node with a value for each field. If no slot is free, it sweeps before it gives up.
-// Inside `read`, the member's own span holds slots back like any other, so a call that fails there
-// may succeed in the next `read`.
+// Makes a node with a value for each field. If no slot is free, it makes a full sweep before it
+// gives up. Inside `read`, the member's own span holds slots back like any other, so a call that
+// fails there may succeed in the next `read`.
 pub fn Member.allocate(edit self, values: [u64]) -> Handle fails Full {
   require values.size == @pool.slots.fields
 
   node = @find_free_slot() else {
-    @sweep()
+    @full_sweep()
     @search_until_settled() else fail Full {}
   }
 
@@ -188,9 +188,25 @@ fn Pool.end_life(self, node: Handle) -> Epoch? {
   @seats.epoch()
 }
 
-// Frees each node that this member has retired, or that any sweep has left, whose lifetime overlaps
-// no reader's span. `retire` does this once per batch.
-pub fn Member.sweep(edit self) {
+// Frees each retired node whose lifetime overlaps no reader's span, apart from those that are still
+// in other members' batches. `retire` does this once per batch.
+pub fn Member.sweep(edit self) { @sweep_own_batch() }
+
+// Frees each retired node whose lifetime overlaps no reader's span, whoever retired it. Returns how
+// many slots it made free. A member that's stalled inside a call may keep some until it wakes.
+pub fn Member.full_sweep(edit self) -> ignorable Int {
+  var count = @sweep_own_batch()
+
+  // It settles each batch before it takes the next, so that if it stalls, it keeps only one.
+  for seat in 0..@pool.seats.count {
+    @adopt_batch(seat)
+    if @garbage.unswept_count() > 0 { count += @settle() }
+  }
+
+  count
+}
+
+fn Member.sweep_own_batch(edit self) -> ignorable Int {
   // Readers that start from here on can't hold back these candidates.
   @advance_epoch()
   @retirements = 0
@@ -203,14 +219,15 @@ fn Member.adopt_batch(edit self, seat: Size) {
 }
 
 // Frees each candidate in hand, or else leaves it to a read that holds it back. It does the same
-// for the orphans of reads that have ended.
-fn Member.settle(edit self) {
+// for the orphans of reads that have ended, and returns how many slots it made free.
+fn Member.settle(edit self) -> Int {
+  var count = 0
   loop {
     // What's in hand goes first, or a member that stalled here would keep the orphans as well.
-    @free_unheld()
+    count += @free_unheld()
     @adopt_orphans()
-    if @garbage.unswept_count() > 0 { @free_unheld() }
-    if @leave_garbage() { return }
+    if @garbage.unswept_count() > 0 { count += @free_unheld() }
+    if @leave_garbage() { return count }
   }
 }
 
@@ -222,11 +239,12 @@ fn Member.adopt_orphans(edit self) {
 }
 
 // Spans say nothing about a node that's retired after they're read, so this reads them afresh.
-fn Member.free_unheld(edit self) {
+fn Member.free_unheld(edit self) -> Int {
   for seat, edit span in @spans { span = @pool.seats.span(seat) }
   @garbage.sweep(@spans, edit @freed)
-  @pool.slots.push_free(@seat, @freed)
+  count = @pool.slots.push_free(@seat, @freed)
   @freed.clear()
+  count
 }
 
 // Leaves the candidates that were kept to the reads that hold them back. Returns false if another

@@ -259,6 +259,7 @@ type Action =
   | end_read
   | brief_read(Bool)
   | sweep
+  | full_sweep
   | replace_thread
 
 // A retired node belongs to the member that retired it, until a sweep looks at it.
@@ -280,11 +281,11 @@ fn Model.advance_epoch(edit self, who: Who) {
   @births[who] = 0
 }
 
-fn Model.sweep(edit self, who: Who) {
+fn Model.sweep(edit self, who: Who, is_full: Bool = false) {
   @advance_epoch(who)
   @unswept[who] = 0
   for edit node in @nodes {
-    if node.status is :retired(death, owner) and (owner is none or owner == who) {
+    if node.status is :retired(death, owner) and (is_full or owner is none or owner == who) {
       holders = everyone.filter(
         other => @readers[other] is some(r) and max(r.first, node.birth) <= min(r.last, death)
       )
@@ -317,7 +318,7 @@ fn Model.take_step(edit self, edit member: Member<FakeWords>, who: Who, action: 
   pool = member.pool
   match action {
     :allocate => {
-      if @census().free == 0 { @sweep(who) }
+      if @census().free == 0 { @sweep(who, is_full: true) }
       if @census().free == 0 {
         expect member.allocate([0]) fails Full {}
       } else {
@@ -361,6 +362,11 @@ fn Model.take_step(edit self, edit member: Member<FakeWords>, who: Who, action: 
     :sweep => {
       @sweep(who)
       member.sweep()
+    }
+    :full_sweep => {
+      were_free = @census().free
+      @sweep(who, is_full: true)
+      expect member.full_sweep() == @census().free - were_free
     }
     :replace_thread => if @readers[who] is none {
       @sweep(who)
@@ -423,6 +429,7 @@ test "the pool agrees with the model over a long run" (seed: u64) {
       :end_read,
       :brief_read(pick % 2 == 0),
       :sweep,
+      :full_sweep,
       :replace_thread,
     ]
 

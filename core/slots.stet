@@ -126,19 +126,22 @@ pub fn Slots.retire(self, handle: Handle) -> Bool {
 }
 
 // Frees retired slots, and pushes them all in one step. A slot that has no generation left stays
-// retired for good.
-pub fn Slots.push_free(self, stack: Size, candidates: [Candidate]) {
-  var top: u64 = 0, bottom: Handle? = none
+// retired for good. Returns how many were freed.
+pub fn Slots.push_free(self, stack: Size, candidates: [Candidate]) -> ignorable Int {
+  var top: u64 = 0, bottom: Handle? = none, count = 0
   for candidate in candidates {
     handle = @format.next_handle(candidate.handle) else continue
     if bottom is none { bottom = handle }
     top = @mark_free(handle, top)
+    count += 1
   }
 
   if bottom is some(handle) {
     memory.push_chain(@words, @top_word(stack), top, @start(handle) + next_free_word)
     @words.increment(@pushes_word(stack))
   }
+
+  count
 }
 
 // How many times slots have been pushed. A push is counted only once its slots can be taken.

@@ -10,7 +10,7 @@ fn Slots.allocate(self, stack: Size) -> Handle? {
   handle
 }
 
-fn Slots.recycle(self, stack: Size, handles: [Handle]) {
+fn Slots.recycle(self, stack: Size, handles: [Handle]) -> ignorable Int {
   for handle in handles { expect @retire(handle) }
   @push_free(stack, handles.map(handle => Candidate {
     handle,
@@ -63,7 +63,7 @@ test "a slot with no generation left stays retired, and the rest of its batch is
   worn = try Handle.from_link(0xffff_ffff_ffff_fff8)
   slots.make_live(worn, 1, [7])
   other = try slots.allocate(0)
-  slots.recycle(0, each([worn, other], [other, worn]))
+  expect slots.recycle(0, each([worn, other], [other, worn])) == 1
   expect slots.census() == Census { live: 0, retired: 1, free: 1 }
   expect slots.drain() == [1]
 }

@@ -250,7 +250,7 @@ proof fn piled_are_orphaned(books: Books) {
 }
 
 fn free_alone(edit member: Member<SoloWords>, edit ram: SoloRam) {
-  with Solo = edit ram { member.free_unheld() }
+  with Solo = edit ram { _ = member.free_unheld() }
 }
 
 fn free_accounted(edit member: Member<SoloWords>, edit ram: SoloRam, edit books: ProofOnly<Books>) {

@@ -48,7 +48,7 @@ test "a slow thread finds a free slot, though they keep moving between stacks" (
 const threads = 2
 
 // No call below makes this many accesses.
-const many = 32
+const many = 48
 
 data Search { is_full: Bool, accesses: Int }
 
