@@ -15,8 +15,8 @@ part proofs/adoption
 
 // A slot's words. A reader may still be using an orphan's fields, so they can't hold these.
 const next_word = 0
-const retirement_word = 1
-const read_word = 2  // For the top of a stack, the read that the stack was left to.
+const retirement_word = 1  // It's set when the node joins a batch, and lasts until it's freed.
+const read_word = 2        // For the top of a stack, the read that the stack was left to.
 const slot_words = 3
 
 // The words hold the slots, after a line for the top of each stack. The reads' stacks come first,
@@ -42,7 +42,7 @@ pub fn Orphans.add_to_batch(
   seat: Size,
   handle: Handle,
   retirement: Epoch,
-) -> Bool {
+) -> ignorable Bool {
   at = @start(slots, handle)
   @words.set_soon(at + retirement_word, retirement)
   memory.push_chain(@words, top_word(@batch_stack(seat)), handle.bits, at + next_word) == 0
@@ -64,7 +64,7 @@ fn Orphans.take_batch(self, seat: Size) -> u64 {
   }
 }
 
-// Chains together the candidates that a seat's read holds back, and pushes them in one step.
+// Chains together adopted candidates that a seat's read holds back, and pushes them in one step.
 // Returns false, and leaves none, if the stack is another read's. One of the two reads has then
 // ended, and if they shared a stack, adopting its nodes would mean going through the other's too.
 //
@@ -80,7 +80,7 @@ pub fn Orphans.leave(
   bottom = candidates.first() else return true
   var top = bottom.handle  // The bottom links to itself until the push.
   for candidate in candidates {
-    @record(slots, candidate, top.bits)
+    @link(slots, candidate.handle, top.bits)
     top = candidate.handle
   }
 
@@ -127,10 +127,8 @@ fn Orphans.read_of(self, slots: Slots<M>, top: Handle) -> Epoch {
   @words.get(@start(slots, top) + read_word)
 }
 
-fn Orphans.record(self, slots: Slots<M>, candidate: Candidate, next: u64) {
-  at = @start(slots, candidate.handle)
-  @words.set_soon(at + next_word, next)
-  @words.set_soon(at + retirement_word, candidate.lifetime.last)
+fn Orphans.link(self, slots: Slots<M>, handle: Handle, next: u64) {
+  @words.set_soon(@start(slots, handle) + next_word, next)
 }
 
 fn Orphans.recall_chain(self, slots: Slots<M>, top: u64, keep: fn(Candidate)) {
@@ -144,7 +142,6 @@ fn Orphans.recall_chain(self, slots: Slots<M>, top: u64, keep: fn(Candidate)) {
 
 // Returns the candidate and the link that were recorded for this handle.
 fn Orphans.recall(self, slots: Slots<M>, handle: Handle) -> (Candidate, u64) {
-  at = @start(slots, handle)
-  lifetime = Span { first: slots.birth(handle), last: @words.get(at + retirement_word) }
-  (Candidate { handle, lifetime }, @words.get(at + next_word))
+  (next, retirement) = @words.get_pair(@start(slots, handle) + next_word)
+  (Candidate { handle, lifetime: Span { first: slots.birth(handle), last: retirement } }, next)
 }

@@ -15,6 +15,14 @@ fn candidates_in<M: Memory>(slots: Slots<M>) -> List<Candidate> {
   candidates
 }
 
+// The same, once they've been through a batch, as any that are left to a read have.
+fn Orphans.swept_from(self, slots: Slots<M>) -> List<Candidate> {
+  candidates = candidates_in(slots)
+  for candidate in candidates { @add(slots, 0, candidate) }
+  expect by_birth(@adopted_batch(slots, 0)) == candidates
+  candidates
+}
+
 fn Orphans.adopted(self, slots: Slots<M>, seats: Seats<M>, seat: Size) -> List<Candidate> {
   var adopted = List<Candidate>()
   @adopt(slots, seats, seat, seats.span(seat), candidate => adopted.push(candidate))
@@ -39,7 +47,7 @@ test "orphans are adopted once, with their lifetimes, when their read has ended"
   slots = Slots.new(fake_words, 3, 1, 1)
   seats = Seats.new(fake_words, 2)
   orphans = Orphans.new(fake_words, 3, 2)
-  candidates = candidates_in(slots)
+  candidates = orphans.swept_from(slots)
   split = each(0..4)
   first_epoch = seats.open_span(1)
   expect orphans.leave(slots, 1, first_epoch, candidates[..split])
@@ -58,7 +66,7 @@ test "orphans are adopted once, with their lifetimes, when their read has ended"
 test "the orphans of two reads don't share a stack" {
   slots = Slots.new(fake_words, 3, 1, 1)
   orphans = Orphans.new(fake_words, 3, 1)
-  candidates = candidates_in(slots)
+  candidates = orphans.swept_from(slots)
   expect orphans.leave(slots, 0, 2, candidates[..1])
   expect not orphans.leave(slots, 0, each(1, 3), candidates[1..])
   expect orphans.adopted(slots, Seats.new(fake_words, 1), 0) == candidates[..1]
@@ -68,7 +76,7 @@ test "threads that leave and adopt at once neither lose an orphan nor share one"
   slots = Slots.new(fake_words, 6, 1, 1)
   seats = Seats.new(fake_words, 1)
   orphans = Orphans.new(fake_words, 6, 1)
-  candidates = candidates_in(slots)
+  candidates = orphans.swept_from(slots)
   adopted = simulate(only: [], () => cores.map([0, 2, 4], from => {
     expect orphans.leave(slots, 0, 1, candidates[from..from + 2])
     expect orphans.leave(slots, 0, 1, orphans.adopted(slots, seats, 0))
@@ -81,7 +89,7 @@ test "threads that leave and adopt at once neither lose an orphan nor share one"
 test "a batch is adopted once, with its lifetimes, and apart from every other stack" {
   slots = Slots.new(fake_words, 4, 1, 1)
   orphans = Orphans.new(fake_words, 4, 2)
-  candidates = candidates_in(slots)
+  candidates = orphans.swept_from(slots)
   expect orphans.add(slots, 1, candidates[0]) and not orphans.add(slots, 1, candidates[1])
   expect orphans.add(slots, 0, candidates[2]) and orphans.leave(slots, 1, 1, candidates[3..])
   expect by_birth(orphans.adopted_batch(slots, 1)) == candidates[..2]

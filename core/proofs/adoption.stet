@@ -6,20 +6,24 @@ pub fn record_then_recall(
   orphans: Orphans<SoloWords>,
   slots: Slots<SoloWords>,
   edit ram: SoloRam,
+  seat: Size,
   handle: Handle,
   retirement: u64,
   below: u64,
   other: Candidate,
 ) -> Bool {
   require orphans.words.block != slots.words.block, slots.index(other.handle) != slots.index(handle)
+  require seat < orphans.threads
 
   // An adopted node keeps its lifetime, and its link to the rest of the stack.
   claim result
 
   with Solo = edit ram {
     orphan = Candidate { handle, lifetime: Span { first: slots.birth(handle), last: retirement } }
-    orphans.record(slots, orphan, below)
-    orphans.record(slots, other, handle.bits)
+    orphans.add_to_batch(slots, seat, handle, retirement)
+    orphans.link(slots, handle, below)
+    orphans.add_to_batch(slots, seat, other.handle, other.lifetime.last)
+    orphans.link(slots, other.handle, handle.bits)
     orphans.recall(slots, handle) == (orphan, below)
   }
 }
@@ -148,7 +152,7 @@ pub fn leave_accounted(
     // The candidates so far make a chain of their own.
     invariant is_chained(orphans, slots, ram, candidates, done, bottom.handle.bits)
 
-    with Solo = edit ram { orphans.record(slots, candidate, top.bits) }
+    with Solo = edit ram { orphans.link(slots, candidate.handle, top.bits) }
     top = candidate.handle
   }
 
