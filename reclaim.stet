@@ -13,6 +13,7 @@ import ./core/handle
 import ./core/orphans { Orphans, Pile }
 import ./core/proofs/ledger { Ledger }
 import ./core/proofs/solo { Solo, SoloRam, SoloWords }
+import ./core/report { Tally }
 import ./core/seats { Seats }
 import ./core/slots { Slots }
 import ./memory { Memory, Words }
@@ -24,6 +25,8 @@ pub type Census = slots.Census
 pub type Count = slots.Count
 pub type FieldCount = slots.FieldCount
 pub type Handle = handle.Handle
+pub type Holder = report.Holder
+pub type Report = report.Report
 
 // Every slot is live, held back by a reader, out of generations, or in the hands of another
 // thread's call.
@@ -78,6 +81,22 @@ pub fn Pool.new(
 // came.
 pub fn Pool.census(self) -> Census { @slots.census() }
 
+// Says which readers are holding retired nodes back, by looking at every slot. It takes no seat and
+// changes nothing. If other threads are at work, its counts may be off.
+pub fn Pool.report(self) -> Report {
+  var tally = Tally.new()
+  for seat in 0..@seats.count {
+    if @seats.span(seat) is some(span) { tally.add_reader(seat, span) }
+  }
+
+  @slots.each_reusable(handle => {
+    (node, _) = @orphans.recall(@slots, handle)
+    tally.add_node(node)
+  })
+
+  tally.report
+}
+
 // Runs `work` as a member of the pool. When it returns or fails, the member sweeps.
 pub fn Pool.join<M: Memory, R: Owned, E>(self, work: fn(edit Member<M>) -> R fails E) -> R
     fails E | TooManyThreads {
@@ -105,11 +124,11 @@ fn Pool.arrive(self) -> Member<M> {
 // One thread's access to a pool. It's unique because a copy would free the same slots again.
 pub unique type Member<M: Memory = Words> {
   pool: read Pool<M>,
-  seat: Size,
-  donor: Size,            // Whose stack last had a slot to spare.
-  births: Size = 0,       // Since this member last advanced the epoch.
-  retirements: Size = 0,  // Since its last sweep.
-  batch_size: Size = 0,   // As of its last retirement. A sweep may have emptied the batch since.
+  pub readonly seat: Size,  // Its number in a report.
+  donor: Size,              // Whose stack last had a slot to spare.
+  births: Size = 0,         // Since this member last advanced the epoch.
+  retirements: Size = 0,    // Since its last sweep.
+  batch_size: Size = 0,     // As of its last retirement. A sweep may have emptied the batch since.
   reading_since: Epoch? = none,
   // Scratch space for sweeps. Between calls, the member keeps no node, since it may never run
   // again.

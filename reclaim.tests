@@ -243,6 +243,25 @@ test "a pool refuses one thread too many, until another departs" {
   expect pool.join(_ => {}) succeeds
 }
 
+// No run would get this far, so the slot starts in its last generation.
+test "a slot with no generation left is counted by neither a report nor a full sweep" {
+  pool = new_pool(2)
+  var a = pool.arrive(), b = pool.arrive()
+  _ = try pool.slots.pop_free(0)
+  worn = try Handle.from_link(0xffff_ffff_ffff_fff8)
+  pool.slots.make_live(worn, 1, [7])
+  b.read((_, _) => {
+    for node in [worn, a.allocate([7])] { a.retire(node) }
+    expect pool.report()
+      == Report { readers: [Holder { seat: 1, held: 1, held_alone: 1 }], freeable: 0 }
+  })
+
+  expect pool.report() == Report { readers: [], freeable: 1 }
+  expect b.full_sweep() == 1
+  expect pool.report().freeable == 0 and b.full_sweep() == 0
+  expect pool.census() == Census { live: 0, retired: 1, free: 1 }
+}
+
 // The rest of this file checks the pool against a plain model of SPEC.md and NOTES.md. The model
 // keeps its own epoch, and takes nothing from the pool but the handles.
 
@@ -271,9 +290,14 @@ data ModelReader { first: u64, last: u64, touched: List<Size> = [] }
 type Model {
   nodes: List<ModelNode> = [],
   readers: List<ModelReader?> = [none, none, none],
+  seats: [Size; 3] = [0, 1, 2],
   unswept: [Int; 3] = [0; 3],
   epoch: u64 = 1,
   births: [Int; 3] = [0; 3],  // Since each member last advanced the epoch.
+}
+
+fn holders(readers: [ModelReader?], birth: u64, death: u64) -> List<Who> {
+  everyone.filter(who => readers[who] is some(r) and max(r.first, birth) <= min(r.last, death))
 }
 
 fn Model.advance_epoch(edit self, who: Who) {
@@ -286,11 +310,11 @@ fn Model.sweep(edit self, who: Who, is_full: Bool = false) {
   @unswept[who] = 0
   for edit node in @nodes {
     if node.status is :retired(death, owner) and (is_full or owner is none or owner == who) {
-      holders = everyone.filter(
-        other => @readers[other] is some(r) and max(r.first, node.birth) <= min(r.last, death)
-      )
-
-      node.status = if holders.is_empty() { :freed } else { :retired(death, none) }
+      node.status = if holders(@readers, node.birth, death).is_empty() {
+        :freed
+      } else {
+        :retired(death, none)
+      }
     }
   }
 }
@@ -299,6 +323,25 @@ fn Model.census(self) -> Census {
   live = @nodes.count(node => node.status is :live)
   retired = @nodes.count(node => node.status is :retired(_, _))
   Census { live, retired, free: model_capacity - live - retired }
+}
+
+fn Model.report(self) -> Report {
+  groups = @nodes.filter_map(node => if node.status is :retired(death, _) {
+    holders(@readers, node.birth, death)
+  } else {
+    none
+  })
+
+  readers = everyone.filter(who => @readers[who] is not none).map(who => Holder {
+    seat: @seats[who],
+    held: groups.count(group => group.has(who)),
+    held_alone: groups.count(group => group == [who]),
+  })
+
+  Report {
+    readers: readers.sorted_by(reader => reader.seat),
+    freeable: groups.count(group => group.is_empty()),
+  }
 }
 
 // The slots that hold no live or retired node.
@@ -370,6 +413,7 @@ fn Model.take_step(edit self, edit member: Member<FakeWords>, who: Who, action: 
     }
     :replace_thread => if @readers[who] is none {
       @sweep(who)
+      @seats[who] = 0 + 1 + 2 + 3 - @seats.sum()  // The one that's vacant.
       replace(edit member, pool.arrive()).depart()
     }
   }
@@ -386,10 +430,12 @@ fn check_against_model(steps: [(Who, Action)]) {
   var members: List<Member<FakeWords>> = [pool.arrive(), pool.arrive(), pool.arrive()]
   for (who, action) in steps {
     model.take_step(edit members[who], who, action)
+    expect pool.report() == model.report()
     expect pool.census() == model.census()
     expect slots.stacked_indexes(pool.slots) == model.free_indexes(pool)
     expect pool.seats.epoch() == model.epoch
     for owner, member in members {
+      expect member.seat == model.seats[owner]
       expect pool.seats.span(member.seat)
         == model.readers[owner].map(reader => Span { first: reader.first, last: reader.last })
       expect member.garbage_count()

@@ -6,7 +6,7 @@ pub type Epoch = u64
 // The epochs from first to last, including both.
 pub data Span { first: Epoch, last: Epoch }
 
-fn Span.overlaps(self, other: Span) -> Bool { @first <= other.last and other.first <= @last }
+pub fn Span.overlaps(self, other: Span) -> Bool { @first <= other.last and other.first <= @last }
 fn Span.covers(self, other: Span) -> Bool { @first <= other.first and other.last <= @last }
 
 // A retired node, whose lifetime runs from its birth to its retirement.

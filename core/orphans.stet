@@ -141,7 +141,7 @@ fn Orphans.recall_chain(self, slots: Slots<M>, top: u64, keep: fn(Candidate)) {
 }
 
 // Returns the candidate and the link that were recorded for this handle.
-fn Orphans.recall(self, slots: Slots<M>, handle: Handle) -> (Candidate, u64) {
+pub fn Orphans.recall(self, slots: Slots<M>, handle: Handle) -> (Candidate, u64) {
   (next, retirement) = @words.get_pair(@start(slots, handle) + next_word)
   (Candidate { handle, lifetime: Span { first: slots.birth(handle), last: retirement } }, next)
 }

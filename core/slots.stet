@@ -167,3 +167,15 @@ pub fn Slots.census(self) -> Census {
 
   Census { live: counts[live], retired: counts[retired], free: counts[free] }
 }
+
+// Looks at every slot, and visits each retired node whose slot has a generation left.
+pub fn Slots.each_reusable(self, visit: fn(Handle)) {
+  for index in 0..@capacity {
+    stamp = @words.get(@start_of(u32(index)) + stamp_word)
+    if stamp & tag_bits == retired
+        and Handle.from_link(stamp) is some(handle)
+        and @format.next_handle(handle) is not none {
+      visit(handle)
+    }
+  }
+}
