@@ -39,9 +39,10 @@ fn take_turn(edit member: Member, root_handle: Handle, is_writer: Bool, number: 
   })
 }
 
-// With a sweep at every retirement and few slots, each is reused as early as it ever would be.
-fn readers_keep_their_nodes() {
-  pool = Pool.new(memory.new_words, capacity: 16, fields: 2, threads: threads, batch: 1)
+// With a sweep at every retirement and few slots, each is reused as early as it ever would be. With
+// a larger batch than the pool, threads keep making full sweeps for each other.
+fn readers_keep_their_nodes(batch: Int) {
+  pool = Pool.new(memory.new_words, capacity: 16, fields: 2, threads: threads, batch: batch)
   root = pool.join((edit member) => member.allocate([member.allocate([0, ~u64(0)]).bits, 0]))
   cores.each(threads, thread => {
     var rng = random.new(u64(thread))
@@ -121,7 +122,8 @@ fn large_pool_is_recycled() {
 
 fn main() {
   with Ram = memory.new_ram() {
-    readers_keep_their_nodes()
+    readers_keep_their_nodes(batch: 1)
+    readers_keep_their_nodes(batch: 64)
     list_outlasts_a_sleeper(keys: 64, batch: 16, capacity: 4000)
     list_outlasts_a_sleeper(keys: 8, batch: 1, capacity: 357)  // The example in README.md.
     large_pool_is_recycled()

@@ -86,6 +86,20 @@ test "threads that come and go leave every node safe and lose no slot" (_order: 
   expect_no_slot_lost(pool, 5, live: 2)
 }
 
+// Nobody retires a whole batch, so slots are freed only when an allocation finds none.
+test "threads that free each other's batches leave every node safe and lose no slot" (_order: u64) {
+  pool = Pool.new(fake_words, capacity: 5, fields: 1, threads: 3)
+  root = new_root(pool)
+  simulate(only: [], () => cores.each(3, _ => pool.join((edit member) => {
+    for round in 2..=rounds {
+      replace_target(edit member, root, u64(round))
+      watch_targets(edit member, root, 1)
+    }
+  })))
+
+  expect_no_slot_lost(pool, 5, live: 2)
+}
+
 // The reader holds the handles already, so it can arrive at any point of their retirement.
 test "a node that's protected just as it's retired is either rejected or kept" (_order: u64) {
   pool = new_pool(rounds)
