@@ -1,4 +1,4 @@
-// Checks README.md's formula for a pool's capacity.
+// Checks README.md's formulas for a pool's capacity.
 import cores
 import sim
 import ../memory { Memory, FakeWords, fake_words }
@@ -15,8 +15,13 @@ data Load { live: Int, writers: Int, readers: Int, batch: Count }
 
 fn Load.capacity(self) -> Int { @live + @writers * @garbage_per_writer() }
 fn Load.garbage_per_writer(self) -> Int { @batch + @readers * (@live + @writers * @batch) }
+fn Load.capacity_in_turns(self) -> Int { @live + @readers * (@live + @writers * @batch) }
 
-test "the formula here is the README's" {
+test "the formulas here are the README's" {
+  expect readme.contains("    live + readers × (live + writers × batch)\n")
+  expect readme.contains(
+    "{Load { live: 13, writers: 4, readers: 5, batch: 1 }.capacity_in_turns()} slots"
+  )
   expect readme.contains("live + writers × (batch + readers × (live + writers × batch))")
   expect readme.contains("{Load { live: 13, writers: 4, readers: 5, batch: 1 }.capacity()} slots")
 }
@@ -63,6 +68,56 @@ fn Load.run_worst_case(self, capacity: Int) {
 test "the formula's capacity is enough when every reader and every writer stalls" {
   load = Load { live: each(1, 9), writers: each(1, 4), readers: each(1, 3), batch: each(1, 4) }
   expect load.run_worst_case(load.capacity()) succeeds
+}
+
+test "the smaller formula's capacity is enough when readers sleep and writers idle" {
+  load = Load {
+    live: each(1, 9),
+    writers: each(1, 4),
+    readers: each(0, 1, 3),
+    batch: each(1, 4, 64),
+  }
+
+  expect load.run_worst_case(load.capacity_in_turns()) succeeds
+}
+
+// Each reader gets as much as it can: it falls asleep as an epoch begins, both writers make one
+// node short of a batch in that epoch, and then every node is replaced.
+fn Load.fill_spans(
+  self,
+  pool: Pool<FakeWords>,
+  edit first: Member<FakeWords>,
+  edit second: Member<FakeWords>,
+  edit nodes: List<Handle>,
+  sleepers: Int,
+) {
+  if sleepers == 0 { return }
+  first.sweep()
+  second.sweep()
+  pool.join((edit sleeper) => sleeper.read((_, _) => {
+    for _ in 1..@batch {
+      replace_node(edit first, edit nodes[0])
+      replace_node(edit second, edit nodes[0])
+    }
+
+    first.sweep()
+    for edit node in nodes { replace_node(edit first, edit node) }
+    @fill_spans(pool, edit first, edit second, edit nodes, sleepers - 1)
+  }))
+}
+
+fn Load.run_in_turns(self, capacity: Int) {
+  pool = Pool.new(fake_words, capacity, fields: 1, threads: 2 + @readers, batch: @batch)
+  pool.join((edit first) => pool.join((edit second) => {
+    var nodes = List.filled_by(@live, _ => first.allocate([0]))
+    @fill_spans(pool, edit first, edit second, edit nodes, @readers)
+  }))
+}
+
+test "the smaller formula has at most a slot to spare for each writer and reader" {
+  load = Load { live: each(1, 9), writers: 2, readers: each(1, 3), batch: each(1, 4, 16) }
+  expect load.run_in_turns(load.capacity_in_turns()) succeeds
+  expect load.run_in_turns(load.capacity_in_turns() - 2 * load.readers - 1) fails Full {}
 }
 
 // A round is a day. Readers fall asleep an hour apart, and one writer replaces every node under
