@@ -18,6 +18,7 @@ fn new_pool_accounted(
     Books {
       ledger,
       piles: range_list(0, threads).map(_ => Pile { first_epoch: 0, nodes: [] }),
+      batches: range_list(0, threads).map(_ => List<Candidate>()),
       others: [],
     }.are_kept(result, ram, Garbage.new(threads))
   }
@@ -119,11 +120,12 @@ fn retire_accounted(
 ) {
   spec retiree = retired_now(old member.pool, old ram, node)
 
-  proved require books.are_kept(member.pool, ram, member.garbage)
-  proved require member.seat < member.pool.slots.stacks,
-    member.spans.size == member.pool.seats.count
+  proved require books.are_kept(member.pool, ram, member.garbage), is_seated(member)
   claim same as retire_alone except [books]
   claim books.are_kept(member.pool, ram, member.garbage)
+
+  // The member keeps nothing that another couldn't sweep.
+  claim if is_empty(old member.garbage) { is_empty(member.garbage) }
 
   // Just a live node can be retired. Its handle is then stale, and no other comes back.
   claim succeeds == (old books).ledger.has(node, :live)
@@ -151,13 +153,18 @@ fn retire_accounted(
     other == node or books.ledger.has(other, :live) == (old books).ledger.has(other, :live)
   }
 
-  added = add_candidate(member.pool, edit ram, edit member.garbage, node, books) else fail Stale {}
-  books = proof_only(Books { ..books, ledger: books.ledger.retire(node) })
-  if member.garbage.unswept_count() >= member.pool.batch {
-    sweep_accounted(edit member, edit ram, edit books)
-  }
-
-  prove books.tracks(member.garbage, added)
+  is_first = add_candidate(
+    member.pool,
+    edit ram,
+    member.seat,
+    node,
+    proof_only(member.garbage),
+    edit books,
+  ) else fail Stale {}
+  member.batch_size = if is_first { 1 } else { member.batch_size + 1 }
+  member.retirements += 1
+  proof same_spans_hold_the_same(member.pool, old ram, ram)
+  if member.retirements >= member.pool.batch { sweep_accounted(edit member, edit ram, edit books) }
 }
 
 // The node, with a lifetime that runs from its birth to the current epoch.
@@ -170,35 +177,69 @@ spec fn Books.tracks(self, own: Garbage, candidate: Candidate) -> Bool {
   @waiting(own, candidate) == 1 or @ledger.has_recycled(candidate.handle)
 }
 
+fn add_alone(pool: Pool<SoloWords>, edit ram: SoloRam, seat: Size, node: Handle) -> Bool? {
+  with Solo = edit ram {
+    retirement = try pool.end_life(node)
+    pool.orphans.add_to_batch(pool.slots, seat, node, retirement)
+  }
+}
+
+// Returns whether the seat's batch was empty, or none if the node wasn't live.
 fn add_candidate(
   pool: Pool<SoloWords>,
   edit ram: SoloRam,
-  edit own: Garbage,
+  seat: Size,
   node: Handle,
-  books: ProofOnly<Books>,
-) -> Candidate? {
-  proved require books.are_kept(pool, ram, own)
-  claim result
-    == if books.ledger.has(node, :live) { retired_now(pool, old ram, node) } else { none }
-  claim ram.differs_only_in(old ram, pool.slots.words)
-  claim every candidate: Candidate {
-    own.copies_of(candidate) == (old own).copies_of(candidate) + Int(result == candidate)
-  }
+  own: ProofOnly<Garbage>,
+  edit books: ProofOnly<Books>,
+) -> Bool? {
+  spec before = old books
+  spec retiree = retired_now(pool, old ram, node)
 
-  claim Books { ..books, ledger: books.ledger.retire(node) }.are_kept(pool, ram, own)
+  proved require books.are_kept(pool, ram, own), seat < pool.seats.count
+  claim same as add_alone except [books]
+  claim result
+    == if before.ledger.has(node, :live) { some(before.batches[seat] == []) } else { none }
+  claim books.are_kept(pool, ram, own) and keeps_spans(pool, old ram, ram)
+  claim books.ledger == before.ledger.retire(node)
+  claim books.piles == before.piles and books.others == before.others
+  claim every candidate: Candidate {
+    books.batched(candidate)
+      == before.batched(candidate) + Int(result is not none and candidate == retiree)
+  }
 
   if not slots.retire_accounted(pool.slots, edit ram, node, proof_only(books.ledger)) {
     return none
   }
 
-  lifetime = with Solo = edit ram {
-    Span { first: pool.slots.birth(node), last: pool.seats.epoch() }
+  retirement = with Solo = edit ram { pool.seats.epoch() }
+  spec stamped = ram
+  proof listed_are_waiting(before)
+  is_first = orphans.add_accounted(
+    pool.orphans,
+    pool.slots,
+    edit ram,
+    seat,
+    node,
+    retirement,
+    proof_only(retiree),
+    proof_only(books.piles),
+    proof_only(books.batches),
+  )
+  books = proof_only(
+    Books {
+      ..books,
+      ledger: books.ledger.retire(node),
+      batches: books.batches.with_item_at(seat, books.batches[seat] + [retiree]),
+    }
+  )
+
+  proof slots.other_blocks_are_apart(pool.slots, stamped, ram)
+  prove every candidate: Candidate {
+    books.batched(candidate) == before.batched(candidate) + Int(candidate == retiree)
   }
 
-  prove lifetime.first == slots.birth_of(pool.slots, ram, pool.slots.index(node))
-  added = Candidate { handle: node, lifetime }
-  own.add(added)
-  added
+  is_first
 }
 
 fn depart_alone(take member: Member<SoloWords>, edit ram: SoloRam) {
@@ -210,36 +251,24 @@ fn depart_accounted(
   edit ram: SoloRam,
   edit books: ProofOnly<Books>,
 ) {
-  proved require books.are_kept(member.pool, ram, member.garbage)
-  proved require member.seat < member.pool.slots.stacks,
-    member.spans.size == member.pool.seats.count
+  proved require books.are_kept(member.pool, ram, member.garbage), is_seated(member)
   claim same as depart_alone except [books]
   claim books.are_kept(old member.pool, ram, Garbage.new(0))
-  claim books.ledger.keeps_stale((old books).ledger) and books.others == (old books).others
+  claim books.follow(old books)
 
-  // Each of the member's candidates, and each orphan, is left for adoption if a span overlaps its
-  // lifetime, and freed if none does.
+  // Its batch is left empty. Each of its candidates, and each that was left to a read, is left to a
+  // read if a span overlaps its lifetime, and freed if none does.
+  claim books.batches == (old books).batches.with_item_at(old member.seat, [])
   claim every candidate: Candidate {
-    if (old member.garbage).copies_of(candidate) + (old books).orphaned(candidate) > 0 {
-      if is_held_back(old member.pool, old ram, candidate) {
-        books.orphaned(candidate) == 1
-      } else {
-        books.ledger.has_recycled(candidate.handle)
-      }
+    if (old member.garbage).copies_of(candidate)
+          + copies((old books).batches[old member.seat], candidate)
+          + (old books).orphaned(candidate)
+        > 0 {
+      books.have_settled(old member.pool, old ram, candidate)
     }
   }
 
-  claim every handle: Handle {
-    books.ledger.has(handle, :live) == (old books).ledger.has(handle, :live)
-  }
-
-  loop {
-    invariant identical(member, old member), ram == old ram, books == old books
-
-    sweep_accounted(edit member, edit ram, edit books)
-    if leave_accounted(edit member, edit ram, edit books) { break }
-  }
-
+  sweep_accounted(edit member, edit ram, edit books)
   vacate_accounted(member.pool, edit ram, member.seat, proof_only(member.garbage), books)
 }
 
@@ -262,9 +291,11 @@ fn leave_accounted(
   }
 
   claim same as leave_alone except [books]
-  claim identical(member.pool, old member.pool)
+  claim identical(member.pool, old member.pool) and member.seat == old member.seat
+  claim member.spans == old member.spans and keeps_spans(member.pool, old ram, ram)
   claim result and books.are_kept(member.pool, ram, member.garbage)
-  claim books.ledger == before.ledger and books.others == before.others
+  claim books == Books { ..before, piles: books.piles }
+  claim keeps_lasting(member.pool, old ram, before.piles, books.piles)
   claim every candidate: Candidate {
     member.garbage.copies_of(candidate) == 0
       and books.orphaned(candidate) == before.orphaned(candidate) + own.copies_of(candidate)
@@ -272,9 +303,10 @@ fn leave_accounted(
 
   pool = member.pool
   for seat, span in member.spans {
-    invariant ram.differs_only_in(old ram, pool.orphans.words)
-    invariant books.ledger == before.ledger, books.others == before.others
-    invariant books.piles.size == before.piles.size
+    invariant orphans.keeps_retirements(pool.orphans, old ram, ram)
+    invariant books == Books { ..before, piles: books.piles }
+    invariant keeps_lasting(pool, old ram, before.piles, books.piles)
+    invariant orphans.are_batched(pool.orphans, pool.slots, ram, books.batches)
     invariant every later in seat..books.piles.size { books.piles[later] == before.piles[later] }
     invariant orphans.are_piled(pool.orphans, pool.slots, ram, books.piles)
     invariant are_reached(pool.seats, old ram, books.piles)
@@ -297,6 +329,7 @@ fn leave_accounted(
       holder.first,
       held,
       proof_only(books.piles),
+      proof_only(books.batches),
     ) {
       return false
     }
@@ -317,11 +350,15 @@ proof fn held_are_apart(books: Books, own: Garbage, held: [Candidate]) {
     index = books.ledger.format.index(candidate.handle)
     (every pile in books.piles {
       every orphan in pile.nodes { books.ledger.format.index(orphan.handle) != index }
-    }) and every earlier in 0..at { books.ledger.format.index(held[earlier].handle) != index }
+    })
+      and (every batch in books.batches {
+        every orphan in batch { books.ledger.format.index(orphan.handle) != index }
+      })
+      and every earlier in 0..at { books.ledger.format.index(held[earlier].handle) != index }
   }
 
   picked_are_retired(books, own, held)
-  piled_are_orphaned(books)
+  listed_are_waiting(books)
 }
 
 fn vacate_accounted(
@@ -332,7 +369,7 @@ fn vacate_accounted(
   books: ProofOnly<Books>,
 ) {
   proved require books.are_kept(pool, ram, emptied)
-  proved require every candidate: Candidate { emptied.copies_of(candidate) == 0 }
+  proved require is_empty(emptied)
   claim books.are_kept(pool, ram, Garbage.new(0))
 
   with Solo = edit ram { pool.seats.vacate(seat) }

@@ -1,8 +1,14 @@
 // The law for a whole sweep, from the spans in memory to the stacks of free slots, for one thread.
 part of reclaim
 
-// Where the slots are, which orphans each seat has, and what the other members have retired.
-spec data Books { ledger: Ledger, piles: List<Pile>, others: List<Candidate> }
+// Where the slots are, which orphans each seat has in its pile and in its batch, and any candidates
+// that other members have in hand.
+spec data Books {
+  ledger: Ledger,
+  piles: List<Pile>,
+  batches: List<List<Candidate>>,
+  others: List<Candidate>,
+}
 
 spec fn Books.orphaned(self, candidate: Candidate) -> Int {
   claim result >= 0
@@ -10,13 +16,19 @@ spec fn Books.orphaned(self, candidate: Candidate) -> Int {
   @piles.sum(pile => copies(pile.nodes, candidate))
 }
 
-// How many times a candidate is waiting for a sweep, by this member or any other.
-spec fn Books.waiting(self, own: Garbage, candidate: Candidate) -> Int {
-  own.copies_of(candidate) + @orphaned(candidate) + copies(@others, candidate)
+spec fn Books.batched(self, candidate: Candidate) -> Int {
+  claim result >= 0
+
+  @batches.sum(batch => copies(batch, candidate))
 }
 
-// The books agree with memory. Each candidate is a retired node with its true birth, and is waiting
-// in just one place.
+// How many times a candidate is waiting for a sweep, by this member or any other.
+spec fn Books.waiting(self, own: Garbage, candidate: Candidate) -> Int {
+  own.copies_of(candidate) + @orphaned(candidate) + @batched(candidate) + copies(@others, candidate)
+}
+
+// The books agree with memory. Each candidate is a retired node with its true lifetime, and is
+// waiting in just one place.
 spec fn Books.are_kept(self, pool: Pool<SoloWords>, ram: SoloRam, own: Garbage) -> Bool {
   pool.seats.words.block != pool.slots.words.block
     and pool.seats.words.block != pool.orphans.words.block
@@ -24,9 +36,10 @@ spec fn Books.are_kept(self, pool: Pool<SoloWords>, ram: SoloRam, own: Garbage) 
     and @piles.size == pool.seats.count
     and slots.is_accounted(pool.slots, ram, @ledger)
     and orphans.are_piled(pool.orphans, pool.slots, ram, @piles)
+    and orphans.are_batched(pool.orphans, pool.slots, ram, @batches)
     and are_reached(pool.seats, ram, @piles)
     and @have_retired(own)
-    and @have_births(pool, ram, own)
+    and @have_lifetimes(pool, ram, own)
 }
 
 // No orphan was retired before its pile's read began, or born after its seat's last epoch. So that
@@ -55,11 +68,10 @@ spec fn Books.have_retired(self, own: Garbage) -> Bool {
   }
 }
 
-spec fn Books.have_births(self, pool: Pool<SoloWords>, ram: SoloRam, own: Garbage) -> Bool {
+spec fn Books.have_lifetimes(self, pool: Pool<SoloWords>, ram: SoloRam, own: Garbage) -> Bool {
   every candidate: Candidate {
     if @waiting(own, candidate) > 0 {
-      slots.birth_of(pool.slots, ram, pool.slots.index(candidate.handle))
-        == candidate.lifetime.first
+      orphans.has_lifetime(pool.orphans, pool.slots, ram, candidate)
     }
   }
 }
@@ -92,68 +104,272 @@ spec fn without_ended(
   }
 }
 
-fn sweep_alone(edit member: Member<SoloWords>, edit ram: SoloRam) {
-  with Solo = edit ram { member.sweep() }
+spec fn is_empty(own: Garbage) -> Bool {
+  every candidate: Candidate { own.copies_of(candidate) == 0 }
 }
 
-// This takes the steps of `Member.sweep` with the books beside them, and is proved to leave the
+spec fn keeps_spans(pool: Pool<SoloWords>, before: SoloRam, after: SoloRam) -> Bool {
+  every seat in 0..pool.seats.count {
+    seats.span_at(pool.seats, after, seat) == seats.span_at(pool.seats, before, seat)
+  }
+}
+
+// The candidate is left to a read if a span overlaps its lifetime. If none does, its slot is freed,
+// unless that has no generation left.
+spec fn Books.have_settled(
+  self,
+  pool: Pool<SoloWords>,
+  ram: SoloRam,
+  candidate: Candidate,
+) -> Bool {
+  if is_held_back(pool, ram, candidate) {
+    @orphaned(candidate) == 1 and @ledger.has(candidate.handle, :retired)
+  } else {
+    @ledger.has_recycled(candidate.handle)
+  }
+}
+
+// No live node's slot is freed, no other member's candidate is touched, and no stale handle or
+// freed slot comes back.
+spec fn Books.follow(self, before: Books) -> Bool {
+  @others == before.others and @ledger.keeps_stale(before.ledger) and every handle: Handle {
+    @ledger.has(handle, :live) == before.ledger.has(handle, :live)
+      and if before.ledger.has_recycled(handle) { @ledger.has_recycled(handle) }
+  }
+}
+
+// Each pile whose read is still going is as it was, under any nodes that have been added.
+spec fn keeps_lasting(pool: Pool<SoloWords>, ram: SoloRam, before: [Pile], after: [Pile]) -> Bool {
+  after.size == before.size and every seat, pile in before {
+    if pile.is_left_to(seats.span_at(pool.seats, ram, seat)) {
+      after[seat].first_epoch == pile.first_epoch
+        and after[seat].nodes.size >= pile.nodes.size
+        and every at, orphan in pile.nodes { after[seat].nodes[at] == orphan }
+    }
+  }
+}
+
+fn sweep_alone(edit member: Member<SoloWords>, edit ram: SoloRam) -> Int {
+  with Solo = edit ram { member.sweep_own_batch() }
+}
+
+// This takes the steps of an ordinary sweep with the books beside them, and is proved to leave the
 // same member and the same words as the real code.
 fn sweep_accounted(
   edit member: Member<SoloWords>,
   edit ram: SoloRam,
   edit books: ProofOnly<Books>,
+) -> ignorable Int {
+  spec before = old books
+  spec own = old member.garbage
+
+  proved require books.are_kept(member.pool, ram, member.garbage), is_seated(member)
+  claim same as sweep_alone except [books]
+  claim identical(member.pool, old member.pool) and member.seat == old member.seat
+  claim is_seated(member) and keeps_spans(member.pool, old ram, ram)
+  claim books.are_kept(member.pool, ram, member.garbage) and is_empty(member.garbage)
+  claim result == books.ledger.stacked_count() - before.ledger.stacked_count()
+
+  // It takes its own batch and no other, and leaves the orphans of lasting reads where they are.
+  claim books.batches == before.batches.with_item_at(member.seat, [])
+  claim keeps_lasting(member.pool, old ram, before.piles, books.piles)
+
+  // Each of the member's candidates, and each that was left to a read, is kept if a span overlaps
+  // its lifetime, and freed if none does.
+  claim every candidate: Candidate {
+    if own.copies_of(candidate)
+          + copies(before.batches[member.seat], candidate)
+          + before.orphaned(candidate)
+        > 0 {
+      books.have_settled(member.pool, old ram, candidate)
+    }
+  }
+
+  claim every candidate: Candidate {
+    if books.orphaned(candidate) > 0 { is_held_back(member.pool, old ram, candidate) }
+  }
+
+  // No live node's slot is freed, and nor is one that's in another member's batch or hands.
+  claim books.follow(before)
+  claim every candidate: Candidate {
+    if books.batched(candidate) + copies(before.others, candidate) > 0 {
+      books.ledger.has(candidate.handle, :retired)
+    }
+  }
+
+  advance_accounted(edit member, edit ram, books)
+  member.retirements = 0
+  adopt_batch_accounted(edit member, edit ram, member.seat, edit books)
+  proof same_spans_hold_the_same(member.pool, old ram, ram)
+  settle_accounted(edit member, edit ram, edit books)
+}
+
+fn full_sweep_alone(edit member: Member<SoloWords>, edit ram: SoloRam) -> Int {
+  with Solo = edit ram { member.full_sweep() }
+}
+
+fn full_sweep_accounted(
+  edit member: Member<SoloWords>,
+  edit ram: SoloRam,
+  edit books: ProofOnly<Books>,
+) -> Int {
+  spec before = old books
+  spec own = old member.garbage
+
+  proved require books.are_kept(member.pool, ram, member.garbage), is_seated(member)
+  claim same as full_sweep_alone except [books]
+  claim identical(member.pool, old member.pool) and keeps_spans(member.pool, old ram, ram)
+  claim books.are_kept(member.pool, ram, member.garbage) and is_empty(member.garbage)
+  claim books.follow(before)
+
+  // It returns how many slots it made free.
+  claim result == books.ledger.stacked_count() - before.ledger.stacked_count()
+
+  // Whoever retired a candidate, it's kept if a span overlaps its lifetime, and freed if none does.
+  claim every candidate: Candidate {
+    if own.copies_of(candidate) + before.batched(candidate) + before.orphaned(candidate) > 0 {
+      books.have_settled(member.pool, old ram, candidate)
+    }
+  }
+
+  claim every batch in books.batches { batch == [] }
+
+  var count = sweep_accounted(edit member, edit ram, edit books)
+  for seat in 0..member.pool.seats.count {
+    invariant identical(member.pool, old member.pool), is_seated(member)
+    invariant keeps_spans(member.pool, old ram, ram)
+    invariant books.are_kept(member.pool, ram, member.garbage), is_empty(member.garbage)
+    invariant books.follow(before)
+    invariant count == books.ledger.stacked_count() - before.ledger.stacked_count()
+    invariant every done in 0..seat { books.batches[done] == [] }
+    invariant every candidate: Candidate {
+      if own.copies_of(candidate) + before.batched(candidate) + before.orphaned(candidate) > 0 {
+        books.batched(candidate) > 0 or books.have_settled(member.pool, old ram, candidate)
+      }
+    }
+
+    invariant every candidate: Candidate {
+      if books.orphaned(candidate) > 0 { is_held_back(member.pool, old ram, candidate) }
+    }
+
+    adopt_batch_accounted(edit member, edit ram, seat, edit books)
+    proof same_spans_hold_the_same(member.pool, old ram, ram)
+    if member.garbage.unswept_count() > 0 {
+      count += settle_accounted(edit member, edit ram, edit books)
+    }
+  }
+
+  count
+}
+
+spec fn is_seated(member: Member<SoloWords>) -> Bool {
+  member.seat < member.pool.slots.stacks
+    and member.seat < member.pool.seats.count
+    and member.spans.size == member.pool.seats.count
+}
+
+proof fn same_spans_hold_the_same(pool: Pool<SoloWords>, before: SoloRam, after: SoloRam) {
+  require keeps_spans(pool, before, after)
+  claim every candidate: Candidate {
+    is_held_back(pool, after, candidate) == is_held_back(pool, before, candidate)
+  }
+}
+
+fn adopt_batch_alone(edit member: Member<SoloWords>, edit ram: SoloRam, seat: Size) {
+  with Solo = edit ram { member.adopt_batch(seat) }
+}
+
+fn adopt_batch_accounted(
+  edit member: Member<SoloWords>,
+  edit ram: SoloRam,
+  seat: Size,
+  edit books: ProofOnly<Books>,
 ) {
   spec before = old books
   spec own = old member.garbage
 
-  proved require books.are_kept(member.pool, ram, member.garbage)
-  proved require member.seat < member.pool.slots.stacks,
-    member.spans.size == member.pool.seats.count
-  claim same as sweep_alone except [books]
+  proved require books.are_kept(member.pool, ram, member.garbage), seat < member.pool.seats.count
+  claim same as adopt_batch_alone except [books]
   claim identical(member.pool, old member.pool) and member.seat == old member.seat
-  claim member.spans.size == old member.spans.size
-  claim books.are_kept(member.pool, ram, member.garbage) and is_swept(member, ram)
-  claim books.others == before.others and books.ledger.keeps_stale(before.ledger)
-  claim every seat in 0..member.pool.seats.count {
-    seats.span_at(member.pool.seats, ram, seat) == seats.span_at(member.pool.seats, old ram, seat)
+  claim member.spans == old member.spans and keeps_spans(member.pool, old ram, ram)
+  claim books.are_kept(member.pool, ram, member.garbage)
+  claim books == Books { ..before, batches: before.batches.with_item_at(seat, []) }
+  claim if before.batches[seat] == [] {
+    member.garbage == own
+  } else {
+    member.garbage.unswept_count() > 0
   }
 
-  // It adopts the orphans whose reads have ended, and leaves the rest where they are.
-  claim without_ended(member.pool, old ram, before.piles, books.piles, before.piles.size)
+  claim every candidate: Candidate {
+    moved = copies(before.batches[seat], candidate)
+    member.garbage.copies_of(candidate) == own.copies_of(candidate) + moved
+      and books.batched(candidate) == before.batched(candidate) - moved
+  }
 
-  // Each of the member's candidates, and each orphan, is kept if a span overlaps its lifetime. If
-  // none does, its slot is freed, unless that has no generation left.
+  pool = member.pool
+  proof listed_are_waiting(before)
+  orphans.adopt_batch_accounted(
+    pool.orphans,
+    pool.slots,
+    edit ram,
+    seat,
+    edit member.garbage,
+    proof_only(books.piles),
+    proof_only(books.batches),
+  )
+  books = proof_only(Books { ..books, batches: books.batches.with_item_at(seat, []) })
+  proof slots.other_blocks_are_apart(pool.slots, old ram, ram)
+  prove every candidate: Candidate {
+    books.waiting(member.garbage, candidate) == before.waiting(own, candidate)
+  }
+}
+
+fn settle_alone(edit member: Member<SoloWords>, edit ram: SoloRam) -> Int {
+  with Solo = edit ram { member.settle() }
+}
+
+fn settle_accounted(
+  edit member: Member<SoloWords>,
+  edit ram: SoloRam,
+  edit books: ProofOnly<Books>,
+) -> Int {
+  spec before = old books
+  spec own = old member.garbage
+
+  proved require books.are_kept(member.pool, ram, member.garbage), is_seated(member)
+  claim same as settle_alone except [books]
+  claim identical(member.pool, old member.pool) and member.seat == old member.seat
+  claim is_seated(member) and keeps_spans(member.pool, old ram, ram)
+  claim books.are_kept(member.pool, ram, member.garbage) and is_empty(member.garbage)
+  claim books.follow(before) and books.batches == before.batches
+  claim result == books.ledger.stacked_count() - before.ledger.stacked_count()
+  claim keeps_lasting(member.pool, old ram, before.piles, books.piles)
   claim every candidate: Candidate {
     if own.copies_of(candidate) + before.orphaned(candidate) > 0 {
-      if is_held_back(member.pool, old ram, candidate) {
-        member.garbage.copies_of(candidate) + books.orphaned(candidate) == 1
-          and member.garbage.copies_of(candidate) >= own.copies_of(candidate)
-          and books.ledger.has(candidate.handle, :retired)
-      } else {
-        books.ledger.has_recycled(candidate.handle)
-      }
+      books.have_settled(member.pool, old ram, candidate)
     }
   }
 
-  // No live node's slot is freed, and nor is one that another member is keeping.
-  claim every handle: Handle {
-    books.ledger.has(handle, :live) == before.ledger.has(handle, :live)
+  claim every candidate: Candidate {
+    if books.orphaned(candidate) > 0 { is_held_back(member.pool, old ram, candidate) }
   }
 
-  claim every candidate in before.others { books.ledger.has(candidate.handle, :retired) }
+  var count = 0
+  loop {
+    // With one thread, nothing stops the first pass from leaving all that it keeps.
+    invariant identical(member, old member), ram == old ram, books == old books, count == 0
 
-  advance_accounted(edit member, edit ram, books)
-  free_accounted(edit member, edit ram, edit books)
-  adopt_accounted(edit member, edit ram, edit books)
-  prove every seat in 0..member.pool.seats.count {
-    seats.span_at(member.pool.seats, ram, seat) == seats.span_at(member.pool.seats, old ram, seat)
+    count += free_accounted(edit member, edit ram, edit books)
+    proof same_spans_hold_the_same(member.pool, old ram, ram)
+    adopt_accounted(edit member, edit ram, edit books)
+    proof same_spans_hold_the_same(member.pool, old ram, ram)
+    if member.garbage.unswept_count() > 0 {
+      count += free_accounted(edit member, edit ram, edit books)
+    }
+
+    proof same_spans_hold_the_same(member.pool, old ram, ram)
+    if leave_accounted(edit member, edit ram, edit books) { return count }
   }
-
-  prove every candidate: Candidate {
-    is_held_back(member.pool, ram, candidate) == is_held_back(member.pool, old ram, candidate)
-  }
-
-  if member.garbage.unswept_count() > 0 { free_accounted(edit member, edit ram, edit books) }
 }
 
 fn advance_accounted(edit member: Member<SoloWords>, edit ram: SoloRam, books: ProofOnly<Books>) {
@@ -161,9 +377,7 @@ fn advance_accounted(edit member: Member<SoloWords>, edit ram: SoloRam, books: P
   claim identical(member.pool, old member.pool) and member.seat == old member.seat
   claim member.garbage == old member.garbage and member.spans == old member.spans
   claim books.are_kept(member.pool, ram, member.garbage)
-  claim every seat in 0..member.pool.seats.count {
-    seats.span_at(member.pool.seats, ram, seat) == seats.span_at(member.pool.seats, old ram, seat)
-  }
+  claim keeps_spans(member.pool, old ram, ram)
 
   with Solo = edit ram { member.advance_epoch() }
   proof slots.other_blocks_are_apart(member.pool.slots, old ram, ram)
@@ -187,7 +401,7 @@ fn adopt_accounted(
   claim identical(member.pool, old member.pool) and member.seat == old member.seat
   claim member.spans == old member.spans and ram.differs_only_in(old ram, member.pool.orphans.words)
   claim books.are_kept(member.pool, ram, member.garbage)
-  claim books.ledger == before.ledger and books.others == before.others
+  claim books == Books { ..before, piles: books.piles }
   claim without_ended(member.pool, old ram, before.piles, books.piles, before.piles.size)
   claim member.garbage == own or member.garbage.unswept_count() > 0
   claim every candidate: Candidate {
@@ -202,8 +416,9 @@ fn adopt_accounted(
 
   pool = member.pool
   for seat, seen in member.spans {
-    invariant ram.differs_only_in(old ram, pool.orphans.words)
-    invariant books.ledger == before.ledger, books.others == before.others
+    invariant orphans.keeps_retirements(pool.orphans, old ram, ram)
+    invariant books == Books { ..before, piles: books.piles }
+    invariant orphans.are_batched(pool.orphans, pool.slots, ram, books.batches)
     invariant without_ended(pool, old ram, before.piles, books.piles, seat)
     invariant orphans.are_piled(pool.orphans, pool.slots, ram, books.piles)
     invariant every candidate: Candidate {
@@ -213,7 +428,7 @@ fn adopt_accounted(
 
     spec pile = books.piles[seat]
     proof slots.other_blocks_are_apart(pool.slots, old ram, ram)
-    proof piled_are_orphaned(before)
+    proof listed_are_waiting(before)
     orphans.adopt_accounted(
       pool.orphans,
       pool.slots,
@@ -223,6 +438,7 @@ fn adopt_accounted(
       seen,
       edit member.garbage,
       proof_only(books.piles),
+      proof_only(books.batches),
     )
     books = proof_only(
       if pile.is_left_to(seen) {
@@ -234,12 +450,16 @@ fn adopt_accounted(
   }
 
   proof slots.other_blocks_are_apart(pool.slots, old ram, ram)
-  proof piled_are_orphaned(books)
+  proof listed_are_waiting(books)
 }
 
-proof fn piled_are_orphaned(books: Books) {
+proof fn listed_are_waiting(books: Books) {
   claim every pile in books.piles {
     every orphan in pile.nodes { books.orphaned(orphan) > 0 }
+  }
+
+  claim every batch in books.batches {
+    every orphan in batch { books.batched(orphan) > 0 }
   }
 
   claim every candidate: Candidate {
@@ -249,37 +469,32 @@ proof fn piled_are_orphaned(books: Books) {
   }
 }
 
-fn free_alone(edit member: Member<SoloWords>, edit ram: SoloRam) {
-  with Solo = edit ram { _ = member.free_unheld() }
+fn free_alone(edit member: Member<SoloWords>, edit ram: SoloRam) -> Int {
+  with Solo = edit ram { member.free_unheld() }
 }
 
-fn free_accounted(edit member: Member<SoloWords>, edit ram: SoloRam, edit books: ProofOnly<Books>) {
+fn free_accounted(
+  edit member: Member<SoloWords>,
+  edit ram: SoloRam,
+  edit books: ProofOnly<Books>,
+) -> Int {
   spec before = old books
   spec own = old member.garbage
 
-  proved require books.are_kept(member.pool, ram, member.garbage)
-  proved require member.seat < member.pool.slots.stacks,
-    member.spans.size == member.pool.seats.count
+  proved require books.are_kept(member.pool, ram, member.garbage), is_seated(member)
   claim same as free_alone except [books]
   claim identical(member.pool, old member.pool) and member.seat == old member.seat
   claim member.spans.size == old member.spans.size
   claim ram.differs_only_in(old ram, member.pool.slots.words)
   claim books.are_kept(member.pool, ram, member.garbage) and is_swept(member, ram)
-  claim books.piles == before.piles
-    and books.others == before.others
-    and books.ledger.keeps_stale(before.ledger)
-
+  claim books.piles == before.piles and books.batches == before.batches and books.follow(before)
+  claim result == books.ledger.stacked_count() - before.ledger.stacked_count()
   claim every candidate: Candidate {
     if own.copies_of(candidate) == 0 or is_held_back(member.pool, old ram, candidate) {
       member.garbage.copies_of(candidate) == own.copies_of(candidate)
     } else {
-      books.ledger.has_recycled(candidate.handle)
+      member.garbage.copies_of(candidate) == 0 and books.ledger.has_recycled(candidate.handle)
     }
-  }
-
-  claim every handle: Handle {
-    books.ledger.has(handle, :live) == before.ledger.has(handle, :live)
-      and if before.ledger.has_recycled(handle) { books.ledger.has_recycled(handle) }
   }
 
   pool = member.pool
@@ -291,11 +506,12 @@ fn free_accounted(edit member: Member<SoloWords>, edit ram: SoloRam, edit books:
   proof picked_are_retired(before, own, picked)
 
   var ledger: ProofOnly<Ledger> = proof_only(books.ledger)
-  slots.push_free_accounted(pool.slots, edit ram, member.seat, member.freed, edit ledger)
+  count = slots.push_free_accounted(pool.slots, edit ram, member.seat, member.freed, edit ledger)
   member.freed.clear()
   books = proof_only(Books { ..books, ledger })
   proof the_rest_stay_retired(before, books, own, member.garbage, picked, member.seat)
-  prove books.have_births(pool, ram, member.garbage)
+  prove books.have_lifetimes(pool, ram, member.garbage)
+  count
 }
 
 fn read_spans(edit member: Member<SoloWords>, edit ram: SoloRam) {
@@ -326,6 +542,7 @@ proof fn the_rest_stay_retired(
 ) {
   require before.have_retired(own), is_split(own, kept, picked)
   require after.piles == before.piles,
+    after.batches == before.batches,
     after.others == before.others,
     after.ledger.format == before.ledger.format
   require slots.frees_just(before.ledger, after.ledger, stack, picked),

@@ -28,7 +28,7 @@ pub fn push_free_alone(
   edit ram: SoloRam,
   stack: Size,
   candidates: [Candidate],
-) {
+) -> Int {
   with Solo = edit ram { slots.push_free(stack, candidates) }
 }
 
@@ -40,7 +40,7 @@ pub fn push_free_accounted(
   stack: Size,
   candidates: [Candidate],
   edit ledger: ProofOnly<Ledger>,
-) {
+) -> Int {
   proved require is_accounted(slots, ram, ledger),
     stack < slots.stacks,
     are_retired(ledger, candidates)
@@ -49,10 +49,11 @@ pub fn push_free_accounted(
   // The slots that are freed are the ones that were picked, and no stale handle comes back.
   claim is_accounted(slots, ram, ledger)
   claim frees_just(old ledger, ledger, stack, candidates)
+  claim result == ledger.stacked_count() - (old ledger).stacked_count()
   claim ledger.keeps_stale(old ledger)
   claim keeps_births(slots, old ram, ram)
 
-  var top: u64 = 0, bottom: Handle? = none
+  var top: u64 = 0, bottom: Handle? = none, count = 0
   for done, candidate in candidates {
     invariant fits(slots, ledger),
       stamps_agree(slots, ram, ledger),
@@ -62,16 +63,19 @@ pub fn push_free_accounted(
     invariant ledger.keeps_stale(old ledger), keeps_births(slots, old ram, ram)
     invariant is_chain(old ledger, ledger, stack, top, bottom)
     invariant links_agree(slots, ram, ledger, bottom)
+    invariant count == ledger.stacked_count() - (old ledger).stacked_count()
 
     handle = slots.format.next_handle(candidate.handle) else continue
     prove ledger.has(candidate.handle, :retired)
     prove ledger.format.index(handle) == ledger.format.index(candidate.handle)
     if bottom is none { bottom = handle }
     top = mark_slot(slots, edit ram, handle, top)
+    count += 1
     ledger = proof_only(ledger.free(stack, handle))
   }
 
   if bottom is some(handle) { push_onto(slots, edit ram, stack, top, handle) }
+  count
 }
 
 // The later ledger has a chain from `top` to `bottom` on one stack, over what was there before.

@@ -60,5 +60,5 @@ pub fn push_chain_alone(words: SoloWords, edit ram: SoloRam, top: Int, first: u6
       }
   }
 
-  with Solo = edit ram { memory.push_chain(words, top, first, end) }
+  with Solo = edit ram { _ = memory.push_chain(words, top, first, end) }
 }
