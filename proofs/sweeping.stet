@@ -39,6 +39,7 @@ spec fn Books.are_kept(self, pool: Pool<SoloWords>, ram: SoloRam, own: Garbage) 
     and orphans.are_batched(pool.orphans, pool.slots, ram, @batches)
     and are_reached(pool.seats, ram, @piles)
     and @have_retired(own)
+    and @miss_none(own)
     and @have_lifetimes(pool, ram, own)
 }
 
@@ -64,6 +65,15 @@ spec fn Books.have_retired(self, own: Garbage) -> Bool {
         and every other: Candidate {
           if @waiting(own, other) > 0 and other.handle == candidate.handle { other == candidate }
         }
+    }
+  }
+}
+
+// Every retired node is waiting for a sweep, unless its slot has no generation left.
+spec fn Books.miss_none(self, own: Garbage) -> Bool {
+  every handle: Handle {
+    if @ledger.can_recycle(handle) {
+      any candidate: Candidate { candidate.handle == handle and @waiting(own, candidate) > 0 }
     }
   }
 }
@@ -234,6 +244,10 @@ fn full_sweep_accounted(
 
   claim every batch in books.batches { batch == [] }
 
+  // So unless another member has some in hand, each slot that's still retired is held back by a
+  // span, or has no generation left.
+  claim if before.others == [] { books.retain_only_held(member.pool, ram) }
+
   var count = sweep_accounted(edit member, edit ram, edit books)
   for seat in 0..member.pool.seats.count {
     invariant identical(member.pool, old member.pool), is_seated(member)
@@ -259,7 +273,33 @@ fn full_sweep_accounted(
     }
   }
 
+  proof same_spans_hold_the_same(member.pool, old ram, ram)
+  proof only_the_held_remain(books, member.pool, ram, member.garbage)
   count
+}
+
+// A span overlaps the lifetime of each retired node whose slot has a generation left.
+spec fn Books.retain_only_held(self, pool: Pool<SoloWords>, ram: SoloRam) -> Bool {
+  every handle: Handle {
+    if @ledger.can_recycle(handle) {
+      index = pool.slots.index(handle)
+      first = slots.birth_of(pool.slots, ram, index)
+      last = orphans.retirement_of(pool.orphans, ram, index)
+      is_held_back(pool, ram, Candidate { handle, lifetime: Span { first, last } })
+    }
+  }
+}
+
+proof fn only_the_held_remain(books: Books, pool: Pool<SoloWords>, ram: SoloRam, own: Garbage) {
+  require books.miss_none(own), books.have_lifetimes(pool, ram, own), is_empty(own)
+  require every batch in books.batches { batch == [] }
+  require every candidate: Candidate {
+    if books.orphaned(candidate) > 0 { is_held_back(pool, ram, candidate) }
+  }
+
+  claim if books.others == [] { books.retain_only_held(pool, ram) }
+
+  prove every candidate: Candidate { books.batched(candidate) == 0 }
 }
 
 spec fn is_seated(member: Member<SoloWords>) -> Bool {
@@ -548,6 +588,7 @@ proof fn the_rest_stay_retired(
   require slots.frees_just(before.ledger, after.ledger, stack, picked),
     slots.are_retired(before.ledger, picked)
   claim after.have_retired(kept)
+  claim if before.miss_none(own) { after.miss_none(kept) }
   claim every candidate: Candidate {
     after.waiting(kept, candidate) <= before.waiting(own, candidate)
   }

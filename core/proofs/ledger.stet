@@ -100,6 +100,11 @@ pub spec fn Ledger.free(self, stack: Int, handle: Handle) -> Ledger {
   }
 }
 
+// The node is retired, and its slot has a generation left.
+pub spec fn Ledger.can_recycle(self, handle: Handle) -> Bool {
+  @has(handle, :retired) and @format.next_handle(handle) is not none
+}
+
 // The slot is free under the handle that follows this one. If none does, it stays retired.
 pub spec fn Ledger.has_recycled(self, handle: Handle) -> Bool {
   next = @format.next_handle(handle) else return @has(handle, :retired)
