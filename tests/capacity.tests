@@ -122,7 +122,7 @@ test "the smaller formula has at most a slot to spare for each writer and reader
 
 // A round is a day. Readers fall asleep an hour apart, and one writer replaces every node under
 // each. They all wake, and one of the other writers sweeps, and stalls until after the last round.
-fn Load.stall_sweeps(self, capacity: Int, stall_at: Int) {
+fn Load.stall_sweeps(self, capacity: Int, stall_at: Int, is_full: Bool = false) {
   pool = Pool.new(paced_words, capacity, fields: 1, threads: @writers + @readers, batch: @batch)
   start = Clock.monotonic()
   cores.each(@writers + @readers, thread => with Pace = Steady {} {
@@ -138,7 +138,10 @@ fn Load.stall_sweeps(self, capacity: Int, stall_at: Int) {
       } else if thread < @writers {
         sleep_until(start + 24h * thread - 1h)
         var pace = Steady { stall_at, stall_for: 24h * @writers }
-        with Pace = edit pace { member.sweep() }
+        with Pace = edit pace {
+          if is_full { member.full_sweep() } else { member.sweep() }
+        }
+
         expect pace.accesses < @many_accesses()
       } else {
         for round in 0..@writers {
@@ -158,7 +161,11 @@ fn sleep_until(time: MonotonicTime) { sim.sleep(time - Clock.monotonic()) }
 
 test "the formula's capacity is enough wherever all the other writers' sweeps stall" {
   load = Load { live: 8, writers: each(2, 3), readers: each(1, 2), batch: 1 }
-  expect load.stall_sweeps(load.capacity(), each(1..load.many_accesses())) succeeds
+  expect load.stall_sweeps(
+    load.capacity(),
+    each(1..load.many_accesses()),
+    is_full: each(false, true),
+  ) succeeds
 }
 
 test "two thirds of the formula's capacity can be too few" {
@@ -166,6 +173,33 @@ test "two thirds of the formula's capacity can be too few" {
 
   // By this access, a sweep has adopted from every reader, and freed nothing.
   expect load.stall_sweeps(load.capacity() * 2 / 3, stall_at: 235) fails Full {}
+}
+
+// Each day, every writer that's awake retires one node short of a batch. Then one of them makes a
+// full sweep, and stalls until after the last day.
+test "the formula's capacity is enough wherever full sweeps stall among others' batches" {
+  stall_at = each(1..200)
+  load = Load { live: 1, writers: 4, readers: 0, batch: 8 }
+  pool = Pool.new(paced_words, load.capacity(), fields: 1, threads: load.writers, batch: load.batch)
+  start = Clock.monotonic()
+  cores.each(load.writers, thread => with Pace = Steady {} {
+    pool.join((edit member) => {
+      for day in 0..=thread {
+        sleep_until(start + 24h * day + 1h * thread)
+        if thread == day {
+          member.full_sweep()
+          expect pool.census().retired <= day * load.batch  // That's one for each stalled sweep.
+        }
+
+        for _ in 1..load.batch { member.retire(member.allocate([0])) }
+      }
+
+      sleep_until(start + 24h * thread + 12h)
+      var pace = Steady { stall_at, stall_for: 24h * load.writers }
+      with Pace = edit pace { member.full_sweep() }
+      expect pace.accesses < 200
+    })
+  })
 }
 
 // Like `replace_under_sleepers`, but the writer then leaves, and `idler` adopts what's held back
