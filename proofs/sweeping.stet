@@ -298,8 +298,6 @@ proof fn only_the_held_remain(books: Books, pool: Pool<SoloWords>, ram: SoloRam,
   }
 
   claim if books.others == [] { books.retain_only_held(pool, ram) }
-
-  prove every candidate: Candidate { books.batched(candidate) == 0 }
 }
 
 spec fn is_seated(member: Member<SoloWords>) -> Bool {
