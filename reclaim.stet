@@ -121,7 +121,7 @@ fn Pool.arrive(self) -> Member<M> {
   }
 }
 
-// One thread's access to a pool. It's unique because a copy would free the same slots again.
+// One thread's access to a pool. It's unique because a copy would share its seat and its span.
 pub unique type Member<M: Memory = Words> {
   pool: read Pool<M>,
   pub readonly seat: Size,  // Its number in a report.
@@ -130,8 +130,7 @@ pub unique type Member<M: Memory = Words> {
   retirements: Size = 0,    // Since its last sweep.
   batch_size: Size = 0,     // As of its last retirement. A sweep may have emptied the batch since.
   reading_since: Epoch? = none,
-  // Scratch space for sweeps. Between calls, the member keeps no node, since it may never run
-  // again.
+  // Scratch space for sweeps. It holds no node between calls, as the member may go idle for good.
   garbage: Garbage,
   spans: List<Span?>,
   freed: List<Candidate> = [],

@@ -1,4 +1,4 @@
-// Decides which of one thread's retired nodes can be freed. Nothing here touches shared memory.
+// Decides which of the nodes in one sweep's hands can be freed. Nothing here touches shared memory.
 import ./handle { Handle }
 
 pub type Epoch = u64
@@ -16,8 +16,8 @@ pub data Candidate { handle: Handle, lifetime: Span }
 type Pin { span: Span? = none, held: List<Candidate> = [] }
   claim every candidate in @held { holds_back(@span, candidate) }
 
-// A candidate that survives a sweep is filed under a reader that holds it back, and isn't looked at
-// again until that reader moves on. So a sleeper doesn't slow sweeps down, however much it holds.
+// A candidate that survives a sweep is filed under a reader that holds it back, ready to be left to
+// that read. Meanwhile it isn't looked at again unless that reader moves on.
 pub type Garbage { unswept: List<Candidate>, pins: List<Pin> }
 
 pub fn Garbage.new(readers: Size) -> Garbage {

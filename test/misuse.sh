@@ -1,5 +1,5 @@
 #!/bin/sh
-# The compiler has to refuse a program that could use a node after its `read`, or free a slot twice.
+# The compiler has to refuse a program that could use a node after its `read`, or share a seat.
 set -eu
 mkdir -p tmp/misuse
 trap 'rm -rf tmp/misuse' EXIT
@@ -57,5 +57,5 @@ refused move-borrowed 'var kept: reclaim.Reader? = none' \
   'member.read((reader, _) => { kept = reader })' \
   '_ = kept?.protect(handle)'
 
-# A copy of a member would free the same garbage again.
+# A copy of a member would share its seat and its span.
 refused unmet-trait 'member.retire(handle)' 'var twin = copy member' 'twin.sweep()'
