@@ -1,7 +1,7 @@
 # Notes
 
 ## Open questions
-- **Does a reader's line in a report count a node whose slot has no generation left?** I took "never counted" to cover every count, so it doesn't, even while that reader's span overlaps the node.
+- **May a group that's going to fail make an overlapping call fail too?** I took it that it may, since the ticket's promise is for calls that don't overlap. A group counts the free slots before it takes any, but if other threads disturb the count, it has to take them to find out. So the formulas' `live` includes each group that's being asked for.
 
 ## Rules that must always hold
 1. A node that I'm reading stays mine to read: its slot is never reused while any reader's span overlaps its lifetime, whoever retired it, and whether or not they've left.
@@ -10,21 +10,24 @@
 4. A stale handle is always rejected.
 5. A reader that falls asleep holds back only the nodes that were alive during its span. Newer ones keep being recycled, so garbage stays small.
 6. The sorted list behaves as a set, however many threads use it at once.
-7. Joining, leaving, sweeping and failing to allocate are cheap to repeat. Their time doesn't grow with the capacity, or with the number of nodes held back by readers that are still in the same `read`. A node may cost some work when it's first swept, and again each time a reader that held it ends its `read`.
-8. No call on the pool waits for a stalled member. One that's stalled inside a call may keep some retired nodes until it wakes, and one that's between calls keeps none.
-9. Where calls don't overlap, allocating fails only if every slot is live, held back by a span, or out of generations.
+7. Joining, leaving, sweeping and failing to allocate are cheap to repeat. Their time doesn't grow with the capacity, or with the number of nodes held back by readers that are still in the same `read`. A node may cost some work when it's first swept, and again each time a reader that held it ends its `read`. A group's time may grow with its size.
+8. No call on the pool waits for a stalled member. One that's stalled inside a call may keep some retired nodes, or the slots that it has taken for new ones, until it wakes, and one that's between calls keeps none.
+9. Where calls don't overlap, allocating a node fails only if every slot is live, held back by a span, or out of generations. A group fails only if it's larger than the number of slots that are free or that a full sweep would free.
 10. A report changes nothing, needs no seat, and never fails or waits. It's exact where calls don't overlap.
 11. README.md's formulas give enough slots. The one for overlapping calls needn't cover a chain of stalls, in which one stalled member hands extra nodes to another that then stalls too.
+12. A group makes all of its nodes, each with the values that it was given, or makes none. If it fails, the slots that were free are still free, and so are those that its sweep freed.
 
 ## Other rules
 - A slot that has used its last generation stays retired for good, since rule 4 outranks rule 2. That takes 2^42 reuses of one slot in a pool of a million.
+- A group that loses a race for the last free slots puts back those that it took, and that uses a generation of each. So one that was in its last stays retired, since rule 3 outranks rule 12.
 - A handle is stale once its node is retired, and not just once its slot is freed. A reader that already has the node keeps it until it stops reading.
 - Using the right pool and the right `Ram` is the caller's duty, so that the package needs no grants and handles keep their bits.
 - A member that panics doesn't leave, since it may have left the structure half changed. Each one costs a seat for good, and after `threads` of them, every `join` fails.
-- The epoch advances once at every sweep, ordinary or full, and whenever a member has made a batch of nodes since it last advanced it.
+- The epoch advances once at every sweep, ordinary or full, and whenever a member has made a batch of nodes since it last advanced it, even partway through a group.
 - A member sweeps as it leaves, even by a failure.
 - A member sweeps when it has retired a batch since its own last sweep, ordinary or full. Another member's full sweep doesn't put that off.
 - `allocate` takes another thread's free slot, and then makes a full sweep, before it fails with `Full`. It looks again if another thread freed slots while it was looking, but doesn't wait for another's sweep to finish.
+- A group with the wrong number of values for any node panics before it takes a slot or sweeps, even if it wouldn't have fit.
 - A member's own span holds slots back like any other, so `allocate` can fail inside one `read` and succeed in the next.
 - A span lasts until its outermost `read` ends. A `read` inside another shares it, even one that fails, and so do threads that a `read` lends its reader to.
 - A census that's taken while threads work counts each slot once, but not all at the same moment.
