@@ -135,6 +135,17 @@ test "a member's garbage is adopted, whether it returns or fails" {
   expect stayer.allocate([8]) succeeds
 }
 
+test "a member whose work fails still leaves, so it sweeps and gives up its seat" {
+  pool = Pool.new(fake_words, capacity: 10, fields: 2, threads: 1)
+  expect pool.join((edit a) => {
+    a.retire(a.allocate([1, 2]))
+    fail Abandoned {}
+  }) fails Abandoned {}
+
+  expect pool.census() == Census { live: 0, retired: 0, free: 10 }
+  expect pool.join(_ => {}) succeeds
+}
+
 test "what a read held back is freed by another's sweep, while the member that retired it idles" {
   pool = new_pool(3)
   var idler = pool.arrive(), other = pool.arrive()
