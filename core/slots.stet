@@ -107,6 +107,46 @@ pub fn Slots.pop_free(self, stack: Size) -> Handle? {
   }
 }
 
+// Counts the stacked slots without taking any, from the `first` stack on, until it has seen enough.
+// It also returns true if a stack changes while it's being counted.
+pub fn Slots.may_have_free(self, wanted: Size, first: Size) -> Bool {
+  if wanted > @capacity { return false }
+
+  var seen = 0
+  for turn in 0..@stacks {
+    seen += @height((first + turn) % @stacks, wanted - seen) else return true
+    if seen == wanted { return true }
+  }
+
+  false
+}
+
+// How many slots a stack has, up to `limit`, or none if its top changes meanwhile.
+fn Slots.height(self, stack: Size, limit: Size) -> Size? {
+  top = @words.get(@top_word(stack))
+  var link = top
+  for height in 0..limit {
+    handle = Handle.from_link(link) else return height
+    link = @words.get(@start(handle) + next_free_word)
+
+    // If the slot has been taken, that word may be a node's field by now.
+    if @words.get(@top_word(stack)) != top { return none }
+  }
+
+  limit
+}
+
+// Returns a slot that came from `pop_free` and wasn't used. It needs its next handle, or a thread
+// that stalled in `pop_free` could install a link that's out of date. If it has no generation left,
+// it's retired for good.
+pub fn Slots.put_back(self, stack: Size, taken: Handle) {
+  if @format.next_handle(taken) is some(handle) {
+    @push(stack, @mark_free(handle, 0), handle)
+  } else {
+    @words.set(@start(taken) + stamp_word, taken.bits | retired)
+  }
+}
+
 // Fills in a slot that came from `pop_free`.
 pub fn Slots.make_live(self, handle: Handle, birth: Epoch, values: [u64]) {
   require values.size == @fields
@@ -136,12 +176,13 @@ pub fn Slots.push_free(self, stack: Size, candidates: [Candidate]) -> ignorable 
     count += 1
   }
 
-  if bottom is some(handle) {
-    memory.push_chain(@words, @top_word(stack), top, @start(handle) + next_free_word)
-    @words.increment(@pushes_word(stack))
-  }
-
+  if bottom is some(handle) { @push(stack, top, handle) }
   count
+}
+
+fn Slots.push(self, stack: Size, top: u64, bottom: Handle) {
+  memory.push_chain(@words, @top_word(stack), top, @start(bottom) + next_free_word)
+  @words.increment(@pushes_word(stack))
 }
 
 // How many times slots have been pushed. A push is counted only once its slots can be taken.

@@ -1,5 +1,5 @@
 import cores
-import ../memory { FakeWords, OutOfMemory, fake_words }
+import ../memory { Buffered, FakeWords, OutOfMemory, fake_words }
 import ./garbage { Span }
 
 with memory
@@ -68,6 +68,49 @@ test "a slot with no generation left stays retired, and the rest of its batch is
   expect slots.drain() == [1]
 }
 
+test "counting the free slots is exact from any stack, and takes none" {
+  slots = Slots.new(fake_words, 7, 1, each(1, 3, 9))
+  var free_count = 7
+  for _ in 0..each(0, 1, 7) {
+    if slots.allocate(0) is not none { free_count -= 1 }
+  }
+
+  before = copy Buffered.words
+  for wanted in 0..=8 {
+    for first in 0..slots.stacks {
+      expect slots.may_have_free(wanted, first) == (wanted <= free_count)
+    }
+  }
+
+  expect Buffered.words == before
+}
+
+// A node's field takes the place of its slot's link, and 0 looks like the bottom of the stack.
+test "a count isn't cut short by slots that are taken under it" (_order: u64) {
+  slots = Slots.new(fake_words, 6, 1, 1)
+  simulate(only: [], () => cores.each(2, thread => {
+    for _ in 0..3 {
+      if thread == 0 {
+        expect slots.may_have_free(3, 0)
+      } else {
+        slots.make_live(slots.pop_free(0) else panic("only this thread takes any"), 1, [0])
+      }
+    }
+  }))
+}
+
+test "a slot that's put back is free under a new handle, unless it has no generation left" {
+  slots = Slots.new(fake_words, 2, 1, 1)
+  _ = try slots.pop_free(0)
+  worn = try Handle.from_link(0xffff_ffff_ffff_fff8)
+  other = try slots.pop_free(0)
+  slots.put_back(0, worn)
+  slots.put_back(0, other)
+  expect slots.census() == Census { live: 0, retired: 1, free: 1 }
+  expect slots.allocate(0) is some(again) and again.bits > other.bits
+  expect slots.drain() == []
+}
+
 fn no_words(_size: Size) -> FakeWords? { none }
 
 test "a table that can't be made is refused" {
@@ -81,6 +124,18 @@ test "threads that share a stack neither lose a slot nor get the same one" (_ord
     for _ in 0..2 {
       handles = [slots.allocate(0), slots.allocate(0)].filter_map(handle => handle)
       slots.recycle(0, handles)
+    }
+  }))
+
+  expect slots.drain() == [0, 1, 2, 3]
+}
+
+test "threads that put slots back neither lose a slot nor get the same one" (_order: u64) {
+  slots = Slots.new(fake_words, 4, 1, 1)
+  simulate(only: [], () => cores.each(3, _ => {
+    for _ in 0..2 {
+      handles = [slots.pop_free(0), slots.pop_free(0)].filter_map(handle => handle)
+      for handle in handles { slots.put_back(0, handle) }
     }
   }))
 
