@@ -28,8 +28,8 @@ pub type Handle = handle.Handle
 pub type Holder = report.Holder
 pub type Report = report.Report
 
-// Every slot is live, held back by a reader, out of generations, or in the hands of another
-// thread's call.
+// Too few slots are free. The rest are live, held back by a reader, out of generations, or in the
+// hands of another thread's call.
 pub data Full {}
 
 // The handle's node was retired already, or never existed.
@@ -155,10 +155,56 @@ pub fn Member.allocate(edit self, values: [u64]) -> Handle fails Full {
     @search_until_settled() else fail Full {}
   }
 
+  @make_node(node, values)
+  node
+}
+
+// Makes a node for each list of values, and returns their handles in the same order. If too few
+// slots are free even after a full sweep, it makes none.
+pub fn Member.allocate_group(edit self, group: [List<u64>]) -> List<Handle> fails Full {
+  require group.all(values => values.size == @pool.slots.fields)
+
+  nodes = @find_free_slots(group.size) else fail Full {}
+  for at, node in nodes { @make_node(node, group[at]) }
+  nodes
+}
+
+inline fn Member.make_node(edit self, node: Handle, values: [u64]) {
   @pool.slots.make_live(node, @pool.seats.epoch(), values)
   @births += 1
   if @births == @pool.batch { @advance_epoch() }
-  node
+}
+
+// It counts before it takes, since slots that it can't use would be kept from other threads for a
+// while, and would each lose a generation by being put back.
+fn Member.find_free_slots(edit self, count: Size) -> List<Handle>? {
+  if @pool.slots.may_have_free(count, @seat) and @take_all_or_none(count) is some(found) {
+    return found
+  }
+
+  @full_sweep()
+
+  // If slots are pushed during the count, it may miss some that moved between stacks.
+  pushes = @pool.slots.push_count()
+  if not @pool.slots.may_have_free(count, @seat) and @pool.slots.push_count() == pushes {
+    return none
+  }
+
+  @take_all_or_none(count)
+}
+
+fn Member.take_all_or_none(edit self, count: Size) -> List<Handle>? {
+  var taken = List<Handle>()
+  for _ in 0..count {
+    slot = (@find_free_slot() else @search_until_settled()) else {
+      for unused in taken { @pool.slots.put_back(@seat, unused) }
+      return none
+    }
+
+    taken.push(slot)
+  }
+
+  taken
 }
 
 // Takes from another stack if its own is empty, so that a sleeping thread can't hoard free slots.
@@ -173,7 +219,7 @@ fn Member.find_free_slot(edit self) -> Handle? {
 }
 
 // While one pass goes round, other threads may use up the stacks ahead of it and refill those
-// behind. So it only gives up after a pass during which no sweep finished freeing slots.
+// behind. So it only gives up after a pass during which no push of free slots finished.
 fn Member.search_until_settled(edit self) -> Handle? {
   loop {
     pushes = @pool.slots.push_count()

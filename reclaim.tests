@@ -273,6 +273,18 @@ test "a slot with no generation left is counted by neither a report nor a full s
   expect pool.census() == Census { live: 0, retired: 1, free: 1 }
 }
 
+test "a group that fails leaves a slot free, even in its last generation" {
+  pool = new_pool(3)
+  _ = try pool.slots.pop_free(0)
+  pool.slots.put_back(0, try Handle.from_link(0xffff_ffff_ffff_ffe0))
+  pool.slots.make_live(try pool.slots.pop_free(2), 1, [7])
+  pool.join((edit member) => {
+    expect member.allocate_group([[1], [2], [3]]) fails Full {}
+    expect pool.census() == Census { live: 1, retired: 0, free: 2 }
+    expect member.allocate_group([[1], [2]])[0].bits == 0xffff_ffff_ffff_fff0
+  })
+}
+
 // The rest of this file checks the pool against a plain model of SPEC.md and NOTES.md. The model
 // keeps its own epoch, and takes nothing from the pool but the handles.
 
@@ -283,6 +295,7 @@ const everyone: List<Who> = [0, 1, 2]
 // A number picks one of the nodes that were ever made, whether or not it's stale.
 type Action =
   | allocate
+  | allocate_group(u8)
   | retire(u8)
   | begin_read
   | touch(u8)
@@ -314,6 +327,13 @@ fn holders(readers: [ModelReader?], birth: u64, death: u64) -> List<Who> {
 fn Model.advance_epoch(edit self, who: Who) {
   @epoch += 1
   @births[who] = 0
+}
+
+fn Model.add_node(edit self, who: Who, node: Handle) {
+  expect @nodes.all(other => other.handle != node)
+  @nodes.push(ModelNode { handle: node, birth: @epoch })
+  @births[who] += 1
+  if @births[who] == model_batch { @advance_epoch(who) }
 }
 
 fn Model.sweep(edit self, who: Who, is_full: Bool = false) {
@@ -376,11 +396,19 @@ fn Model.take_step(edit self, edit member: Member<FakeWords>, who: Who, action: 
       if @census().free == 0 {
         expect member.allocate([0]) fails Full {}
       } else {
-        node = member.allocate([u64(@nodes.size)])
-        expect @nodes.all(other => other.handle != node)
-        @nodes.push(ModelNode { handle: node, birth: @epoch })
-        @births[who] += 1
-        if @births[who] == model_batch { @advance_epoch(who) }
+        @add_node(who, member.allocate([u64(@nodes.size)]))
+      }
+    }
+    :allocate_group(pick) => {
+      size = Int(pick) % (model_capacity + 2)
+      group: List<List<u64>> = List.filled_by(size, at => [u64(@nodes.size + at)])
+      if @census().free < size { @sweep(who, is_full: true) }
+      if @census().free < size {
+        expect member.allocate_group(group) fails Full {}
+      } else {
+        nodes = member.allocate_group(group)
+        expect nodes.size == size
+        for node in nodes { @add_node(who, node) }
       }
     }
     :retire(pick) => if @picked(pick) is some(id) {
@@ -478,6 +506,7 @@ test "the pool agrees with the model over a long run" (seed: u64) {
     actions: List<Action> = [
       :allocate,
       :allocate,
+      :allocate_group(u8(rng.below(model_capacity + 2))),
       :retire(pick),
       :retire(pick),
       :touch(pick),
