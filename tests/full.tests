@@ -2,7 +2,7 @@
 import cores
 import sim { Sim }
 import ../memory
-import ../reclaim { Full, Member, Pool }
+import ../reclaim { Capacity, Full, Member, Pool }
 import ./pacing { Access, Pace, PacedWords, Steady, paced_words }
 
 with memory
@@ -15,34 +15,44 @@ SlowGets is Pace {
   }
 }
 
-// README.md's formula gives this for 2 live nodes, 3 writers, no readers and a batch of 1.
-const capacity = 5
-
 // A slot goes to the stack of the member that retires it.
-fn move_free_slots(edit from: Member<PacedWords>, edit to: Member<PacedWords>) {
-  for _ in 0..capacity { to.retire(from.allocate([0])) }
+fn move_free_slots(edit from: Member<PacedWords>, edit to: Member<PacedWords>, count: Size) {
+  for _ in 0..count { to.retire(from.allocate([0])) }
 }
 
-test "a slow thread finds a free slot, though they keep moving between stacks" (_order: u64) {
+fn search_among_moving_slots(capacity: Capacity, group_size: Size?) {
   with Pace = SlowGets { time: 0s } {
     pool = Pool.new(paced_words, capacity, fields: 1, threads: 3, batch: 1)
     simulate(only: [], () => cores.each(2, thread => {
       if thread == 0 {
         with Pace = SlowGets { time: 1m } {
-          pool.join((edit slow) => { expect slow.allocate([0]) succeeds })
+          pool.join((edit slow) => if group_size is some(size) {
+            expect slow.allocate_group(List.filled(size, [0])) succeeds
+          } else {
+            expect slow.allocate([0]) succeeds
+          })
         }
       } else {
         pool.join((edit left) => pool.join((edit right) => {
-          for _ in 0..4 {
-            move_free_slots(edit left, edit right)
+          for _ in 0..if group_size is none { 4 } else { 16 } {
+            move_free_slots(edit left, edit right, capacity)
             sim.sleep(1m * (1 + Sim.below(4)))
-            move_free_slots(edit right, edit left)
+            move_free_slots(edit right, edit left, capacity)
             sim.sleep(1m * (1 + Sim.below(4)))
           }
         }))
       }
     }))
   }
+}
+
+// README.md's formula gives 5 slots for 2 live nodes, 3 writers, no readers and a batch of 1.
+test "a slow thread finds a free slot, though they keep moving between stacks" (_order: u64) {
+  search_among_moving_slots(5, group_size: none)
+}
+
+test "a slow group finds its slots, though they keep moving between stacks" (_order: u64) {
+  search_among_moving_slots(6, group_size: 2)
 }
 
 const threads = 2

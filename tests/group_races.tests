@@ -1,0 +1,164 @@
+// Groups that are asked for while other calls are under way.
+import cores
+import sim
+import ../memory { Memory, fake_words }
+import ../reclaim { Capacity, Census, Full, Handle, Member, Pool }
+import ./pacing { Pace, Steady, paced_words }
+
+with memory
+with Pace = Steady {}
+
+// Asks for nodes whose values count up from `first`. Returns no handles if the pool is full.
+fn ask<M: Memory>(edit member: Member<M>, size: Size, first: Int) -> List<Handle> {
+  nodes = member.allocate_group(List.filled_by(size, at => [u64(first + at)])) catch Full {} {
+    return []
+  }
+
+  expect nodes.size == size
+  nodes
+}
+
+fn expect_values<M: Memory>(edit member: Member<M>, nodes: [Handle], first: Int) {
+  member.read((reader, _) => {
+    for at, node in nodes { expect reader.protect(node)?.get(0) == u64(first + at) }
+  })
+}
+
+// Expects that each slot that isn't live can be allocated just once.
+fn expect_no_slot_lost<M: Memory>(pool: Pool<M>, capacity: Capacity, live: Int) {
+  pool.join((edit member) => {
+    member.full_sweep()
+    expect pool.census() == Census { live, retired: 0, free: capacity - live }
+    nodes = ask(edit member, capacity - live, 0)
+    expect pool.census().live == capacity and member.allocate([0]) fails Full {}
+    expect_values(edit member, nodes, 0)
+  })
+}
+
+test "groups that compete for too few slots each get all or none, and lose no slot" (_order: u64) {
+  pool = Pool.new(fake_words, capacity: 5, fields: 1, threads: 3, batch: 2)
+  simulate(only: [], () => cores.each(3, thread => pool.join((edit member) => {
+    for _ in 0..3 {
+      nodes = ask(edit member, 2 + thread, 100 * thread)
+      expect_values(edit member, nodes, 100 * thread)
+      for node in nodes { member.retire(node) }
+    }
+  })))
+
+  expect_no_slot_lost(pool, 5, live: 0)
+}
+
+// README.md's formula gives 9 slots for 6 live nodes, 3 writers, no readers and a batch of 1.
+test "no group fails in a pool that has the formula's capacity" (_order: u64) {
+  pool = Pool.new(fake_words, capacity: 9, fields: 1, threads: 3, batch: 1)
+  simulate(only: [], () => cores.each(3, thread => pool.join((edit member) => {
+    for _ in 0..4 {
+      nodes = ask(edit member, 1 + thread, 0)
+      expect nodes.size == 1 + thread
+      for node in nodes { member.retire(node) }
+    }
+  })))
+
+  expect_no_slot_lost(pool, 9, live: 0)
+}
+
+// No group below makes this many accesses.
+const many = 130
+
+// Of 5 slots, 4 are free. One member asks for a group and stalls, and another then asks for its
+// own. Returns how many nodes each got.
+fn ask_during_stall(stalled_size: Size, stall_at: Int, other_size: Size) -> List<Int> {
+  pool = Pool.new(paced_words, capacity: 5, fields: 1, threads: 2)
+  _ = pool.join((edit member) => member.allocate([7]))
+  start = Clock.monotonic()
+  counts = cores.map([0, 1], thread => with Pace = Steady {} {
+    pool.join((edit member) => {
+      var pace = Steady { stall_at: if thread == 0 { stall_at } else { none }, stall_for: 2h }
+      sim.sleep(1h * thread)
+      nodes = with Pace = edit pace {
+        ask(edit member, if thread == 0 { stalled_size } else { other_size }, 100 * thread)
+      }
+
+      expect pace.accesses < many
+      if thread == 1 { expect Clock.monotonic() - start < 2h }
+      sim.sleep(3h)
+      expect_values(edit member, nodes, 100 * thread)
+      nodes.size
+    })
+  })
+
+  expect_no_slot_lost(pool, 5, live: 1 + counts.sum())
+  counts
+}
+
+test "wherever a group stalls, another doesn't wait for it, and just one gets the last slots" {
+  expect ask_during_stall(3, each(1..many), 2) is [3, 0] | [0, 2]
+}
+
+test "wherever a group that can't fit stalls, it keeps no slot from another" {
+  other_size = each(1, 4)
+  expect ask_during_stall(each(5, 6), each(1..many), other_size) == [0, other_size]
+}
+
+// The group is one slot short until the second seat's member frees one, behind the group's count.
+test "wherever a group stalls, it misses only a slot that's freed at the very end" {
+  stall_at = each(1..many)
+  pool = Pool.new(paced_words, capacity: 3, fields: 1, threads: 3, batch: 1)
+  nodes = pool.join((edit member) => ask(edit member, 2, 0))
+  cores.each(2, thread => with Pace = Steady {} {
+    sim.sleep(1m * thread)
+    pool.join((edit member) => {
+      sim.sleep(10m * (1 + thread))
+      if thread == 1 { return member.retire(nodes[0]) }
+
+      var pace = Steady { stall_at }
+      found = with Pace = edit pace { ask(edit member, 2, 0) }
+      expect pace.accesses < many
+      expect found.is_empty() == (stall_at >= pace.accesses)
+    })
+  })
+}
+
+// Each takes half of the slots, puts them back, and tries again just as the other does.
+test "two groups that keep in step both come to an end" {
+  pool = Pool.new(paced_words, capacity: 4, fields: 1, threads: 2)
+  counts = cores.map([0, 1], thread => with Pace = Steady {} {
+    pool.join((edit member) => {
+      sim.sleep(1m - 1s * member.seat)
+      ask(edit member, 3, 100 * thread).size
+    })
+  })
+
+  expect_no_slot_lost(pool, 4, live: counts.sum())
+}
+
+// Returns how many accesses a group of 3 makes to fail with 2 slots free, after the first sweep.
+fn cost_of_failing(held: Size, capacity: Capacity) -> Int {
+  pool = Pool.new(paced_words, capacity, fields: 1, threads: 1)
+  pool.join((edit member) => {
+    nodes = ask(edit member, capacity - 2, 0)
+    member.read((_, edit inside) => {
+      for node in nodes[..held] { inside.retire(node) }
+      inside.full_sweep()
+      before = Pace.accesses
+      expect ask(edit inside, 3, 0) == []
+      Pace.accesses - before
+    })
+  })
+}
+
+test "a group costs no more to fail in a larger pool, or with more nodes held back" {
+  expect cost_of_failing(each(2, 200), each(202, 500)) == cost_of_failing(1, 3)
+}
+
+fn cost_of_succeeding(capacity: Capacity, threads: reclaim.Count) -> Int {
+  Pool.new(paced_words, capacity, fields: 1, threads: threads).join((edit member) => {
+    before = Pace.accesses
+    expect ask(edit member, 3, 0).size == 3
+    Pace.accesses - before
+  })
+}
+
+test "a group that its own stack can fill costs no more for more free slots or seats" {
+  expect cost_of_succeeding(500, each(1, 16)) == cost_of_succeeding(3, 1)
+}
