@@ -39,6 +39,16 @@ fn time_recycling(label: Str, pool: Pool, threads: Int) {
   })
 }
 
+fn time_groups(pool: Pool, threads: Int) {
+  turns = 300_000
+  group: List<List<u64>> = [[1, 2], [3, 4], [5, 6]]
+  time("allocate a group of 3, and retire each", pool, threads, turns, (edit member, _) => {
+    for _ in 0..turns {
+      for node in member.allocate_group(group) { member.retire(node) }
+    }
+  })
+}
+
 // Half the turns are searches, and the rest are inserts and removals.
 fn time_list(label: Str, pool: Pool, list: SortedList, threads: Int, keys: Int) {
   turns = 100_000
@@ -61,6 +71,7 @@ fn time_everything() {
     pool = Pool.new(memory.new_words, 2 * held, sorted_list.fields, threads: threads + 1)
     time_reads(pool, threads)
     time_recycling("allocate and retire", pool, threads)
+    time_groups(pool, threads)
     pool.join((edit sleeper) => {
       list = SortedList.new(edit sleeper)
       time_list("list of about 128", pool, list, threads, 256)

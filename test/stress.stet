@@ -58,6 +58,44 @@ fn readers_keep_their_nodes(batch: Int) {
   check_no_slot_lost(pool, 16, live: 2)
 }
 
+// The threads want more slots than there are, so groups keep putting back what they've taken.
+fn groups_compete(batch: Int) {
+  pool = Pool.new(memory.new_words, capacity: 8, fields: 2, threads: threads, batch: batch)
+  cores.each(threads, thread => pool.join((edit member) => {
+    group: List<List<u64>> = List.filled_by(2 + thread, at => [u64(thread), u64(at)])
+    for _ in 0..50_000 {
+      nodes = member.allocate_group(group) catch Full {} { continue }
+      check_group(edit member, nodes, group)
+      for node in nodes { member.retire(node) }
+    }
+  }))
+
+  check_no_slot_lost(pool, 8, live: 0)
+}
+
+fn check_group(edit member: Member, nodes: [Handle], group: [List<u64>]) {
+  check(nodes.size == group.size, "a group makes all of its nodes")
+  member.read((reader, _) => {
+    for at, values in group {
+      check(reader.protect(nodes[at])?.get_pair(0) == (values[0], values[1]), "each has its values")
+    }
+  })
+}
+
+fn large_group_fits_just_once() {
+  size = 1_000_000
+  capacity = 2 * size - 1
+  pool = Pool.new(memory.new_words, capacity, fields: 2, threads: threads)
+  group: List<List<u64>> = List.filled_by(size, at => [u64(at), 7])
+  pool.join((edit member) => {
+    check_group(edit member, member.allocate_group(group), group)
+    _ = member.allocate_group(group) catch Full {} { return }
+    check(false, "a group that's one slot short fails")
+  })
+
+  check_no_slot_lost(pool, capacity, live: size)
+}
+
 // Returns how many more times this thread inserted each key than it removed it.
 fn churn(pool: Pool, list: SortedList, keys: Int, seed: Int) -> List<Int> {
   var rng = random.new(u64(seed)), balances = List.filled(keys, 0)
@@ -127,5 +165,8 @@ fn main() {
     list_outlasts_a_sleeper(keys: 64, batch: 16, capacity: 4000)
     list_outlasts_a_sleeper(keys: 8, batch: 1, capacity: 357)  // The example in README.md.
     large_pool_is_recycled()
+    groups_compete(batch: 1)
+    groups_compete(batch: 64)
+    large_group_fits_just_once()
   }
 }
