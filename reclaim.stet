@@ -18,7 +18,7 @@ import ./core/seats { Seats }
 import ./core/slots { Slots }
 import ./memory { Memory, Words }
 
-part proofs/protection, proofs/sweeping, proofs/members
+part proofs/protection, proofs/sweeping, proofs/members, proofs/groups
 
 pub type Capacity = handle.Capacity
 pub type Census = slots.Census

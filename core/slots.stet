@@ -6,7 +6,8 @@ import ./handle { Capacity, Format, Handle, tag_bits }
 import ./proofs/ledger { Entry, Ledger }
 import ./proofs/solo { Solo, SoloRam, SoloWords }
 
-part proofs/stamps, proofs/stacks, proofs/accounts, proofs/freeing, proofs/dealing, proofs/counting
+part proofs/stamps, proofs/stacks, proofs/accounts, proofs/freeing, proofs/dealing
+part proofs/counting, proofs/taking
 
 // A slot's words. Its stamp is its current handle, with its state in the tag bits, so that one
 // comparison tests both.

@@ -27,14 +27,17 @@ spec fn Books.waiting(self, own: Garbage, candidate: Candidate) -> Int {
   own.copies_of(candidate) + @orphaned(candidate) + @batched(candidate) + copies(@others, candidate)
 }
 
-// The books agree with memory. Each candidate is a retired node with its true lifetime, and is
-// waiting in just one place.
+// The books agree with memory.
 spec fn Books.are_kept(self, pool: Pool<SoloWords>, ram: SoloRam, own: Garbage) -> Bool {
+  slots.is_accounted(pool.slots, ram, @ledger) and @list_the_retired(pool, ram, own)
+}
+
+// Each candidate is a retired node with its true lifetime, and is waiting in just one place.
+spec fn Books.list_the_retired(self, pool: Pool<SoloWords>, ram: SoloRam, own: Garbage) -> Bool {
   pool.seats.words.block != pool.slots.words.block
     and pool.seats.words.block != pool.orphans.words.block
     and pool.slots.words.block != pool.orphans.words.block
     and @piles.size == pool.seats.count
-    and slots.is_accounted(pool.slots, ram, @ledger)
     and orphans.are_piled(pool.orphans, pool.slots, ram, @piles)
     and orphans.are_batched(pool.orphans, pool.slots, ram, @batches)
     and are_reached(pool.seats, ram, @piles)
@@ -139,11 +142,12 @@ spec fn Books.have_settled(
   }
 }
 
-// No live node's slot is freed, no other member's candidate is touched, and no stale handle or
-// freed slot comes back.
+// No live node's slot is freed, no other member's candidate is touched, no stale handle comes back,
+// and each free slot stays free.
 spec fn Books.follow(self, before: Books) -> Bool {
   @others == before.others and @ledger.keeps_stale(before.ledger) and every handle: Handle {
     @ledger.has(handle, :live) == before.ledger.has(handle, :live)
+      and (if before.ledger.is_free(handle) { @ledger.is_free(handle) })
       and if before.ledger.has_recycled(handle) { @ledger.has_recycled(handle) }
   }
 }
@@ -601,6 +605,10 @@ proof fn the_rest_stay_retired(
 
   claim every handle: Handle {
     if before.ledger.has_recycled(handle) { after.ledger.has_recycled(handle) }
+  }
+
+  claim every handle: Handle {
+    if before.ledger.is_free(handle) { after.ledger.is_free(handle) }
   }
 
   prove every candidate in picked {

@@ -154,12 +154,13 @@ fn make_live_alone(
   claim stamp_of(slots, ram, slots.index(handle)) == handle.bits | live
   claim is_born(slots, old ram, ram, handle, birth)
   claim changes_only(slots, old ram, ram, slots.index(handle))
-
-  with Solo = edit ram { slots.make_live(handle, birth, values) }
-  prove every at: Int {
+  claim holds(slots, ram, handle, values)
+  claim every at: Int {
     0 <= at - slots.stamp_at(handle) < first_field + slots.fields
       or ram.word(slots.words, at) == (old ram).word(slots.words, at)
   }
+
+  with Solo = edit ram { slots.make_live(handle, birth, values) }
 }
 
 fn pop_top(slots: Slots<SoloWords>, edit ram: SoloRam, stack: Size) -> Handle? {

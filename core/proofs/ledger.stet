@@ -14,6 +14,12 @@ pub spec fn Ledger.has(self, handle: Handle, state: State) -> Bool {
   index < @entries.size and @entries[index] == Entry { handle, state }
 }
 
+pub spec fn Ledger.is_free(self, handle: Handle) -> Bool {
+  @entries.get(@format.index(handle)) is some(entry)
+    and entry.handle == handle
+    and entry.state is :free(_, _)
+}
+
 // The handle's node was retired, and its slot may have moved on to a later handle.
 pub spec fn Ledger.is_stale(self, handle: Handle) -> Bool {
   index = @format.index(handle)
