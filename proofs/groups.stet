@@ -52,7 +52,6 @@ fn find_accounted(
   for turn in 0..table.stacks {
     spec start = (old member).donor
 
-    invariant ram == old ram, identical(member, Member { ..old member, donor: member.donor })
     invariant member.donor
       == if start + turn < table.stacks { start + turn } else { start + turn - table.stacks }
     invariant every other, handles in ledger.stacks {
@@ -100,7 +99,6 @@ fn take_accounted(
   var taken = List<Handle>()
   var ledger: ProofOnly<Ledger> = proof_only(books.ledger), stack: ProofOnly<Int> = proof_only(0)
   for done in 0..count {
-    invariant identical(member, Member { ..old member, donor: member.donor })
     invariant member.donor < member.pool.slots.stacks, taken.size == done
     invariant slots.keeps_births(member.pool.slots, old ram, ram)
     invariant slots.is_accounted_except(member.pool.slots, ram, ledger, taken)
@@ -254,13 +252,11 @@ fn group_accounted(
   nodes = gather_accounted(edit member, edit ram, group.size, edit books, edit swept)
     else fail Full {}
   for at, node in nodes {
-    invariant identical(member.pool, old member.pool)
     invariant books.are_kept_except(member, ram, nodes[at..])
     invariant every done in 0..at {
       slots.holds(member.pool.slots, ram, nodes[done], group[done])
     }
 
-    prove nodes[at..] == [node] + nodes[at + 1..]
     make_accounted(edit member, edit ram, node, group[at], books, proof_only(nodes[at + 1..]))
   }
 

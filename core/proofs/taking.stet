@@ -101,5 +101,4 @@ pub fn fill_accounted(
   claim fills_just(slots, old ram, ram, node, values)
 
   make_live_alone(slots, edit ram, node, birth, values)
-  proof slots_are_apart(slots, slots.index(node))
 }
