@@ -96,6 +96,16 @@ fn protect_accounted(
   pool = member.pool
   reader = Reader { slots: pool.slots, seats: pool.seats, seat: member.seat, first_epoch }
   with Solo = edit ram { _ = reader.protect(node) }
+  prove ram.differs_only_in(old ram, pool.seats.words)
+  prove seats.epoch_in(pool.seats, ram) == seats.epoch_in(pool.seats, old ram)
+  prove every seat in 0..pool.seats.count {
+    last = seats.last_epoch_at(pool.seats, old ram, seat)
+    seats.span_at(pool.seats, ram, seat)?.first == seats.span_at(pool.seats, old ram, seat)?.first
+      and last <= seats.last_epoch_at(pool.seats, ram, seat)
+      and seats.last_epoch_at(pool.seats, ram, seat) <= max(last, seats.epoch_in(pool.seats, ram))
+  }
+
+  proof slots.other_blocks_are_apart(member.pool.slots, old ram, ram)
 }
 
 fn end_accounted(edit member: Member<SoloWords>, edit ram: SoloRam, books: ProofOnly<Books>) {
