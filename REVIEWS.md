@@ -37,3 +37,37 @@ Earlier tickets settled the other gaps. These two behave as README.md warns:
 - One panic inside a `read` held all 10 slots of a pool for good, and two panics used up both of its seats.
 
 I didn't set up a chain of stalls.
+
+## 2027-01-07, a second look, at 7d068db
+I looked where the review above didn't. I found that a task that's stopped by a limit can lose slots for good, and one slow case. No node changed under its reader, and no stale handle was accepted. The code hasn't changed, so the two bugs above are still open.
+
+### What I tried
+All of it ran in programs that added the package with `stet add`, on four cores.
+- Members that are tasks, with limits on memory and CPU time, and up to 1,000 of them asleep in a `read` at once.
+- The sorted list and README.md's stack on up to 64 threads, and 20,000 pools of mixed shapes under one `Ram`, made by four threads at once.
+- A `Memory` of my own, which stalls tasks at random accesses. With it, 20,000 runs had five tasks share a list's four seats in a tight pool, and 20,000 raced groups for slots that I'd aged to their last generations. The answers and the counts were right, and no handle came twice.
+- Seven ways to keep a node or a member too long, such as in a failure, a Map or a port, or by a swap between two reads. The compiler refused each.
+
+### Bugs
+1. **A task that's stopped by a limit inside a call loses slots for good, even ones that it never used.**
+   - Input: a pool has 1,000,000 slots, 1 field and 4 seats. A allocates them all, and B begins a read. A retires them all and sweeps, and B ends its read. Then a task joins and does nothing: `tasks.isolated(limits: tasks.Limits { memory: 32 << 20 }, () => pool.join((edit _member) => {}))`. A then makes a full sweep, and allocates.
+   - Right answer: the task may be stopped, but the slots end up free, and `allocate` succeeds. No slot is lost (rule 3 of NOTES.md), and a full sweep reaches every retired node, even after a panic (rules 2 and 9). A limit stops a task just as a panic does. Rule 8 lets a stalled member keep nodes until it wakes, but this one is gone. README.md suggests a join for each task, and doesn't mention limits.
+   - What it did: the task was stopped as it left. The census was then 0, 1,000,000, 0, and the report had no readers and a `freeable` of 1,000,000. But `full_sweep` returned 0, and `allocate` failed with `Full`.
+   - `cpu: :total(50ms)` does the same. So do 256 MiB or 250 ms, which are a server's default limits for a request, with 5,000,000 slots.
+   - A group loses slots too. One of 1,000,000 in an empty pool of that size was stopped after 50 ms, and made no node. The census had every slot free, but only 354,372 could be allocated. By rule 12, they all should be.
+
+2. **The sorted list slows to a crawl when there are more threads than cores.**
+   - Input: a pool has 2,000,000 slots and a seat for each thread. The threads of `cores.each` share 1,000,000 calls on one list, each an `insert` or a `remove` of a random key.
+   - Right answer: a few seconds, since the work is the same with any number of threads. README.md's stack takes that long on the same kind of pool. README.md says that four threads get less done than one, but not that it keeps getting worse.
+   - What it did: with 64 threads and 8 keys, it took 95 s.
+
+     | Threads, on four cores | 4 | 16 | 64 |
+     |-|-:|-:|-:|
+     | A list of up to 8 keys | 1.4 s | 9.2 s | 95 s |
+     | A list of up to 256 keys | 3.1 s | 10 s | 31 s |
+     | The stack, with 1,000,000 pushes and pops | 2.2 s | 2.3 s | 2.5 s |
+
+### For the owner to decide
+- **A task that's stopped inside `insert` or `remove` can lock the list for good.** One that kept inserting and removing key 1 was stopped by a CPU limit of 50 ms. In 15 of 100 tries, the next `insert` then spun until its own limit stopped it. NOTES.md allows that a panic may leave a structure half changed, but README.md warns only of the seat and the span.
+- **Readers that hold the same nodes can each pay for all of them.** A million retired nodes were held by 1,000 tasks, which ended their reads and left in the order that they had joined. That took 104 s, and 10 s with 100 tasks. Rule 7 allows it, and the ticket accepts the time to free held nodes. But README.md's "Speed" says that such a node is "walked once more".
+- **I couldn't make a chain of stalls fill a pool by chance.** In 10,000 runs with random stalls, two or three writers and one to three readers, the larger formula was always enough. That says little about the worst case, since four fifths of it was enough too in the one setup where I tried that.
