@@ -1,9 +1,11 @@
 // A member that's stalled or stopped keeps only a few slots from the others.
 import cores
+import random { Rng }
 import sim
+import tasks { StopReport }
 import ../memory { Memory }
 import ../reclaim { Census, Full, Handle, Member, Pool }
-import ./pacing { Pace, Steady, paced_words }
+import ./pacing { Access, Pace, PacedWords, Steady, paced_words }
 
 with memory
 with Pace = Steady {}
@@ -62,4 +64,86 @@ fn allocate_during_stall(stall_at: Int) {
 
 test "while a full sweep is stalled among 3,000 nodes, others can allocate 2,000 of their slots" {
   allocate_during_stall(each(1, 12, 20, 300, 700, 1200, 4000, 8000))
+}
+
+// Stops its task before one access, as a limit may.
+data Stop { stop_at: Int, accesses: Int = 0 }
+
+Stop is Pace {
+  fn stall(edit self, _access: Access) -> Duration {
+    @accesses += 1
+    if @accesses == @stop_at { panic("it stops here") }
+    0s
+  }
+}
+
+type Call = leave | sweep | full_sweep | retire | allocate | allocate_group
+
+const group_size = 5
+
+// Joins, makes the call and leaves. What it makes, it retires.
+fn Call.make(self, pool: Pool<PacedWords>, spare: [Handle]) {
+  pool.join((edit member) => {
+    made: List<Handle> = match self {
+      :allocate => [member.allocate([0]) catch Full {} { return }]
+      :allocate_group => member.allocate_group(List.filled(group_size, [0])) catch Full {} {
+        return
+      }
+      :retire => spare
+      else => []
+    }
+
+    for node in made { member.retire(node) }
+    if self is :sweep { member.sweep() }
+    if self is :full_sweep { member.full_sweep() }
+  })
+}
+
+// Each member may begin a read, end one, or do both.
+fn change_reads(edit members: List<Member<PacedWords>>, edit rng: Rng) {
+  for edit member in members {
+    if rng.below(2) == 0 { reclaim.end_read(edit member) }
+    if rng.below(2) == 0 { reclaim.begin_read(edit member) }
+  }
+}
+
+// Three members fill the pool and retire it all, while their reads come and go. A fourth is then
+// stopped in a call. Returns how many slots it keeps, apart from its own nodes.
+fn kept_after_stop(pool: Pool<PacedWords>, call: Call, stop_at: Int, seed: u64) -> Int {
+  var rng = random.new(seed), members = List.filled_by(3, _ => reclaim.arrive(pool))
+  nodes = allocate_all(edit members[0], 7)
+  spare = if call is :retire { nodes.first_items(nodes.size / 10) } else { [] }
+  for part in nodes[spare.size..].chunks(nodes.size / (1 + rng.below(3))) {
+    change_reads(edit members, edit rng)
+    for node in part { members[rng.below(3)].retire(node) }
+  }
+
+  change_reads(edit members, edit rng)
+  sim.allow_panics(1)
+  tasks.isolated(() => with Pace = Stop { stop_at } {
+    call.make(pool, spare)
+  }) catch StopReport(_) {}
+
+  // Whatever it left behind, the others go on as usual.
+  change_reads(edit members, edit rng)
+  members[0].full_sweep()
+  for edit member in members { reclaim.end_read(edit member) }
+  fresh = allocate_all(edit members[0], 8)
+  live = members[0].read((reader, _) => {
+    // A slot that was freed twice would have been given out twice.
+    expect fresh.all(node => reader.protect(node)?.compare_swap(0, 8, 9) == true)
+    fresh.size + spare.count(node => reader.protect(node) is not none)
+  })
+
+  making = if call is :allocate_group { group_size } else { Int(call is :allocate) }
+  nodes.size - live - making
+}
+
+test "wherever a member is stopped, and whatever was held back, it keeps few slots" (
+  call: Call,
+  seed: u64,
+) {
+  pool = Pool.new(paced_words, capacity, fields: 1, threads: 4)
+  var rng = random.new(seed)
+  expect kept_after_stop(pool, call, 1 + rng.below(1 << (4 + rng.below(11))), seed) <= 1000
 }

@@ -1,0 +1,9 @@
+// Lets the package's tests interleave several members' reads, which closures can only nest.
+
+internal fn arrive<M: Memory>(pool: Pool<M>) -> Member<M> { pool.arrive() }
+
+internal fn begin_read<M: Memory>(edit member: Member<M>) {
+  if member.reading_since is none { member.begin_reading() }
+}
+
+internal fn end_read<M: Memory>(edit member: Member<M>) { member.end_reading(member.seat) }
