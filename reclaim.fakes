@@ -7,3 +7,8 @@ internal fn begin_read<M: Memory>(edit member: Member<M>) {
 }
 
 internal fn end_read<M: Memory>(edit member: Member<M>) { member.end_reading(member.seat) }
+
+// With a small handful, a few nodes are enough to make a sweep take several turns.
+internal fn with_handful<M: Memory>(take pool: Pool<M>, handful: Count) -> Pool<M> {
+  Pool { ..take pool, handful }
+}

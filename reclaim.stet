@@ -57,6 +57,7 @@ pub type Pool<M: Memory = Words> {
   seats: Seats<M>,
   orphans: Orphans<M>,
   batch: Count,
+  handful: Count,  // The most orphans that a sweep adopts at a time.
 }
 
 // Makes `capacity` slots of `fields` words each, for up to `threads` members at a time. For `make`,
@@ -74,8 +75,13 @@ pub fn Pool.new(
     seats: Seats.new(make, threads),
     orphans: Orphans.new(make, capacity, threads),
     batch,
+    handful: handful_for(threads),
   }
 }
+
+// A stopped member keeps its handful, so it's small. But each handful means reading every seat, so
+// it has a node for each, and enough more that the other costs hardly count.
+fn handful_for(threads: Count) -> Count { threads + 256 }
 
 // Looks at every slot. If other threads are at work, each slot is counted as it was when its turn
 // came.
@@ -257,7 +263,7 @@ fn Pool.end_life(self, node: Handle) -> Epoch? {
 pub fn Member.sweep(edit self) { @sweep_own_batch() }
 
 // Frees each retired node whose lifetime overlaps no reader's span, whoever retired it. Returns how
-// many slots it made free. A member that's stalled inside a call may keep some until it wakes.
+// many slots it made free. A member that's stalled or stopped inside a call may keep a few.
 pub fn Member.full_sweep(edit self) -> ignorable Int {
   var count = @sweep_own_batch()
 
@@ -284,22 +290,33 @@ fn Member.adopt_batch(edit self, seat: Size) {
 
 // Frees each candidate in hand, or else leaves it to a read that holds it back. It does the same
 // for the orphans of reads that have ended, and returns how many slots it made free.
+//
+// Its hands are empty after each turn, so it never has more than a batch and a handful.
 fn Member.settle(edit self) -> Int {
-  var count = 0
+  // What's in hand goes first, or a member that stalled here would keep the orphans as well.
+  var count = @free_unheld()
   loop {
-    // What's in hand goes first, or a member that stalled here would keep the orphans as well.
-    count += @free_unheld()
-    @adopt_orphans()
+    has_adopted_all = @adopt_orphans()
     if @garbage.unswept_count() > 0 { count += @free_unheld() }
-    if @leave_garbage() { return count }
+    if @leave_garbage() and has_adopted_all { return count }
   }
 }
 
-// Adopts the nodes that were left to reads that have since ended. The rest are still held back.
-fn Member.adopt_orphans(edit self) {
-  for seat, seen in @spans {
-    @pool.orphans.adopt(@pool.slots, @pool.seats, seat, seen, orphan => @garbage.add(orphan))
+// Adopts up to a handful of the nodes that were left to reads that have since ended, and returns
+// false if there may be more. The overflow comes last, since its nodes wait for those stacks to
+// be emptied.
+fn Member.adopt_orphans(edit self) -> Bool {
+  var room: Size = @pool.handful
+  for seat in 0..@spans.size {
+    room -= @adopt_from(seat, @spans[seat], room)
+    if room == 0 { return false }
   }
+
+  @adopt_from(@pool.orphans.overflow(), none, room) < room
+}
+
+fn Member.adopt_from(edit self, stack: Size, seen: Span?, limit: Size) -> Size {
+  @pool.orphans.adopt(@pool.slots, @pool.seats, stack, seen, limit, orphan => @garbage.add(orphan))
 }
 
 // Spans say nothing about a node that's retired after they're read, so this reads them afresh.
@@ -311,19 +328,20 @@ fn Member.free_unheld(edit self) -> Int {
   count
 }
 
-// Leaves the candidates that were kept to the reads that hold them back. Returns false if another
-// member has since left nodes to a different read at one of their seats.
+// Leaves the candidates that were kept to the reads that hold them back. Returns false if some had
+// to go to the overflow.
 fn Member.leave_garbage(edit self) -> Bool {
+  var has_placed_all = true
   for seat, span in @spans {
     holder = span else continue
     if not @pool.orphans.leave(@pool.slots, seat, holder.first, @garbage.held_by(seat)) {
-      return false
+      has_placed_all = false
     }
 
     @garbage.forget(seat)
   }
 
-  true
+  has_placed_all
 }
 
 // How many of the nodes that this member has retired no sweep has looked at yet.

@@ -463,8 +463,11 @@ fn Model.picked(self, pick: u8) -> Size? {
   if @nodes.is_empty() { none } else { @nodes.size - 1 - Int(pick) % @nodes.size }
 }
 
-fn check_against_model(steps: [(Who, Action)]) {
-  pool = new_pool(model_capacity, batch: model_batch)
+// How many orphans a sweep takes at a time makes no difference to the model.
+type Handful = Int where 1 <= it <= model_capacity + 1
+
+fn check_against_model(steps: [(Who, Action)], handful: Handful) {
+  pool = with_handful(new_pool(model_capacity, batch: model_batch), handful)
   var model = Model {}
   var members: List<Member<FakeWords>> = [pool.arrive(), pool.arrive(), pool.arrive()]
   for (who, action) in steps {
@@ -496,29 +499,34 @@ fn check_against_model(steps: [(Who, Action)]) {
   })
 }
 
-test "the pool agrees with the model" (steps: List<(Who, Action)>) { check_against_model(steps) }
+test "the pool agrees with the model" (steps: List<(Who, Action)>, handful: Handful) {
+  check_against_model(steps, handful)
+}
 
 // Generated lists are short, and seldom reuse a slot.
-test "the pool agrees with the model over a long run" (seed: u64) {
+test "the pool agrees with the model over a long run" (seed: u64, handful: Handful) {
   var rng = random.new(seed)
-  check_against_model(List.filled_by(300, _ => {
-    pick = u8(rng.below(4))
-    actions: List<Action> = [
-      :allocate,
-      :allocate,
-      :allocate_group(u8(rng.below(model_capacity + 2))),
-      :retire(pick),
-      :retire(pick),
-      :touch(pick),
-      :touch(pick),
-      :begin_read,
-      :end_read,
-      :brief_read(pick % 2 == 0),
-      :sweep,
-      :full_sweep,
-      :replace_thread,
-    ]
+  check_against_model(
+    List.filled_by(300, _ => {
+      pick = u8(rng.below(4))
+      actions: List<Action> = [
+        :allocate,
+        :allocate,
+        :allocate_group(u8(rng.below(model_capacity + 2))),
+        :retire(pick),
+        :retire(pick),
+        :touch(pick),
+        :touch(pick),
+        :begin_read,
+        :end_read,
+        :brief_read(pick % 2 == 0),
+        :sweep,
+        :full_sweep,
+        :replace_thread,
+      ]
 
-    (u8(rng.below(3)), actions[rng.below(actions.size)])
-  }))
+      (u8(rng.below(3)), actions[rng.below(actions.size)])
+    }),
+    handful,
+  )
 }

@@ -52,3 +52,23 @@ pub fn Format.next_handle(self, handle: Handle) -> Handle? {
 
   Handle { bits: try handle.bits.checked_add(@mask + 1) }
 }
+
+// A head names the top slot of a stack whose nodes may be taken off and pushed again under the same
+// handle. In place of a generation it counts the stack's changes, so a compare-and-swap can tell.
+const is_not_empty: u64 = 1
+
+// The index of a head's top slot, or none if its stack is empty. A new stack's head is 0.
+pub fn Format.top_index(self, head: u64) -> u32? {
+  if head & is_not_empty == 0 { none } else { u32((head & @mask) >> 2) }
+}
+
+// The head that follows this one, once the stack has a new top.
+pub fn Format.next_head(self, head: u64, top: Handle?) -> u64 {
+  claim @top_index(result) == top.map(handle => @index(handle))
+
+  // Heads only rise, until the count has used all of its bits.
+  claim result > head or head | @mask == u64.max_value()
+
+  count = (head | @mask) +% 1
+  if top is some(handle) { count | (handle.bits & @mask) | is_not_empty } else { count }
+}

@@ -26,3 +26,17 @@ test "generations end and don't start over" {
   expect format.index(last) == 1
   expect format.next_handle(last) is none
 }
+
+test "a head names its top slot, and differs from the last one that did" (
+  capacity: Capacity,
+  pick: u32,
+) {
+  format = Format.new(capacity)
+  index = u32(Int(pick) % capacity)
+  pushed = format.next_head(each(0, u64.max_value() - 3), format.first_handle(index))
+  emptied = format.next_head(pushed, none)
+  again = format.next_head(emptied, format.first_handle(index))
+  expect [0, pushed, emptied, again].map(head => format.top_index(head))
+    == [none, index, none, index]
+  expect again != pushed
+}

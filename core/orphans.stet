@@ -1,6 +1,11 @@
 // The retired nodes that no member is keeping, and any may adopt. Each seat has two stacks of them.
 // One holds what one of its reads holds back, which nobody looks through until that read has ended.
-// The other is its batch, which its member has retired and no sweep has looked at.
+// The other is its batch, which its member has retired and no sweep has looked at. One more
+// stack, the overflow, has nodes that couldn't be left to their read yet.
+//
+// A batch is small, and is taken whole. The other stacks may hold most of the pool, so they're
+// taken a few nodes at a time, and the rest stay where others can reach them if the taker never
+// wakes.
 //
 // A read is known by its first epoch. A seat's last epoch only grows, so while its first stays the
 // same, its span still overlaps all that it did.
@@ -9,30 +14,33 @@ import ./garbage { Candidate, Epoch, Garbage, Span, copies }
 import ./handle { Handle }
 import ./proofs/solo { Solo, SoloRam, SoloWords }
 import ./seats { Seats, span_at }
-import ./slots { Slots, birth_of, other_blocks_are_apart }
+import ./slots { Slots, birth_of, handle_of, is_stamped, other_blocks_are_apart }
 
 part proofs/adoption
 
 // A slot's words. A reader may still be using an orphan's fields, so they can't hold these.
 const next_word = 0
 const retirement_word = 1  // It's set when the node joins a batch, and lasts until it's freed.
-const read_word = 2        // For the top of a stack, the read that the stack was left to.
+const read_word = 2        // The read that the node was last left to.
 const slot_words = 3
 
 // The words hold the slots, after a line for the top of each stack. The reads' stacks come first,
-// and have the numbers of their seats.
+// and have the numbers of their seats. Their words and the overflow's are heads, and a batch's is a
+// plain link.
 pub type Orphans<M: Memory> { pub readonly words: M, pub readonly threads: Size }
 
 pub fn Orphans.new(make: fn(Size) -> M?, capacity: Size, threads: Size) -> Orphans<M> {
-  Orphans { words: memory.reserve(make, capacity * slot_words, threads, 2 * line_words), threads }
+  words = memory.reserve(make, line_words + capacity * slot_words, threads, 2 * line_words)
+  Orphans { words, threads }
 }
 
 fn top_word(stack: Int) -> Int { (stack + 1) * line_words - 1 }
 
-pub fn Orphans.batch_stack(self, seat: Size) -> Int { @threads + seat }
+pub fn Orphans.overflow(self) -> Size { @threads }
+pub fn Orphans.batch_stack(self, seat: Size) -> Int { @threads + 1 + seat }
 
 fn Orphans.start(self, slots: Slots<M>, handle: Handle) -> Int {
-  @threads * 2 * line_words + Int(slots.index(handle)) * slot_words
+  (@threads * 2 + 1) * line_words + Int(slots.index(handle)) * slot_words
 }
 
 // Adds a node that the seat's member has just retired. Returns whether the batch was empty.
@@ -52,7 +60,7 @@ pub fn Orphans.has_batch(self, seat: Size) -> Bool { @words.get(top_word(@batch_
 
 // Passes each candidate in a seat's batch to `keep`.
 pub fn Orphans.adopt_batch(self, slots: Slots<M>, seat: Size, keep: fn(Candidate)) {
-  @recall_chain(slots, @take_batch(seat), keep)
+  @recall_chain(slots, @take_batch(seat), none, keep)
 }
 
 // Takes the whole batch in one step, and returns the link to it, or 0.
@@ -65,11 +73,10 @@ fn Orphans.take_batch(self, seat: Size) -> u64 {
 }
 
 // Chains together adopted candidates that a seat's read holds back, and pushes them in one step.
-// Returns false, and leaves none, if the stack is another read's. One of the two reads has then
-// ended, and if they shared a stack, adopting its nodes would mean going through the other's too.
 //
-// The top may be adopted and left again between the test and the push, but only to the same read or
-// a later one. If it's later, this read has ended, and so the next sweep adopts the whole stack.
+// If the stack is another read's, they go to the overflow instead, and it returns false. One of the
+// two reads has then ended, and if they shared a stack, adopting its nodes would mean going through
+// the other's too.
 pub fn Orphans.leave(
   self,
   slots: Slots<M>,
@@ -81,22 +88,38 @@ pub fn Orphans.leave(
   var top = bottom.handle  // The bottom links to itself until the push.
   for candidate in candidates {
     @link(slots, candidate.handle, top.bits)
+    @words.set_soon(@start(slots, candidate.handle) + read_word, first_epoch)
     top = candidate.handle
   }
 
-  @words.set_soon(@start(slots, top) + read_word, first_epoch)
+  if @push(slots, seat, top, bottom.handle, first_epoch) { return true }
+  _ = @push(slots, @overflow(), top, bottom.handle, none)
+  false
+}
+
+// Pushes a chain, unless a read is given and the stack has nodes that were left to another.
+fn Orphans.push(
+  self,
+  slots: Slots<M>,
+  stack: Size,
+  top: Handle,
+  bottom: Handle,
+  first_epoch: Epoch?,
+) -> Bool {
   loop {
-    below = @words.get(top_word(seat))
-    if Handle.from_link(below) is some(other) and @read_of(slots, other) != first_epoch {
+    head = @words.get(top_word(stack))
+    below = top_of(slots, head)
+    if first_epoch is some(ours) and below is some(other) and @read_of(slots, other) != ours {
       return false
     }
 
-    @words.set_soon(@start(slots, bottom.handle) + next_word, below)
-    if @words.compare_swap(top_word(seat), below, top.bits) { return true }
+    @link(slots, bottom, below?.bits else 0)
+    if @words.compare_swap(top_word(stack), head, slots.format.next_head(head, top)) { return true }
   }
 }
 
-// If the read that a seat's stack was left to has ended, passes each of its candidates to `keep`.
+// Passes up to `limit` of a stack's candidates to `keep`, and returns how many. A seat's stack
+// gives none until the read that it was left to has ended.
 //
 // `seen` is the seat's span when the caller judged its own garbage. What's been left to a later
 // read stays, or a slow caller could be keeping the nodes of both.
@@ -104,23 +127,51 @@ pub fn Orphans.adopt(
   self,
   slots: Slots<M>,
   seats: Seats<M>,
-  seat: Size,
+  stack: Size,
   seen: Span?,
+  limit: Size,
   keep: fn(Candidate),
-) {
-  @recall_chain(slots, @take_if_ended(slots, seats, seat, seen), keep)
+) -> Size {
+  @recall_chain(slots, @take_if_ended(slots, seats, stack, seen, limit), limit, keep)
 }
 
-// Takes the whole stack in one step, and returns the link to it, or 0.
-fn Orphans.take_if_ended(self, slots: Slots<M>, seats: Seats<M>, seat: Size, seen: Span?) -> u64 {
+// Takes up to `limit` nodes in one step, and returns the link to them, or 0. Until that step,
+// others may take and reuse them, but then the head has changed, and what was read is thrown away.
+fn Orphans.take_if_ended(
+  self,
+  slots: Slots<M>,
+  seats: Seats<M>,
+  stack: Size,
+  seen: Span?,
+  limit: Size,
+) -> u64 {
   loop {
-    top = Handle.from_link(@words.get(top_word(seat))) else return 0
-    first_epoch = @read_of(slots, top)
+    head = @words.get(top_word(stack))
+    top = top_of(slots, head) else return 0
+    if stack != @overflow() {
+      first_epoch = @read_of(slots, top)
 
-    // If the seat was idle, it may be that the stack's read hadn't begun yet.
-    if (seen else seats.span(seat)) is some(span) and span.first <= first_epoch { return 0 }
-    if @words.compare_swap(top_word(seat), top.bits, 0) { return top.bits }
+      // If the seat was idle, it may be that the stack's read hadn't begun yet.
+      if (seen else seats.span(stack)) is some(span) and span.first <= first_epoch { return 0 }
+    }
+
+    next_head = slots.format.next_head(head, @skip(slots, top, limit))
+    if @words.compare_swap(top_word(stack), head, next_head) { return top.bits }
   }
+}
+
+// The node that's `count` below this one, or none if the stack ends first.
+fn Orphans.skip(self, slots: Slots<M>, top: Handle, count: Size) -> Handle? {
+  var handle = top
+  for _ in 0..count {
+    handle = try Handle.from_link(@words.get(@start(slots, handle) + next_word))
+  }
+
+  handle
+}
+
+fn top_of<M: Memory>(slots: Slots<M>, head: u64) -> Handle? {
+  slots.handle_at(try slots.format.top_index(head))
 }
 
 fn Orphans.read_of(self, slots: Slots<M>, top: Handle) -> Epoch {
@@ -131,13 +182,23 @@ fn Orphans.link(self, slots: Slots<M>, handle: Handle, next: u64) {
   @words.set_soon(@start(slots, handle) + next_word, next)
 }
 
-fn Orphans.recall_chain(self, slots: Slots<M>, top: u64, keep: fn(Candidate)) {
-  var link = top
-  while Handle.from_link(link) is some(handle) {
+// Passes a chain's candidates to `keep`, up to any limit, and returns how many.
+fn Orphans.recall_chain(
+  self,
+  slots: Slots<M>,
+  top: u64,
+  limit: Size?,
+  keep: fn(Candidate),
+) -> ignorable Size {
+  var link = top, count: Size = 0
+  while count != limit and Handle.from_link(link) is some(handle) {
     (orphan, next) = @recall(slots, handle)
     link = next
     keep(orphan)
+    count += 1
   }
+
+  count
 }
 
 // Returns the candidate and the link that were recorded for this handle.

@@ -23,9 +23,17 @@ fn Orphans.swept_from(self, slots: Slots<M>) -> List<Candidate> {
   candidates
 }
 
-fn Orphans.adopted(self, slots: Slots<M>, seats: Seats<M>, seat: Size) -> List<Candidate> {
+fn Orphans.adopted(
+  self,
+  slots: Slots<M>,
+  seats: Seats<M>,
+  stack: Size,
+  limit: Size = 100,
+) -> List<Candidate> {
   var adopted = List<Candidate>()
-  @adopt(slots, seats, seat, seats.span(seat), candidate => adopted.push(candidate))
+  seen = if stack == @overflow() { none } else { seats.span(stack) }
+  count = @adopt(slots, seats, stack, seen, limit, candidate => adopted.push(candidate))
+  expect count == adopted.size and count <= limit
   adopted
 }
 
@@ -69,7 +77,46 @@ test "the orphans of two reads don't share a stack" {
   candidates = orphans.swept_from(slots)
   expect orphans.leave(slots, 0, 2, candidates[..1])
   expect not orphans.leave(slots, 0, each(1, 3), candidates[1..])
-  expect orphans.adopted(slots, Seats.new(fake_words, 1), 0) == candidates[..1]
+  seats = Seats.new(fake_words, 1)
+  expect orphans.adopted(slots, seats, 0) == candidates[..1]
+  expect by_birth(orphans.adopted(slots, seats, orphans.overflow())) == candidates[1..]
+}
+
+test "what an adoption passes over stays on the stack, and is still its read's" {
+  slots = Slots.new(fake_words, 4, 1, 1)
+  seats = Seats.new(fake_words, 1)
+  orphans = Orphans.new(fake_words, 4, 1)
+  candidates = orphans.swept_from(slots)
+  limit = each(0..4)
+  expect orphans.leave(slots, 0, 1, candidates)
+  taken = orphans.adopted(slots, seats, 0, limit)
+  expect taken.size == limit
+  expect orphans.leave(slots, 0, 2, taken) == taken.is_empty()
+  expect by_birth(
+    orphans.adopted(slots, seats, 0) + orphans.adopted(slots, seats, orphans.overflow())
+  ) == candidates
+}
+
+// The same node keeps coming back to the top, with others under it.
+test "threads that adopt a few orphans and leave them again neither lose nor share one" (
+  _order: u64,
+) {
+  slots = Slots.new(fake_words, 4, 1, 1)
+  seats = Seats.new(fake_words, 1)
+  orphans = Orphans.new(fake_words, 4, 1)
+  candidates = orphans.swept_from(slots)
+  expect orphans.leave(slots, 0, 1, candidates)
+  simulate(only: [], () => cores.each(3, thread => {
+    for turn in 0..6 {
+      taken = orphans.adopted(slots, seats, 0, 1 + thread)
+        + orphans.adopted(slots, seats, orphans.overflow(), 1)
+      _ = orphans.leave(slots, 0, if turn == 2 * thread { 2 } else { 1 }, taken)
+    }
+  }))
+
+  expect by_birth(
+    orphans.adopted(slots, seats, 0) + orphans.adopted(slots, seats, orphans.overflow())
+  ) == candidates
 }
 
 test "threads that leave and adopt at once neither lose an orphan nor share one" (_order: u64) {

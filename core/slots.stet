@@ -34,7 +34,7 @@ pub data Census { live: Int, retired: Int, free: Int }
 // The words hold the slots, and then a line for each stack, with its count of pushes and its top.
 pub type Slots<M: Memory> {
   pub readonly words: M,
-  format: Format,
+  pub readonly format: Format,
   capacity: Capacity,
   pub readonly fields: FieldCount,
   pub readonly stacks: Count,
@@ -95,6 +95,11 @@ pub fn Slots.birth_if_live(self, handle: Handle) -> Epoch? {
 
 // For a node that the caller has retired or adopted.
 pub fn Slots.birth(self, handle: Handle) -> Epoch { @words.get(@start(handle) + birth_word) }
+
+// The handle that a slot has now.
+pub fn Slots.handle_at(self, index: u32) -> Handle? {
+  Handle.from_link(@words.get(@start_of(index) + stamp_word))
+}
 
 // Takes a slot from any thread's stack, and returns the handle that it will have.
 //

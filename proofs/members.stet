@@ -17,7 +17,7 @@ fn new_pool_accounted(
   claim if succeeds {
     Books {
       ledger,
-      piles: range_list(0, threads).map(_ => Pile { first_epoch: 0, nodes: [] }),
+      piles: range_list(0, threads + 1).map(_ => Pile { first_epoch: 0, nodes: [] }),
       batches: range_list(0, threads).map(_ => List<Candidate>()),
       others: [],
     }.are_kept(result, ram, Garbage.new(threads))
@@ -32,6 +32,7 @@ fn new_pool_accounted(
       seats: Seats.new(_ => some(SoloWords { block: 1 }), threads),
       orphans: Orphans.new(_ => some(SoloWords { block: 2 }), capacity, threads),
       batch,
+      handful: handful_for(threads),
     }
   }
 
@@ -296,14 +297,10 @@ fn leave_accounted(
 
   proved require books.are_kept(member.pool, ram, member.garbage), is_swept(member, ram)
   proved require member.spans.size == member.pool.seats.count
-  proved require every seat, pile in books.piles {
-    pile.nodes == [] or pile.is_left_to(member.spans[seat])
-  }
-
   claim same as leave_alone except [books]
   claim identical(member.pool, old member.pool) and member.seat == old member.seat
   claim member.spans == old member.spans and keeps_spans(member.pool, old ram, ram)
-  claim result and books.are_kept(member.pool, ram, member.garbage)
+  claim books.are_kept(member.pool, ram, member.garbage) and is_swept(member, ram)
   claim books == Books { ..before, piles: books.piles }
   claim keeps_lasting(member.pool, old ram, before.piles, books.piles)
   claim every candidate: Candidate {
@@ -311,13 +308,17 @@ fn leave_accounted(
       and books.orphaned(candidate) == before.orphaned(candidate) + own.copies_of(candidate)
   }
 
+  claim every candidate: Candidate {
+    if own.copies_of(candidate) > 0 { is_held_back(member.pool, old ram, candidate) }
+  }
+
   pool = member.pool
+  var has_placed_all = true
   for seat, span in member.spans {
     invariant orphans.keeps_retirements(pool.orphans, old ram, ram)
     invariant books == Books { ..before, piles: books.piles }
     invariant keeps_lasting(pool, old ram, before.piles, books.piles)
     invariant orphans.are_batched(pool.orphans, pool.slots, ram, books.batches)
-    invariant every later in seat..books.piles.size { books.piles[later] == before.piles[later] }
     invariant orphans.are_piled(pool.orphans, pool.slots, ram, books.piles)
     invariant are_reached(pool.seats, old ram, books.piles)
     invariant member.garbage.is_filed_by(member.spans)
@@ -328,9 +329,12 @@ fn leave_accounted(
 
     holder = span else continue
     held = member.garbage.held_by(seat)
-    spec pile = Pile { first_epoch: holder.first, nodes: books.piles[seat].nodes + held }
+    spec piles = orphans.after_leaving(books.piles, seat, holder.first, held)
     prove books.have_retired(member.garbage)
     proof held_are_apart(books, member.garbage, held)
+    proof listed_are_waiting(books)
+    proof slots.other_blocks_are_apart(pool.slots, old ram, ram)
+    proof slots.retired_are_stamped(pool.slots, old ram, books.ledger)
     if not orphans.leave_accounted(
       pool.orphans,
       pool.slots,
@@ -341,15 +345,15 @@ fn leave_accounted(
       proof_only(books.piles),
       proof_only(books.batches),
     ) {
-      return false
+      has_placed_all = false
     }
 
     member.garbage.forget(seat)
-    books = proof_only(Books { ..books, piles: books.piles.with_item_at(seat, pile) })
+    books = proof_only(Books { ..books, piles })
   }
 
   proof slots.other_blocks_are_apart(pool.slots, old ram, ram)
-  true
+  has_placed_all
 }
 
 // No two of these candidates have the same slot, and none has an orphan's.

@@ -2,7 +2,7 @@
 part of reclaim
 
 // Where the slots are, which orphans each seat has in its pile and in its batch, and any candidates
-// that other members have in hand.
+// that other members have in hand. The last pile is the overflow.
 spec data Books {
   ledger: Ledger,
   piles: List<Pile>,
@@ -37,7 +37,7 @@ spec fn Books.list_the_retired(self, pool: Pool<SoloWords>, ram: SoloRam, own: G
   pool.seats.words.block != pool.slots.words.block
     and pool.seats.words.block != pool.orphans.words.block
     and pool.slots.words.block != pool.orphans.words.block
-    and @piles.size == pool.seats.count
+    and pool.orphans.threads == pool.seats.count
     and orphans.are_piled(pool.orphans, pool.slots, ram, @piles)
     and orphans.are_batched(pool.orphans, pool.slots, ram, @batches)
     and are_reached(pool.seats, ram, @piles)
@@ -52,11 +52,12 @@ spec fn are_reached(table: Seats<SoloWords>, ram: SoloRam, piles: [Pile]) -> Boo
   every seat, pile in piles {
     span = seats.span_at(table, ram, seat)
     last = seats.last_epoch_at(table, ram, seat)
-    max(pile.first_epoch, max(span?.first else 0, last)) <= seats.epoch_in(table, ram)
-      and pile.is_not_after(span)
-      and every orphan in pile.nodes {
-        pile.first_epoch <= orphan.lifetime.last and orphan.lifetime.first <= last
-      }
+    seat == table.count
+      or (max(pile.first_epoch, max(span?.first else 0, last)) <= seats.epoch_in(table, ram)
+        and pile.is_not_after(span)
+        and every orphan in pile.nodes {
+          pile.first_epoch <= orphan.lifetime.last and orphan.lifetime.first <= last
+        })
   }
 }
 
@@ -99,21 +100,10 @@ spec fn is_swept(member: Member<SoloWords>, ram: SoloRam) -> Bool {
     and every seat, span in member.spans { span == seats.span_at(member.pool.seats, ram, seat) }
 }
 
-// The piles whose reads have ended are emptied, and the rest are as they were.
-spec fn without_ended(
-  pool: Pool<SoloWords>,
-  ram: SoloRam,
-  before: [Pile],
-  after: [Pile],
-  end: Int,
-) -> Bool {
-  after.size == before.size and every seat, pile in before {
-    after[seat]
-      == if seat >= end or pile.is_left_to(seats.span_at(pool.seats, ram, seat)) {
-        pile
-      } else {
-        Pile { ..pile, nodes: [] }
-      }
+// Each of these piles is empty, or its read is still going.
+spec fn are_lasting(pool: Pool<SoloWords>, ram: SoloRam, piles: [Pile], end: Int) -> Bool {
+  every stack, pile in piles {
+    stack >= end or pile.nodes.size == 0 or pile.is_left_to(orphans.read_at(pool.seats, ram, stack))
   }
 }
 
@@ -155,7 +145,7 @@ spec fn Books.follow(self, before: Books) -> Bool {
 // Each pile whose read is still going is as it was, under any nodes that have been added.
 spec fn keeps_lasting(pool: Pool<SoloWords>, ram: SoloRam, before: [Pile], after: [Pile]) -> Bool {
   after.size == before.size and every seat, pile in before {
-    if pile.is_left_to(seats.span_at(pool.seats, ram, seat)) {
+    if pile.is_left_to(orphans.read_at(pool.seats, ram, seat)) {
       after[seat].first_epoch == pile.first_epoch
         and after[seat].nodes.size >= pile.nodes.size
         and every at, orphan in pile.nodes { after[seat].nodes[at] == orphan }
@@ -396,21 +386,31 @@ fn settle_accounted(
     if books.orphaned(candidate) > 0 { is_held_back(member.pool, old ram, candidate) }
   }
 
-  var count = 0
+  var count = free_accounted(edit member, edit ram, edit books)
   loop {
-    // With one thread, nothing stops the first pass from leaving all that it keeps.
-    invariant identical(member, old member), ram == old ram, books == old books, count == 0
+    invariant identical(member.pool, old member.pool), member.seat == old member.seat
+    invariant is_seated(member), keeps_spans(member.pool, old ram, ram), is_swept(member, ram)
+    invariant books.are_kept(member.pool, ram, member.garbage)
+    invariant books.follow(before), books.batches == before.batches
+    invariant count == books.ledger.stacked_count() - before.ledger.stacked_count()
+    invariant keeps_lasting(member.pool, old ram, before.piles, books.piles)
+    invariant every candidate: Candidate {
+      if own.copies_of(candidate) + before.orphaned(candidate) > 0 {
+        member.garbage.copies_of(candidate) + books.orphaned(candidate) > 0
+          or (not is_held_back(member.pool, old ram, candidate)
+            and books.ledger.has_recycled(candidate.handle))
+      }
+    }
 
-    count += free_accounted(edit member, edit ram, edit books)
     proof same_spans_hold_the_same(member.pool, old ram, ram)
-    adopt_accounted(edit member, edit ram, edit books)
+    has_adopted_all = adopt_accounted(edit member, edit ram, edit books)
     proof same_spans_hold_the_same(member.pool, old ram, ram)
     if member.garbage.unswept_count() > 0 {
       count += free_accounted(edit member, edit ram, edit books)
     }
 
     proof same_spans_hold_the_same(member.pool, old ram, ram)
-    if leave_accounted(edit member, edit ram, edit books) { return count }
+    if leave_accounted(edit member, edit ram, edit books) and has_adopted_all { return count }
   }
 }
 
@@ -425,15 +425,26 @@ fn advance_accounted(edit member: Member<SoloWords>, edit ram: SoloRam, books: P
   proof slots.other_blocks_are_apart(member.pool.slots, old ram, ram)
 }
 
-fn adopt_alone(edit member: Member<SoloWords>, edit ram: SoloRam) {
+fn adopt_alone(edit member: Member<SoloWords>, edit ram: SoloRam) -> Bool {
   with Solo = edit ram { member.adopt_orphans() }
+}
+
+// Some orphans have moved into the member's hands, and none has come off a lasting read's pile.
+spec fn Books.have_given(self, before: Books, own: Garbage, earlier: Garbage) -> Bool {
+  self == Books { ..before, piles: @piles }
+    and (own == earlier or own.unswept_count() > 0)
+    and every candidate: Candidate {
+      own.copies_of(candidate) + @orphaned(candidate)
+          == earlier.copies_of(candidate) + before.orphaned(candidate)
+        and own.copies_of(candidate) >= earlier.copies_of(candidate)
+    }
 }
 
 fn adopt_accounted(
   edit member: Member<SoloWords>,
   edit ram: SoloRam,
   edit books: ProofOnly<Books>,
-) {
+) -> Bool {
   spec before = old books
   spec own = old member.garbage
 
@@ -441,58 +452,117 @@ fn adopt_accounted(
   proved require member.spans.size == member.pool.seats.count, is_swept(member, ram)
   claim same as adopt_alone except [books]
   claim identical(member.pool, old member.pool) and member.seat == old member.seat
-  claim member.spans == old member.spans and ram.differs_only_in(old ram, member.pool.orphans.words)
+  claim member.spans == old member.spans and keeps_spans(member.pool, old ram, ram)
   claim books.are_kept(member.pool, ram, member.garbage)
-  claim books == Books { ..before, piles: books.piles }
-  claim without_ended(member.pool, old ram, before.piles, books.piles, before.piles.size)
-  claim member.garbage == own or member.garbage.unswept_count() > 0
-  claim every candidate: Candidate {
-    books.waiting(member.garbage, candidate) == before.waiting(own, candidate)
-      and member.garbage.copies_of(candidate) >= own.copies_of(candidate)
+  claim books.have_given(before, member.garbage, own)
+  claim keeps_lasting(member.pool, old ram, before.piles, books.piles)
+
+  // Unless its hands are full, each orphan that it passes over is held back.
+  claim if result {
+    every candidate: Candidate {
+      if books.orphaned(candidate) > 0 { is_held_back(member.pool, old ram, candidate) }
+    }
   }
 
-  // Each orphan that it passes over is held back.
-  claim every candidate: Candidate {
-    if books.orphaned(candidate) > 0 { is_held_back(member.pool, old ram, candidate) }
+  var room: Size = member.pool.handful
+  for seat in 0..member.spans.size {
+    invariant identical(member.pool, old member.pool), member.seat == old member.seat
+    invariant member.spans == old member.spans, keeps_spans(member.pool, old ram, ram)
+    invariant books.are_kept(member.pool, ram, member.garbage)
+    invariant books.have_given(before, member.garbage, own)
+    invariant keeps_lasting(member.pool, old ram, before.piles, books.piles)
+    invariant are_lasting(member.pool, old ram, books.piles, seat)
+
+    room -= adopt_from_accounted(edit member, edit ram, seat, member.spans[seat], room, edit books)
+    if room == 0 { return false }
   }
+
+  count = adopt_from_accounted(
+    edit member,
+    edit ram,
+    member.pool.orphans.overflow(),
+    none,
+    room,
+    edit books,
+  )
+  proof same_spans_hold_the_same(member.pool, old ram, ram)
+  if count < room {
+    proof lasting_are_held(books, member.pool, ram)
+  }
+
+  count < room
+}
+
+proof fn lasting_are_held(books: Books, pool: Pool<SoloWords>, ram: SoloRam) {
+  require are_reached(pool.seats, ram, books.piles),
+    are_lasting(pool, ram, books.piles, books.piles.size)
+  claim every candidate: Candidate {
+    if books.orphaned(candidate) > 0 { is_held_back(pool, ram, candidate) }
+  }
+
+  listed_are_waiting(books)
+}
+
+fn adopt_from_alone(
+  edit member: Member<SoloWords>,
+  edit ram: SoloRam,
+  stack: Size,
+  seen: Span?,
+  limit: Size,
+) -> Size {
+  with Solo = edit ram { member.adopt_from(stack, seen, limit) }
+}
+
+fn adopt_from_accounted(
+  edit member: Member<SoloWords>,
+  edit ram: SoloRam,
+  stack: Size,
+  seen: Span?,
+  limit: Size,
+  edit books: ProofOnly<Books>,
+) -> Size {
+  spec before = old books
+  spec own = old member.garbage
+  spec pile = before.piles[stack]
+  spec height = pile.nodes.size - pile.takings(seen, limit)
+
+  proved require books.are_kept(member.pool, ram, member.garbage), stack <= member.pool.seats.count
+  proved require seen == orphans.read_at(member.pool.seats, ram, stack)
+  claim same as adopt_from_alone except [books]
+  claim identical(member.pool, old member.pool) and member.seat == old member.seat
+  claim member.spans == old member.spans and keeps_spans(member.pool, old ram, ram)
+  claim books.are_kept(member.pool, ram, member.garbage)
+  claim books.have_given(before, member.garbage, own) and result == pile.takings(seen, limit)
+  claim books.piles
+    == before.piles.with_item_at(stack, Pile { ..pile, nodes: pile.nodes[..height] })
 
   pool = member.pool
-  for seat, seen in member.spans {
-    invariant orphans.keeps_retirements(pool.orphans, old ram, ram)
-    invariant books == Books { ..before, piles: books.piles }
-    invariant orphans.are_batched(pool.orphans, pool.slots, ram, books.batches)
-    invariant without_ended(pool, old ram, before.piles, books.piles, seat)
-    invariant orphans.are_piled(pool.orphans, pool.slots, ram, books.piles)
-    invariant every candidate: Candidate {
-      books.waiting(member.garbage, candidate) == before.waiting(own, candidate)
-        and member.garbage.copies_of(candidate) >= own.copies_of(candidate)
+  proof listed_are_waiting(before)
+  proof slots.retired_are_stamped(pool.slots, ram, before.ledger)
+  count = orphans.adopt_accounted(
+    pool.orphans,
+    pool.slots,
+    pool.seats,
+    edit ram,
+    stack,
+    seen,
+    limit,
+    edit member.garbage,
+    proof_only(books.piles),
+    proof_only(books.batches),
+  )
+  books = proof_only(
+    Books {
+      ..books,
+      piles: books.piles.with_item_at(stack, Pile { ..pile, nodes: pile.nodes[..height] }),
     }
-
-    spec pile = books.piles[seat]
-    proof slots.other_blocks_are_apart(pool.slots, old ram, ram)
-    proof listed_are_waiting(before)
-    orphans.adopt_accounted(
-      pool.orphans,
-      pool.slots,
-      pool.seats,
-      edit ram,
-      seat,
-      seen,
-      edit member.garbage,
-      proof_only(books.piles),
-      proof_only(books.batches),
-    )
-    books = proof_only(
-      if pile.is_left_to(seen) {
-        books
-      } else {
-        Books { ..books, piles: books.piles.with_item_at(seat, Pile { ..pile, nodes: [] }) }
-      }
-    )
+  )
+  proof slots.other_blocks_are_apart(pool.slots, old ram, ram)
+  prove every candidate: Candidate {
+    books.waiting(member.garbage, candidate) == before.waiting(own, candidate)
   }
 
-  proof slots.other_blocks_are_apart(pool.slots, old ram, ram)
-  proof listed_are_waiting(books)
+  count
 }
 
 proof fn listed_are_waiting(books: Books) {

@@ -3,14 +3,12 @@ import cores
 import random { Rng }
 import sim
 import tasks { StopReport }
-import ../memory { Memory }
+import ../memory { Memory, fake_words }
 import ../reclaim { Census, Full, Handle, Member, Pool }
 import ./pacing { Access, Pace, PacedWords, Steady, paced_words }
 
 with memory
 with Pace = Steady {}
-
-const capacity = 3000
 
 // Allocates until the pool is full.
 fn allocate_all<M: Memory>(edit member: Member<M>, value: u64) -> List<Handle> {
@@ -26,6 +24,7 @@ fn sleep_until(time: MonotonicTime) { sim.sleep(time - Clock.monotonic()) }
 
 // B's read and C's both hold every node, and B's ends. D's full sweep then stalls for two weeks.
 fn allocate_during_stall(stall_at: Int) {
+  capacity = 3000
   pool = Pool.new(paced_words, capacity, fields: 1, threads: 4)
   start = Clock.monotonic()
   cores.each(2, thread => with Pace = Steady {} {
@@ -139,11 +138,67 @@ fn kept_after_stop(pool: Pool<PacedWords>, call: Call, stop_at: Int, seed: u64) 
   nodes.size - live - making
 }
 
+const readme: [u8] = embed "../README.md"
+
+// The most slots that README.md lets a member keep, with a batch of 64 and 4 seats.
+const most_kept = 64 + 4 + 256
+
+test "the number here is the README's" {
+  expect readme.contains("    batch + threads + 256\n") and readme.contains("{most_kept} slots")
+}
+
 test "wherever a member is stopped, and whatever was held back, it keeps few slots" (
   call: Call,
   seed: u64,
 ) {
-  pool = Pool.new(paced_words, capacity, fields: 1, threads: 4)
+  pool = Pool.new(paced_words, capacity: 800, fields: 1, threads: 4)
   var rng = random.new(seed)
-  expect kept_after_stop(pool, call, 1 + rng.below(1 << (4 + rng.below(11))), seed) <= 1000
+  expect kept_after_stop(pool, call, 1 + rng.below(1 << (4 + rng.below(9))), seed) <= most_kept
+}
+
+test "at every access of a call that takes many turns, it has at most a batch and a handful" {
+  pool = Pool.new(paced_words, capacity: 20, fields: 1, threads: 4, batch: 2)
+  call: Call = each(:full_sweep, :retire)
+  expect kept_after_stop(reclaim.with_handful(pool, 2), call, each(1..300), each(1, 2, 3, 4))
+    <= 2 + 2
+}
+
+// Every node is left to a read that then ends, and two other reads hold them all too. Three members
+// sweep a few at a time, while one of those reads ends, and the next at its seat gets some nodes.
+test "members that share out an ended read's nodes free none early, and each once" (_order: u64) {
+  pool = reclaim.with_handful(Pool.new(fake_words, capacity: 9, fields: 1, threads: 6), 2)
+  pool.join((edit first) => pool.join((edit second) => pool.join((edit last) => {
+    nodes = allocate_all(edit first, 7)
+    last.read((reader, _) => {
+      watched = nodes.filter_map(node => reader.protect(node))
+      reclaim.begin_read(edit second)
+      first.read((_, edit inside) => {
+        for node in nodes[3..] { inside.retire(node) }
+        inside.sweep()
+      })
+
+      reclaim.begin_read(edit first)
+      simulate(
+        only: [],
+        () => tasks.all(
+          () => {
+            sim.sleep(100ms)
+            reclaim.end_read(edit second)
+            reclaim.begin_read(edit second)
+          },
+          () => cores.each(3, thread => pool.join((edit member) => {
+            member.retire(nodes[thread])
+            _ = member.full_sweep()
+          })),
+        ),
+      )
+
+      expect watched.map(node => node.get(0)) == List.filled(9, 7)
+      expect pool.census() == Census { live: 0, retired: 9, free: 0 }
+    })
+
+    reclaim.end_read(edit first)
+    reclaim.end_read(edit second)
+    expect last.full_sweep() == 9 and allocate_all(edit last, 8).size == 9
+  })))
 }

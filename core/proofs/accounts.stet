@@ -298,3 +298,19 @@ proof fn tags_agree(slots: Slots<SoloWords>, ram: SoloRam, ledger: Ledger, end: 
     prove ledger.entries[..end] == ledger.entries[..end - 1] + [ledger.entries[end - 1]]
   }
 }
+
+// The slot's stamp names this handle.
+pub spec fn is_stamped(slots: Slots<SoloWords>, ram: SoloRam, handle: Handle) -> Bool {
+  handle_of(slots, ram, slots.index(handle)) == handle
+}
+
+pub spec fn handle_of(slots: Slots<SoloWords>, ram: SoloRam, index: Int) -> Handle? {
+  Handle.from_link(stamp_of(slots, ram, index))
+}
+
+pub proof fn retired_are_stamped(slots: Slots<SoloWords>, ram: SoloRam, ledger: Ledger) {
+  require is_accounted(slots, ram, ledger)
+  claim every handle: Handle {
+    if ledger.has(handle, :retired) { is_stamped(slots, ram, handle) }
+  }
+}

@@ -28,7 +28,8 @@ pub fn record_then_recall(
   }
 }
 
-// One seat's stack from the bottom up, and the first epoch of the read that it was left to.
+// One seat's stack from the bottom up, and the first epoch of the read that it was left to. The
+// overflow is a pile too, whose epoch means nothing.
 pub spec data Pile { first_epoch: Epoch, nodes: List<Candidate> }
 
 // The read that the pile was left to is the one that has this span.
@@ -47,7 +48,7 @@ spec fn link_to(nodes: [Candidate], height: Int) -> u64 {
 }
 
 spec fn word_of(orphans: Orphans<SoloWords>, ram: SoloRam, index: Int, word: Int) -> u64 {
-  ram.word(orphans.words, orphans.threads * 2 * line_words + index * slot_words + word)
+  ram.word(orphans.words, (orphans.threads * 2 + 1) * line_words + index * slot_words + word)
 }
 
 pub spec fn retirement_of(orphans: Orphans<SoloWords>, ram: SoloRam, index: Int) -> Epoch {
@@ -93,32 +94,36 @@ pub spec fn has_lifetime(
     and retirement_of(orphans, ram, slots.index(candidate.handle)) == candidate.lifetime.last
 }
 
-// The stack in memory holds just these orphans.
-spec fn is_stacked(
+spec fn top_at(stack: Int) -> Int { (stack + 1) * line_words - 1 }
+
+// The index of the highest of these orphans.
+spec fn top_index(slots: Slots<SoloWords>, nodes: [Candidate]) -> u32? {
+  if nodes.size > 0 { slots.index(nodes[nodes.size - 1].handle) } else { none }
+}
+
+spec fn are_left_to(
   orphans: Orphans<SoloWords>,
   slots: Slots<SoloWords>,
   ram: SoloRam,
-  stack: Int,
   nodes: [Candidate],
+  first_epoch: Epoch,
 ) -> Bool {
-  ram.word(orphans.words, top_at(stack)) == link_to(nodes, nodes.size)
-    and is_chained(orphans, slots, ram, nodes, nodes.size, 0)
+  every orphan in nodes {
+    word_of(orphans, ram, slots.index(orphan.handle), read_word) == first_epoch
+  }
 }
 
-spec fn top_at(stack: Int) -> Int { (stack + 1) * line_words - 1 }
-
-// The seat's stack in memory holds just these orphans, for this read.
+// The stack in memory holds just these orphans, and if it's a seat's, they're for this read.
 pub spec fn is_piled(
   orphans: Orphans<SoloWords>,
   slots: Slots<SoloWords>,
   ram: SoloRam,
-  seat: Int,
+  stack: Int,
   pile: Pile,
 ) -> Bool {
-  is_stacked(orphans, slots, ram, seat, pile.nodes)
-    and if pile.nodes.last() is some(top) {
-      word_of(orphans, ram, slots.index(top.handle), read_word) == pile.first_epoch
-    }
+  slots.format.top_index(ram.word(orphans.words, top_at(stack))) == top_index(slots, pile.nodes)
+    and is_chained(orphans, slots, ram, pile.nodes, pile.nodes.size, 0)
+    and (stack == orphans.threads or are_left_to(orphans, slots, ram, pile.nodes, pile.first_epoch))
 }
 
 pub spec fn are_piled(
@@ -127,8 +132,8 @@ pub spec fn are_piled(
   ram: SoloRam,
   piles: [Pile],
 ) -> Bool {
-  piles.size == orphans.threads
-    and every seat, pile in piles { is_piled(orphans, slots, ram, seat, pile) }
+  piles.size == orphans.threads + 1
+    and every stack, pile in piles { is_piled(orphans, slots, ram, stack, pile) }
 }
 
 // Each seat's batch in memory holds just these orphans, from the bottom up.
@@ -139,7 +144,15 @@ pub spec fn are_batched(
   batches: [List<Candidate>],
 ) -> Bool {
   batches.size == orphans.threads and every seat, batch in batches {
-    is_stacked(orphans, slots, ram, orphans.threads + seat, batch)
+    ram.word(orphans.words, top_at(orphans.threads + 1 + seat)) == link_to(batch, batch.size)
+      and is_chained(orphans, slots, ram, batch, batch.size, 0)
+  }
+}
+
+// Each pile's nodes have the handles that their stamps give.
+pub spec fn are_stamped(slots: Slots<SoloWords>, ram: SoloRam, piles: [Pile]) -> Bool {
+  every pile in piles {
+    every orphan in pile.nodes { is_stamped(slots, ram, orphan.handle) }
   }
 }
 
@@ -201,7 +214,39 @@ pub fn leave_alone(
   with Solo = edit ram { orphans.leave(slots, seat, first_epoch, candidates) }
 }
 
-// This repeats the loops of `leave` with invariants, and is proved to leave the same words.
+// The piles once these candidates are left to a seat's read. They join its pile, unless that has
+// another read's nodes.
+pub spec fn after_leaving(
+  piles: [Pile],
+  seat: Int,
+  first_epoch: Epoch,
+  nodes: [Candidate],
+) -> List<Pile> {
+  require 0 <= seat < piles.size - 1
+
+  stack = if piles[seat].has_room_for(first_epoch) { seat } else { piles.size - 1 }
+  piles.with_item_at(stack, Pile { first_epoch, nodes: piles[stack].nodes + nodes })
+}
+
+pub spec fn Pile.has_room_for(self, first_epoch: Epoch) -> Bool {
+  @nodes.size == 0 or @first_epoch == first_epoch
+}
+
+// No two of these candidates have the same slot, and none has an orphan's.
+pub spec fn are_unlisted(
+  slots: Slots<SoloWords>,
+  piles: [Pile],
+  batches: [List<Candidate>],
+  candidates: [Candidate],
+) -> Bool {
+  every at, candidate in candidates {
+    index = slots.index(candidate.handle)
+    is_unlisted(slots, piles, batches, index)
+      and every earlier in 0..at { slots.index(candidates[earlier].handle) != index }
+  }
+}
+
+// This repeats the loop of `leave` with invariants, and is proved to leave the same words.
 pub fn leave_accounted(
   orphans: Orphans<SoloWords>,
   slots: Slots<SoloWords>,
@@ -212,65 +257,193 @@ pub fn leave_accounted(
   piles: ProofOnly<List<Pile>>,
   batches: ProofOnly<List<List<Candidate>>>,
 ) -> Bool {
-  proved require are_piled(orphans, slots, ram, piles), seat < piles.size
-  proved require are_batched(orphans, slots, ram, batches)
-  proved require piles[seat].nodes == [] or piles[seat].first_epoch == first_epoch
-  proved require every at, candidate in candidates {
-    index = slots.index(candidate.handle)
-    is_unlisted(slots, piles, batches, index)
-      and every earlier in 0..at { slots.index(candidates[earlier].handle) != index }
-  }
-
+  proved require are_piled(orphans, slots, ram, piles), seat < orphans.threads
+  proved require are_batched(orphans, slots, ram, batches), are_stamped(slots, ram, piles)
+  proved require orphans.words.block != slots.words.block
+  proved require are_unlisted(slots, piles, batches, candidates)
   claim same as leave_alone
 
-  // Every candidate joins the seat's orphans, and all those that were there stay.
-  claim result
-  claim are_piled(orphans, slots, ram, piles.with_item_at(seat, Pile {
-    first_epoch,
-    nodes: piles[seat].nodes + candidates,
-  }))
-
+  // Every candidate joins the seat's orphans or the overflow, and all those that were there stay.
+  claim result == (candidates.size == 0 or piles[seat].has_room_for(first_epoch))
+  claim are_piled(orphans, slots, ram, after_leaving(piles, seat, first_epoch, candidates))
   claim are_batched(orphans, slots, ram, batches) and keeps_retirements(orphans, old ram, ram)
 
-  spec under = piles[seat].nodes
   bottom = candidates.first() else return true
   var top = bottom.handle
   for done, candidate in candidates {
-    invariant top == candidates[max(done - 1, 0)].handle
+    invariant top == candidates[max(done - 1, 0)].handle, keeps_retirements(orphans, old ram, ram)
 
     // The orphans that were there are left alone.
     invariant are_piled(orphans, slots, ram, piles), are_batched(orphans, slots, ram, batches)
 
     // The candidates so far make a chain of their own.
     invariant is_chained(orphans, slots, ram, candidates, done, bottom.handle.bits)
+    invariant are_left_to(orphans, slots, ram, candidates[..done], first_epoch)
 
-    with Solo = edit ram { orphans.link(slots, candidate.handle, top.bits) }
+    with Solo = edit ram {
+      orphans.link(slots, candidate.handle, top.bits)
+      orphans.words.set_soon(orphans.start(slots, candidate.handle) + read_word, first_epoch)
+    }
+
     top = candidate.handle
   }
 
-  with Solo = edit ram {
-    words = orphans.words
-    words.set_soon(orphans.start(slots, top) + read_word, first_epoch)
-    spec chained = ram
-    prove are_piled(orphans, slots, ram, piles)
-    loop {
-      invariant ram == chained
-
-      below = words.get(top_word(seat))
-      prove below == link_to(under, under.size)
-      if Handle.from_link(below) is some(other) and orphans.read_of(slots, other) != first_epoch {
-        return false
-      }
-
-      words.set_soon(orphans.start(slots, bottom.handle) + next_word, below)
-      prove are_piled(orphans, slots, ram, piles)
-      if words.compare_swap(top_word(seat), below, top.bits) {
-        prove is_piled(orphans, slots, ram, seat, Pile { first_epoch, nodes: under + candidates })
-
-        return true
-      }
-    }
+  proof other_blocks_are_apart(slots, old ram, ram)
+  spec added = Pile { first_epoch, nodes: candidates }
+  if push_accounted(
+    orphans,
+    slots,
+    edit ram,
+    seat,
+    top,
+    bottom.handle,
+    first_epoch,
+    proof_only(added),
+    piles,
+    batches,
+  ) {
+    return true
   }
+
+  _ = push_accounted(
+    orphans,
+    slots,
+    edit ram,
+    orphans.overflow(),
+    top,
+    bottom.handle,
+    none,
+    proof_only(added),
+    piles,
+    batches,
+  )
+  false
+}
+
+fn push_accounted(
+  orphans: Orphans<SoloWords>,
+  slots: Slots<SoloWords>,
+  edit ram: SoloRam,
+  stack: Size,
+  top: Handle,
+  bottom: Handle,
+  first_epoch: Epoch?,
+  added: ProofOnly<Pile>,
+  piles: ProofOnly<List<Pile>>,
+  batches: ProofOnly<List<List<Candidate>>>,
+) -> Bool {
+  spec nodes = added.nodes
+
+  proved require are_piled(orphans, slots, ram, piles), stack < piles.size
+  proved require are_batched(orphans, slots, ram, batches), are_stamped(slots, ram, piles)
+  proved require orphans.words.block != slots.words.block
+  proved require are_unlisted(slots, piles, batches, nodes), nodes.size > 0
+  proved require bottom == nodes[0].handle, top == nodes[nodes.size - 1].handle
+  proved require is_chained(orphans, slots, ram, nodes, nodes.size, bottom.bits)
+  proved require are_left_to(orphans, slots, ram, nodes, added.first_epoch)
+  proved require first_epoch == if stack < orphans.threads { some(added.first_epoch) } else { none }
+  claim result == (stack == orphans.threads or piles[stack].has_room_for(added.first_epoch))
+  claim if result {
+    are_piled(orphans, slots, ram, piles.with_item_at(stack, Pile {
+      ..added,
+      nodes: piles[stack].nodes + nodes,
+    }))
+  } else {
+    ram == old ram
+  }
+
+  claim are_batched(orphans, slots, ram, batches) and keeps_retirements(orphans, old ram, ram)
+
+  push_alone(orphans, slots, edit ram, stack, top, bottom, first_epoch)
+}
+
+// The top node of a stack, as memory gives it.
+spec fn top_in(
+  orphans: Orphans<SoloWords>,
+  slots: Slots<SoloWords>,
+  ram: SoloRam,
+  stack: Int,
+) -> Handle? {
+  handle_of(slots, ram, try slots.format.top_index(ram.word(orphans.words, top_at(stack))))
+}
+
+fn push_alone(
+  orphans: Orphans<SoloWords>,
+  slots: Slots<SoloWords>,
+  edit ram: SoloRam,
+  stack: Size,
+  top: Handle,
+  bottom: Handle,
+  first_epoch: Epoch?,
+) -> Bool {
+  spec below = top_in(orphans, slots, old ram, stack)
+  spec end = (orphans.threads * 2 + 1) * line_words + slots.index(bottom) * slot_words + next_word
+
+  proved require stack <= orphans.threads, orphans.words.block != slots.words.block
+  claim result
+    == not (first_epoch is some(ours)
+      and below is some(other)
+      and word_of(orphans, old ram, slots.index(other), read_word) != ours)
+  claim ram.differs_only_in(old ram, orphans.words)
+  claim if result {
+    slots.format.top_index(ram.word(orphans.words, top_at(stack))) == slots.index(top)
+      and ram.word(orphans.words, end) == (below?.bits else 0)
+      and every at: Int {
+        at == top_at(stack)
+          or at == end
+          or ram.word(orphans.words, at) == (old ram).word(orphans.words, at)
+      }
+  } else {
+    ram == old ram
+  }
+
+  with Solo = edit ram { orphans.push(slots, stack, top, bottom, first_epoch) }
+}
+
+fn skip_alone(
+  orphans: Orphans<SoloWords>,
+  slots: Slots<SoloWords>,
+  edit ram: SoloRam,
+  top: Handle,
+  count: Size,
+) -> Handle? {
+  with Solo = edit ram { orphans.skip(slots, top, count) }
+}
+
+// This repeats the loop of `skip` with invariants.
+fn skip_accounted(
+  orphans: Orphans<SoloWords>,
+  slots: Slots<SoloWords>,
+  edit ram: SoloRam,
+  top: Handle,
+  count: Size,
+  nodes: ProofOnly<List<Candidate>>,
+) -> Handle? {
+  proved require nodes.size > 0, top == nodes[nodes.size - 1].handle
+  proved require is_chained(orphans, slots, ram, nodes, nodes.size, 0)
+  claim same as skip_alone
+  claim ram == old ram
+  claim result == if count < nodes.size { some(nodes[nodes.size - 1 - count].handle) } else { none }
+
+  var handle = top
+  for done in 0..count {
+    invariant ram == old ram, done < nodes.size, handle == nodes[nodes.size - 1 - done].handle
+
+    link = with Solo = edit ram { orphans.words.get(orphans.start(slots, handle) + next_word) }
+    handle = try Handle.from_link(link)
+  }
+
+  handle
+}
+
+// How many of a pile's nodes a sweep takes: none while its read lasts, and then all that it may.
+pub spec fn Pile.takings(self, span: Span?, limit: Int) -> Int {
+  if @is_left_to(span) { 0 } else { min(max(limit, 0), @nodes.size) }
+}
+
+// The span of the read at a stack's seat. The overflow has none.
+pub spec fn read_at(seats: Seats<SoloWords>, ram: SoloRam, stack: Int) -> Span? {
+  if stack < seats.count { span_at(seats, ram, stack) } else { none }
 }
 
 fn take_alone(
@@ -278,24 +451,63 @@ fn take_alone(
   slots: Slots<SoloWords>,
   seats: Seats<SoloWords>,
   edit ram: SoloRam,
-  seat: Size,
+  stack: Size,
   seen: Span?,
+  limit: Size,
+) -> u64 {
+  with Solo = edit ram { orphans.take_if_ended(slots, seats, stack, seen, limit) }
+}
+
+fn take_accounted(
+  orphans: Orphans<SoloWords>,
+  slots: Slots<SoloWords>,
+  seats: Seats<SoloWords>,
+  edit ram: SoloRam,
+  stack: Size,
+  seen: Span?,
+  limit: Size,
   pile: ProofOnly<Pile>,
 ) -> u64 {
-  proved require seen == span_at(seats, ram, seat), pile.is_not_after(seen)
-  proved require is_piled(orphans, slots, ram, seat, pile)
-  claim if pile.is_left_to(seen) {
-    result == 0 and ram == old ram
-  } else {
-    result == link_to(pile.nodes, pile.nodes.size) and ram.word(orphans.words, top_at(seat)) == 0
-  }
+  spec rest = pile.nodes[..pile.nodes.size - pile.takings(seen, limit)]
 
+  proved require seats.count == orphans.threads, stack <= orphans.threads
+  proved require seen == read_at(seats, ram, stack), pile.is_not_after(seen)
+  proved require is_piled(orphans, slots, ram, stack, pile)
+  proved require every orphan in pile.nodes { is_stamped(slots, ram, orphan.handle) }
+  claim same as take_alone
+  claim result == if pile.is_left_to(seen) { 0 } else { link_to(pile.nodes, pile.nodes.size) }
+  claim slots.format.top_index(ram.word(orphans.words, top_at(stack))) == top_index(slots, rest)
   claim ram.differs_only_in(old ram, orphans.words)
   claim every at: Int {
-    at == top_at(seat) or ram.word(orphans.words, at) == (old ram).word(orphans.words, at)
+    at == top_at(stack) or ram.word(orphans.words, at) == (old ram).word(orphans.words, at)
   }
 
-  with Solo = edit ram { orphans.take_if_ended(slots, seats, seat, seen) }
+  loop {
+    invariant ram == old ram
+
+    head = with Solo = edit ram { orphans.words.get(top_word(stack)) }
+    top = top_alone(slots, edit ram, head) else return 0
+    if stack != orphans.overflow() {
+      with Solo = edit ram {
+        first_epoch = orphans.read_of(slots, top)
+        if (seen else seats.span(stack)) is some(span) and span.first <= first_epoch { return 0 }
+      }
+    }
+
+    below = skip_accounted(orphans, slots, edit ram, top, limit, proof_only(pile.nodes))
+    next_head = slots.format.next_head(head, below)
+    with Solo = edit ram {
+      if orphans.words.compare_swap(top_word(stack), head, next_head) { return top.bits }
+    }
+  }
+}
+
+fn top_alone(slots: Slots<SoloWords>, edit ram: SoloRam, head: u64) -> Handle? {
+  claim ram == old ram
+  claim result
+    == if slots.format.top_index(head) is some(index) { handle_of(slots, ram, index) } else { none }
+
+  with Solo = edit ram { top_of(slots, head) }
 }
 
 pub fn adopt_alone(
@@ -303,12 +515,13 @@ pub fn adopt_alone(
   slots: Slots<SoloWords>,
   seats: Seats<SoloWords>,
   edit ram: SoloRam,
-  seat: Size,
+  stack: Size,
   seen: Span?,
+  limit: Size,
   edit garbage: Garbage,
-) {
+) -> Size {
   with Solo = edit ram {
-    orphans.adopt(slots, seats, seat, seen, orphan => garbage.add(orphan))
+    orphans.adopt(slots, seats, stack, seen, limit, orphan => garbage.add(orphan))
   }
 }
 
@@ -317,40 +530,44 @@ pub fn adopt_accounted(
   slots: Slots<SoloWords>,
   seats: Seats<SoloWords>,
   edit ram: SoloRam,
-  seat: Size,
+  stack: Size,
   seen: Span?,
+  limit: Size,
   edit garbage: Garbage,
   piles: ProofOnly<List<Pile>>,
   batches: ProofOnly<List<List<Candidate>>>,
-) {
-  spec pile = piles[seat]
-  spec nodes = piles[seat].nodes
+) -> Size {
+  spec pile = piles[stack]
+  spec nodes = piles[stack].nodes
+  spec height = nodes.size - pile.takings(seen, limit)
 
-  proved require are_piled(orphans, slots, ram, piles), seat < piles.size
+  proved require are_piled(orphans, slots, ram, piles), stack < piles.size
   proved require are_batched(orphans, slots, ram, batches), orphans.words.block != slots.words.block
+  proved require seats.count == orphans.threads, are_stamped(slots, ram, piles)
   proved require every orphan in nodes { has_lifetime(orphans, slots, ram, orphan) }
-  proved require seen == span_at(seats, ram, seat), pile.is_not_after(seen)
+  proved require seen == read_at(seats, ram, stack), pile.is_not_after(seen)
   claim same as adopt_alone
 
-  // While its read lasts, the stack is left alone. After that, each of its orphans is adopted once,
-  // with the lifetime that it was left with.
-  claim if pile.is_left_to(seen) {
-    ram == old ram and garbage == old garbage
-  } else {
-    are_piled(orphans, slots, ram, piles.with_item_at(seat, Pile { ..pile, nodes: [] }))
-      and every candidate: Candidate {
-        garbage.copies_of(candidate)
-          == (old garbage).copies_of(candidate) + copies(nodes, candidate)
-      }
+  // While its read lasts, the stack is left alone. After that, up to `limit` of its orphans are
+  // adopted, once each and with the lifetimes that they were left with, and the rest stay.
+  claim result == pile.takings(seen, limit)
+  claim are_piled(orphans, slots, ram, piles.with_item_at(stack, Pile {
+    ..pile,
+    nodes: nodes[..height],
+  }))
+
+  claim every candidate: Candidate {
+    garbage.copies_of(candidate)
+      == (old garbage).copies_of(candidate) + copies(nodes[height..], candidate)
   }
 
   claim are_batched(orphans, slots, ram, batches) and keeps_retirements(orphans, old ram, ram)
-  claim garbage == old garbage or garbage.unswept_count() > 0
+  claim if result == 0 { garbage == old garbage } else { garbage.unswept_count() > 0 }
 
-  top = take_alone(orphans, slots, seats, edit ram, seat, seen, proof_only(pile))
+  top = take_accounted(orphans, slots, seats, edit ram, stack, seen, limit, proof_only(pile))
   proof other_blocks_are_apart(slots, old ram, ram)
-  spec taken = if pile.is_left_to(seen) { [] } else { nodes }
-  recall_accounted(orphans, slots, edit ram, top, edit garbage, proof_only(taken))
+  spec offered = if pile.is_left_to(seen) { [] } else { nodes }
+  recall_accounted(orphans, slots, edit ram, top, limit, edit garbage, proof_only(offered))
 }
 
 pub fn adopt_batch_alone(
@@ -391,11 +608,11 @@ pub fn adopt_batch_accounted(
   claim if nodes == [] { garbage == old garbage } else { garbage.unswept_count() > 0 }
 
   top = take_batch_alone(orphans, edit ram, seat)
-  recall_accounted(orphans, slots, edit ram, top, edit garbage, proof_only(nodes))
+  _ = recall_accounted(orphans, slots, edit ram, top, none, edit garbage, proof_only(nodes))
 }
 
 fn take_batch_alone(orphans: Orphans<SoloWords>, edit ram: SoloRam, seat: Size) -> u64 {
-  spec top = top_at(orphans.threads + seat)
+  spec top = top_at(orphans.threads + 1 + seat)
 
   claim result == (old ram).word(orphans.words, top)
   claim ram.differs_only_in(old ram, orphans.words)
@@ -411,10 +628,11 @@ fn recall_alone(
   slots: Slots<SoloWords>,
   edit ram: SoloRam,
   top: u64,
+  limit: Size?,
   edit garbage: Garbage,
-) {
+) -> Size {
   with Solo = edit ram {
-    orphans.recall_chain(slots, top, orphan => garbage.add(orphan))
+    orphans.recall_chain(slots, top, limit, orphan => garbage.add(orphan))
   }
 }
 
@@ -424,24 +642,29 @@ fn recall_accounted(
   slots: Slots<SoloWords>,
   edit ram: SoloRam,
   top: u64,
+  limit: Size?,
   edit garbage: Garbage,
   nodes: ProofOnly<List<Candidate>>,
-) {
+) -> Size {
   proved require top == link_to(nodes, nodes.size),
     is_chained(orphans, slots, ram, nodes, nodes.size, 0)
   proved require every orphan in nodes { has_lifetime(orphans, slots, ram, orphan) }
   claim same as recall_alone
   claim ram == old ram
-  claim if nodes == [] { garbage == old garbage } else { garbage.unswept_count() > 0 }
+    and result == if limit is some(most) { min(most, nodes.size) } else { nodes.size }
+  claim if result == 0 { garbage == old garbage } else { garbage.unswept_count() > 0 }
   claim every candidate: Candidate {
-    garbage.copies_of(candidate) == (old garbage).copies_of(candidate) + copies(nodes, candidate)
+    garbage.copies_of(candidate)
+      == (old garbage).copies_of(candidate) + copies(nodes[nodes.size - result..], candidate)
   }
 
-  var link = top
-  spec var left = nodes.size
-  while Handle.from_link(link) is some(handle) {
-    invariant ram == old ram, 0 <= left <= nodes.size, link == link_to(nodes, left)
-    invariant if left == nodes.size { garbage == old garbage } else { garbage.unswept_count() > 0 }
+  var link = top, count: Size = 0
+  while count != limit and Handle.from_link(link) is some(handle) {
+    spec left = nodes.size - count
+
+    invariant ram == old ram, count <= nodes.size, link == link_to(nodes, left)
+    invariant if limit is some(most) { count <= most }
+    invariant if count == 0 { garbage == old garbage } else { garbage.unswept_count() > 0 }
     invariant every candidate: Candidate {
       garbage.copies_of(candidate)
         == (old garbage).copies_of(candidate) + copies(nodes[left..], candidate)
@@ -451,6 +674,8 @@ fn recall_accounted(
     prove left > 0 and orphan == nodes[left - 1]
     link = next
     garbage.add(orphan)
-    spec left -= 1
+    count += 1
   }
+
+  count
 }
