@@ -82,6 +82,28 @@ fn check_group(edit member: Member, nodes: [Handle], group: [List<u64>]) {
   })
 }
 
+// Three threads replace a node at a time in a pool that's half free, and the fourth asks for too
+// many.
+fn oversized_groups_harm_nobody() {
+  capacity = 10_000
+  pool = Pool.new(memory.new_words, capacity, fields: 1, threads: threads, batch: 8)
+  _ = pool.join((edit member) => member.allocate_group(List.filled(5000, [0])))
+  group: List<List<u64>> = List.filled(capacity + 1, [0])
+  end = Clock.monotonic() + 2s
+  cores.each(threads, thread => pool.join((edit member) => {
+    while Clock.monotonic() < end {
+      if thread == 0 {
+        _ = member.allocate_group(group) catch Full {} { continue }
+        check(false, "a group that's larger than the capacity fails")
+      } else {
+        member.retire(member.allocate([0]) catch Full {} {
+          fail Broken { rule: "a single node fits" }
+        })
+      }
+    }
+  }))
+}
+
 fn large_group_fits_just_once() {
   size = 1_000_000
   capacity = 2 * size - 1
@@ -167,6 +189,7 @@ fn main() {
     large_pool_is_recycled()
     groups_compete(batch: 1)
     groups_compete(batch: 64)
+    oversized_groups_harm_nobody()
     large_group_fits_just_once()
   }
 }

@@ -3,7 +3,7 @@ import cores
 import sim
 import ../memory { Memory, fake_words }
 import ../reclaim { Capacity, Census, Full, Handle, Member, Pool }
-import ./pacing { Pace, Steady, paced_words }
+import ./pacing { Access, Pace, Steady, paced_words }
 
 with memory
 with Pace = Steady {}
@@ -98,6 +98,30 @@ test "wherever a group stalls, another doesn't wait for it, and just one gets th
 test "wherever a group that can't fit stalls, it keeps no slot from another" {
   other_size = each(1, 4)
   expect ask_during_stall(each(5, 6), each(1..many), other_size) == [0, other_size]
+}
+
+// The group is slow, and the other member frees a slot after every few of its accesses.
+test "a group that's larger than the capacity never makes a busy member fail" {
+  rest = 1m * each(1..8)
+  pool = Pool.new(paced_words, capacity: 4, fields: 1, threads: 2, batch: 1)
+  cores.each(2, thread => with Pace = Steady {} {
+    pool.join((edit member) => if thread == 0 {
+      with Pace = Slow {} { expect ask(edit member, 5, 0) == [] }
+    } else {
+      for _ in 0..50 {
+        member.retire(member.allocate([7]))
+        sim.sleep(rest)
+      }
+    })
+  })
+
+  expect_no_slot_lost(pool, 4, live: 0)
+}
+
+data Slow {}
+
+Slow is Pace {
+  fn stall(self, _access: Access) -> Duration { 1m }
 }
 
 // The group is one slot short until the second seat's member frees one, behind the group's count.
