@@ -170,6 +170,9 @@ pub fn Member.allocate(edit self, values: [u64]) -> Handle fails Full {
 pub fn Member.allocate_group(edit self, group: [List<u64>]) -> List<Handle> fails Full {
   require group.all(values => values.size == @pool.slots.fields)
 
+  // Whatever other threads do to the words meanwhile, a group that can never fit takes no slot.
+  claim if group.size > old @pool.slots.capacity { Slots.pop_free never called }
+
   nodes = @find_free_slots(group.size) else fail Full {}
   for at, node in nodes { @make_node(node, group[at]) }
   nodes

@@ -35,7 +35,7 @@ pub data Census { live: Int, retired: Int, free: Int }
 pub type Slots<M: Memory> {
   pub readonly words: M,
   pub readonly format: Format,
-  capacity: Capacity,
+  pub readonly capacity: Capacity,
   pub readonly fields: FieldCount,
   pub readonly stacks: Count,
 }
