@@ -1,7 +1,7 @@
 # Notes
 
 ## Open questions
-- **May a group that's going to fail make an overlapping call fail too?** I took it that it may, since the ticket's promise is for calls that don't overlap. A group counts the free slots before it takes any, but if other threads disturb the count, it has to take them to find out. So the formulas' `live` includes each group that's being asked for.
+None.
 
 ## Rules that must always hold
 1. A node that I'm reading stays mine to read: its slot is never reused while any reader's span overlaps its lifetime, whoever retired it, and whether or not they've left.
@@ -16,6 +16,7 @@
 10. A report changes nothing, needs no seat, and never fails or waits. It's exact where calls don't overlap.
 11. README.md's formulas give enough slots. The one for overlapping calls needn't cover a chain of stalls, in which one stalled member hands extra nodes to another that then stalls too.
 12. Unless it's stopped, a group makes all of its nodes, each with the values that it was given, or makes none. If it fails, the slots that were free are still free, and so are those that its sweep freed.
+13. A group that's larger than the capacity never takes a free slot, even for a moment. It still makes its full sweep before it fails.
 
 ## Other rules
 - A slot that has used its last generation stays retired for good, since rule 4 outranks rule 2. That takes 2^42 reuses of one slot in a pool of a million.

@@ -38,7 +38,7 @@ pub data Stale {}
 pub data TooManyThreads { threads: Int }
 
 Full is Shown {
-  fn text(self) -> Text { "the pool has no free slot" }
+  fn text(self) -> Text { "the pool has too few free slots" }
 }
 
 Stale is Shown {
@@ -192,6 +192,7 @@ fn Member.find_free_slots(edit self, count: Size) -> List<Handle>? {
   }
 
   @full_sweep()
+  if count > @pool.slots.capacity { return none }
 
   // If slots are pushed during the count, it may miss some that moved between stacks.
   pushes = @pool.slots.push_count()

@@ -165,6 +165,7 @@ fn gather_accounted(
 
   _ = full_sweep_accounted(edit member, edit ram, edit books)
   swept = books
+  if count > table.capacity { return none }
   pushes = pushes_alone(table, edit ram)
   if not slots.count_accounted(table, edit ram, count, member.seat, proof_only(books.ledger))
       and pushes_alone(table, edit ram) == pushes {
