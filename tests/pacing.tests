@@ -2,7 +2,7 @@
 import sim { Sim }
 import ../memory { Buffered, FakeWords, Memory, fake_words }
 
-pub type Access = get | other
+pub type Access = get | pause | other
 
 // How long the calling thread stalls before this access.
 pub port Pace {
@@ -47,5 +47,5 @@ pub PacedWords is Memory {
     @after_stall(:other).compare_swap(at, expected, value)
   }
 
-  fn pause(self) uses Buffered, Sim { @words.pause() }
+  fn pause(self) uses Buffered, Pace, Sim { @after_stall(:pause).pause() }
 }
