@@ -16,21 +16,30 @@ pub trait Memory: Owned {
   increment(self, at: Int)
   compare_swap(self, at: Int, expected: u64, value: u64) -> Bool
 
-  // Called while spinning until another thread changes a word.
+  // Called while spinning until another thread changes a word. That thread may be waiting for a
+  // core, so this should give one up.
   pause(self)
 }
 
 // Words are dealt out to the stripes a row at a time, so that a small node is mostly in one.
-const stripes = 128
+const stripes = 127
 const row_words = 8
+
+// One more stripe has no words, and threads that pause queue for its lock. In a list of more than
+// 128, it might share that lock with another.
+const waiting_room = stripes
+
+// This takes tens of microseconds, which is long enough for the threads in the queue to fall
+// asleep.
+const pause_steps = 30_000
 
 // Holds the words of every pool that's made under it. Provide it around the call that starts the
 // threads, as in `with Ram = memory.new_ram() { … }`. The memory is released when that block ends.
 pub locked port Ram = Stripe
 
-pub port type Stripe { words: List<u64> = [] }
+pub port type Stripe { words: List<u64> = [], noise: u64 = 1 }
 
-pub fn new_ram() -> List<Stripe> { List.filled_by(stripes, _ => Stripe {}) }
+pub fn new_ram() -> List<Stripe> { List.filled_by(stripes + 1, _ => Stripe {}) }
 
 // Each operation's first argument picks the stripe.
 internal fn Stripe.extend(edit self, _stripe: Int, count: Size) -> Size {
@@ -61,6 +70,11 @@ internal fn Stripe.compare_swap(
   if @words[index] != expected { return false }
   @words[index] = value
   true
+}
+
+// Keeps the lock for a while, by work that the compiler can't skip.
+internal fn Stripe.linger(edit self, _stripe: Int) {
+  for _ in 0..pause_steps { @noise = (@noise ^ (@noise >> 7)) *% 0x9e37_79b9_7f4a_7c15 }
 }
 
 // A block of words in the Ram that it was made under. It begins at `start` in every stripe.
@@ -99,7 +113,9 @@ pub Words is Memory {
     Ram.compare_swap(stripe_of(at), @index(at), expected, value)
   }
 
-  fn pause(self) {}
+  // Sleeping would need a grant, but a thread that waits for a lock sleeps without one. So however
+  // many threads pause, only one of them keeps its core.
+  fn pause(self) uses Ram { Ram.linger(waiting_room) }
 }
 
 pub data OutOfMemory {}

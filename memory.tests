@@ -32,7 +32,7 @@ test "a thread sees its own set_soon at once" (_order: u64) {
 }
 
 test "real words start at zero, and no two of them overlap" with Ram = new_ram() {
-  sizes: List<Size> = [1, 1023, 1024, 1025]
+  sizes: List<Size> = [1, stripes * row_words - 1, stripes * row_words, stripes * row_words + 1]
   blocks = sizes.filter_map(size => new_words(size))
   for number, block in blocks {
     for at in 0..sizes[number] {

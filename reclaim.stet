@@ -449,5 +449,5 @@ pub fn Node.compare_swap(self, field: Size, expected: u64, value: u64) -> Bool {
   @words.compare_swap(@address(field), expected, value)
 }
 
-// Call this while spinning on a field, such as a lock.
+// Call this while spinning on a field, such as a lock. It may take a while, so hold no other lock.
 pub fn Node.pause(self) { @words.pause() }

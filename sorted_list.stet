@@ -2,6 +2,7 @@
 // example of how to build a structure on a pool.
 //
 // Searches take no locks. A change locks only the nodes whose links it depends on, in list order.
+// It holds no lock while it waits for another, since a pause may be long.
 
 pub module
 
@@ -62,7 +63,13 @@ pub fn SortedList.remove<M: Memory>(self, edit member: Member<M>, key: Int) -> B
   was_there = @at_place_of(edit member, key, (place, _) => {
     node = place.node_with(key) else return false
     if not lock_if_linked(place.before, node.handle.bits) { return none }
-    place.before.set_soon(link_field, lock_for_removal(node))  // This unlocks it too.
+    link = lock_for_removal(node) else {
+      place.before.set_soon(link_field, node.handle.bits)
+      node.pause()
+      return none
+    }
+
+    place.before.set_soon(link_field, link)  // This unlocks it too.
     unlinked = node.handle
     true
   })
@@ -154,22 +161,18 @@ fn is_removed<M: Memory>(node: Node<M>) -> Bool { node.get(link_field) & removed
 // Locks a node, unless it has been removed or its link is no longer `link`.
 fn lock_if_linked<M: Memory>(node: Node<M>, link: u64) -> Bool {
   while not node.compare_swap(link_field, link, link | locked) {
-    if node.get(link_field) != link | locked { return false }
-    node.pause()
+    // A removed node is locked too, and the next try would come back to it until it's unlinked.
+    found = node.get(link_field)
+    if found & locked != 0 { node.pause() }
+    if found != link | locked { return false }
   }
 
   true
 }
 
-// Locks a node for good, marks it as removed, and returns its link. The caller holds the lock of
-// the node before it.
-fn lock_for_removal<M: Memory>(node: Node<M>) -> u64 {
-  loop {
-    link = node.get(link_field)
-    if link & locked == 0 and node.compare_swap(link_field, link, link | locked | removed) {
-      return link
-    }
-
-    node.pause()
-  }
+// Locks a node for good, marks it as removed, and returns its link, or none if another change got
+// to it first. The caller holds the lock of the node before it.
+fn lock_for_removal<M: Memory>(node: Node<M>) -> u64? {
+  link = node.get(link_field) & ~locked
+  if node.compare_swap(link_field, link, link | locked | removed) { link } else { none }
 }
