@@ -99,6 +99,17 @@ test "a group can take every seat's slots, but no more than the capacity" {
   })
 }
 
+test "groups find the last slots among thousands of seats that have none" {
+  pool = new_pool(12, threads: 4096)
+  pool.join((edit a) => {
+    for _ in 0..3 { expect a.allocate_group(group_of(3)) succeeds }
+    expect a.allocate_group(group_of(4)) fails Full {}
+    expect pool.census() == Census { live: 9, retired: 0, free: 3 }
+    expect a.allocate_group(group_of(3)) succeeds
+    expect pool.census() == Census { live: 12, retired: 0, free: 0 }
+  })
+}
+
 test "a group that's larger than the capacity sweeps before it fails" {
   pool = new_pool(2, threads: 1)
   pool.join((edit a) => {
