@@ -186,3 +186,42 @@ fn cost_of_succeeding(capacity: Capacity, threads: reclaim.Count) -> Int {
 test "a group that its own stack can fill costs no more for more free slots or seats" {
   expect cost_of_succeeding(500, each(1, 16)) == cost_of_succeeding(3, 1)
 }
+
+// One of two members makes some nodes, and may then retire them and sweep.
+data Turn { is_second: Bool, size: Few, gives_back: Bool }
+
+type Few = u8 where it < 6
+
+// Returns how many accesses each turn makes to allocate, in a pool with just enough slots.
+fn costs_of_filling(turns: [Turn], threads: reclaim.Count, by_groups: Bool) -> List<Int> {
+  pool = Pool.new(paced_words, 1 + turns.sum(turn => Int(turn.size)), fields: 1, threads: threads)
+  var members = List.filled_by(2, _ => reclaim.arrive(pool))
+  turns.map(turn => {
+    edit member = members[Int(turn.is_second)]
+    before = Pace.accesses
+    nodes = if by_groups {
+      ask(edit member, turn.size, 0)
+    } else {
+      List.filled_by(turn.size, _ => member.allocate([0]))
+    }
+
+    cost = Pace.accesses - before
+    expect nodes.size == turn.size
+    if turn.gives_back {
+      for node in nodes { member.retire(node) }
+      member.sweep()
+    }
+
+    cost
+  })
+}
+
+test "a group costs at most twice what its nodes do singly, wherever the free slots are" (
+  turns: List<Turn>,
+) {
+  threads = each(2, 7, 100)
+  singly = costs_of_filling(turns, threads, by_groups: false)
+  for at, cost in costs_of_filling(turns, threads, by_groups: true) {
+    expect cost <= 2 * singly[at] + 1  // An empty group looks at one stack.
+  }
+}
