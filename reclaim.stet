@@ -185,9 +185,10 @@ inline fn Member.make_node(edit self, node: Handle, values: [u64]) {
 }
 
 // It counts before it takes, since slots that it can't use would be kept from other threads for a
-// while, and would each lose a generation by being put back.
+// while, and would each lose a generation by being put back. It counts in the order that it takes,
+// so it doesn't go back over the stacks that it has emptied.
 fn Member.find_free_slots(edit self, count: Size) -> List<Handle>? {
-  if @pool.slots.may_have_free(count, @seat) and @take_all_or_none(count) is some(found) {
+  if @pool.slots.may_have_free(count, @seat, @donor) and @take_all_or_none(count) is some(found) {
     return found
   }
 
@@ -196,7 +197,7 @@ fn Member.find_free_slots(edit self, count: Size) -> List<Handle>? {
 
   // If slots are pushed during the count, it may miss some that moved between stacks.
   pushes = @pool.slots.push_count()
-  if not @pool.slots.may_have_free(count, @seat) and @pool.slots.push_count() == pushes {
+  if not @pool.slots.may_have_free(count, @seat, @donor) and @pool.slots.push_count() == pushes {
     return none
   }
 

@@ -113,18 +113,20 @@ pub fn Slots.pop_free(self, stack: Size) -> Handle? {
   }
 }
 
-// Counts the stacked slots without taking any, from the `first` stack on, until it has seen enough.
-// It also returns true if a stack changes while it's being counted.
-pub fn Slots.may_have_free(self, wanted: Size, first: Size) -> Bool {
+// Counts the stacked slots without taking any, until it has seen enough. It looks at the `own`
+// stack and then at the rest from `donor` on. It also returns true if a stack changes while it's
+// being counted.
+pub fn Slots.may_have_free(self, wanted: Size, own: Size, donor: Size) -> Bool {
   if wanted > @capacity { return false }
 
-  var seen = 0
+  var seen = @height(own, wanted) else return true
   for turn in 0..@stacks {
-    seen += @height((first + turn) % @stacks, wanted - seen) else return true
     if seen == wanted { return true }
+    stack = (donor + turn) % @stacks
+    if stack != own { seen += @height(stack, wanted - seen) else return true }
   }
 
-  false
+  seen == wanted
 }
 
 // How many slots a stack has, up to `limit`, or none if its top changes meanwhile.

@@ -77,8 +77,10 @@ test "counting the free slots is exact from any stack, and takes none" {
 
   before = copy Buffered.words
   for wanted in 0..=8 {
-    for first in 0..slots.stacks {
-      expect slots.may_have_free(wanted, first) == (wanted <= free_count)
+    for own in 0..slots.stacks {
+      for donor in 0..slots.stacks {
+        expect slots.may_have_free(wanted, own, donor) == (wanted <= free_count)
+      }
     }
   }
 
@@ -91,7 +93,7 @@ test "a count isn't cut short by slots that are taken under it" (_order: u64) {
   simulate(only: [], () => cores.each(2, thread => {
     for _ in 0..3 {
       if thread == 0 {
-        expect slots.may_have_free(3, 0)
+        expect slots.may_have_free(3, 0, 0)
       } else {
         slots.make_live(slots.pop_free(0) else panic("only this thread takes any"), 1, [0])
       }
@@ -103,7 +105,7 @@ test "a count never finds more slots than there are, even while the stack change
   slots = Slots.new(fake_words, 6, 1, 1)
   simulate(only: [], () => cores.each(2, thread => {
     for _ in 0..3 {
-      if thread == 0 { expect not slots.may_have_free(7, 0) } else { _ = slots.allocate(0) }
+      if thread == 0 { expect not slots.may_have_free(7, 0, 0) } else { _ = slots.allocate(0) }
     }
   }))
 }

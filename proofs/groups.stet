@@ -158,8 +158,14 @@ fn gather_accounted(
 
   table = member.pool.slots
   swept = books
-  if slots.count_accounted(table, edit ram, count, member.seat, proof_only(books.ledger))
-      and take_accounted(edit member, edit ram, count, edit books) is some(found) {
+  if slots.count_accounted(
+    table,
+    edit ram,
+    count,
+    member.seat,
+    member.donor,
+    proof_only(books.ledger),
+  ) and take_accounted(edit member, edit ram, count, edit books) is some(found) {
     return found
   }
 
@@ -167,8 +173,14 @@ fn gather_accounted(
   swept = books
   if count > table.capacity { return none }
   pushes = pushes_alone(table, edit ram)
-  if not slots.count_accounted(table, edit ram, count, member.seat, proof_only(books.ledger))
-      and pushes_alone(table, edit ram) == pushes {
+  if not slots.count_accounted(
+    table,
+    edit ram,
+    count,
+    member.seat,
+    member.donor,
+    proof_only(books.ledger),
+  ) and pushes_alone(table, edit ram) == pushes {
     return none
   }
 

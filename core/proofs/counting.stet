@@ -44,18 +44,25 @@ fn read_link(slots: Slots<SoloWords>, edit ram: SoloRam, handle: Handle) -> u64 
   with Solo = edit ram { slots.words.get(slots.start(handle) + next_free_word) }
 }
 
-pub fn count_alone(slots: Slots<SoloWords>, edit ram: SoloRam, wanted: Size, first: Size) -> Bool {
-  with Solo = edit ram { slots.may_have_free(wanted, first) }
+pub fn count_alone(
+  slots: Slots<SoloWords>,
+  edit ram: SoloRam,
+  wanted: Size,
+  own: Size,
+  donor: Size,
+) -> Bool {
+  with Solo = edit ram { slots.may_have_free(wanted, own, donor) }
 }
 
 pub fn count_accounted(
   slots: Slots<SoloWords>,
   edit ram: SoloRam,
   wanted: Size,
-  first: Size,
+  own: Size,
+  donor: Size,
   ledger: ProofOnly<Ledger>,
 ) -> Bool {
-  proved require is_accounted(slots, ram, ledger), first < slots.stacks
+  proved require is_accounted(slots, ram, ledger), own < slots.stacks, donor < slots.stacks
   claim same as count_alone
 
   // The answer is exact, and no word changes.
@@ -64,18 +71,34 @@ pub fn count_accounted(
 
   if wanted > slots.capacity { return false }
 
-  var seen = 0
+  var seen = height_accounted(slots, edit ram, own, wanted, ledger) else return true
   for turn in 0..slots.stacks {
-    invariant ram == old ram, turn == 0 or seen < wanted
-    invariant seen == stacked_from(ledger, first, turn)
+    invariant ram == old ram, seen == min(wanted, counted(ledger, own, donor, turn))
 
-    proof one_more_stack(ledger, first, turn)
-    seen += height_accounted(slots, edit ram, (first + turn) % slots.stacks, wanted - seen, ledger)
-      else return true
+    proof counts_none_twice(ledger, own, donor, turn)
+    proof one_more_stack(ledger, donor, turn)
     if seen == wanted { return true }
+    stack = (donor + turn) % slots.stacks
+    prove stack
+      == if donor + turn < slots.stacks { donor + turn } else { donor + turn - slots.stacks }
+    if stack != own {
+      seen += height_accounted(slots, edit ram, stack, wanted - seen, ledger) else return true
+    }
   }
 
-  false
+  seen == wanted
+}
+
+// How many slots are on the own stack or on this many others, going round from the donor.
+spec fn counted(ledger: Ledger, own: Int, donor: Int, turns: Int) -> Int {
+  has_passed_own = donor <= own < donor + turns or own < donor + turns - ledger.stacks.size
+  stacked_from(ledger, donor, turns) + if has_passed_own { 0 } else { stacked_from(ledger, own, 1) }
+}
+
+proof fn counts_none_twice(ledger: Ledger, own: Int, donor: Int, turns: Int) {
+  require 0 <= own < ledger.stacks.size, 0 <= donor < ledger.stacks.size
+  require 0 <= turns <= ledger.stacks.size
+  claim counted(ledger, own, donor, turns) <= ledger.stacked_count()
 }
 
 // How many slots are on this many stacks, going round from the first.
