@@ -120,6 +120,35 @@ test "the smaller formula has at most a slot to spare for each writer and reader
   expect load.run_in_turns(load.capacity_in_turns() - 2 * load.readers - 1) fails Full {}
 }
 
+// What README.md gives for `writers` or `readers`, if one thread runs this many such members.
+fn on_one_thread(term: Str, members: Int) -> Int {
+  if readme.contains("`{term}` is the number of members") { members } else { min(members, 1) }
+}
+
+fn replace_under_two_reads(capacity: Int) {
+  pool = Pool.new(fake_words, capacity, fields: 1, threads: 3, batch: 1)
+  pool.join((edit a) => pool.join((edit b) => pool.join((edit c) => {
+    var nodes = List.filled_by(10, _ => a.allocate([0]))
+    b.read((_, _) => {
+      for edit node in nodes { replace_node(edit a, edit node) }
+      c.read((_, _) => {
+        for edit node in nodes { replace_node(edit a, edit node) }
+      })
+    })
+  })))
+}
+
+test "the smaller formula's capacity is enough when one thread runs a writer and two readers" {
+  load = Load {
+    live: 10,
+    writers: on_one_thread("writers", 1),
+    readers: on_one_thread("readers", 2),
+    batch: 1,
+  }
+
+  expect replace_under_two_reads(each(32, load.capacity_in_turns())) succeeds
+}
+
 // A round is a day. Readers fall asleep an hour apart, and one writer replaces every node under
 // each. They all wake, and one of the other writers sweeps, and stalls until after the last round.
 fn Load.stall_sweeps(self, capacity: Int, stall_at: Int, is_full: Bool = false) {
