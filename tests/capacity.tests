@@ -149,6 +149,51 @@ test "the smaller formula's capacity is enough when one thread runs a writer and
   expect replace_under_two_reads(each(32, load.capacity_in_turns())) succeeds
 }
 
+type Who = u8 where it < 4
+type Move = replace_all | replace_one | begin_read | end_read | sweep | rejoin
+
+// The members make their moves on one thread, and any may leave for another to join.
+fn make_moves(moves: [(Who, Move)], load: Load, capacity: Int) {
+  pool = Pool.new(fake_words, capacity, fields: 1, threads: 4, batch: load.batch)
+  var nodes = pool.join((edit member) => member.allocate_group(List.filled(load.live, [0])))
+  var members = List.filled_by(4, _ => reclaim.arrive(pool))
+  for (who, move) in moves {
+    edit member = members[who]
+    match move {
+      :replace_all => for edit node in nodes { replace_node(edit member, edit node) }
+      :replace_one => replace_node(edit member, edit nodes[0])
+      :begin_read => reclaim.begin_read(edit member)
+      :end_read => reclaim.end_read(edit member)
+      :sweep => member.sweep()
+      :rejoin => {
+        reclaim.end_read(edit member)
+        reclaim.depart(members.remove(who))
+        members.insert(who, reclaim.arrive(pool))
+      }
+    }
+  }
+}
+
+fn members_that(moves: [(Who, Move)], test: fn(Move) -> Bool) -> Int {
+  Set.of(moves.filter(((_, move)) => test(move)).map(((who, _)) => who)).size
+}
+
+test "both formulas' capacities are enough for any moves by one thread's members" (
+  moves: List<(Who, Move)>,
+) {
+  load = Load {
+    live: each(1, 10),
+    writers: on_one_thread(
+      "writers",
+      max(1, members_that(moves, move => move is not :begin_read | :end_read)),
+    ),
+    readers: on_one_thread("readers", members_that(moves, move => move is :begin_read)),
+    batch: each(1, 3),
+  }
+
+  expect make_moves(moves, load, each(load.capacity_in_turns(), load.capacity())) succeeds
+}
+
 // A round is a day. Readers fall asleep an hour apart, and one writer replaces every node under
 // each. They all wake, and one of the other writers sweeps, and stalls until after the last round.
 fn Load.stall_sweeps(self, capacity: Int, stall_at: Int, is_full: Bool = false) {
