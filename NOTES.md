@@ -14,7 +14,7 @@ None.
 8. No call on the pool waits for a stalled member, and one that's stopped counts as stalled for good. Wherever it stands, it keeps only its seat, what its span holds back, the slots of the node or group that it's making, and `batch + threads + 256` more. One that's between calls keeps none of those last two. No node is freed early or twice on its account.
 9. Where calls don't overlap, allocating a node fails only if every slot is live, held back by a span, or out of generations. A group fails only if it's larger than the number of slots that are free or that a full sweep would free.
 10. A report changes nothing, needs no seat, and never fails or waits. It's exact where calls don't overlap.
-11. README.md's formulas give enough slots. The one for overlapping calls needn't cover a chain of stalls, in which one stalled member hands extra nodes to another that then stalls too.
+11. README.md's formulas give enough slots when they're followed word for word, however the members are spread over threads and tasks. The one for overlapping calls needn't cover a chain of stalls, in which one stalled member hands extra nodes to another that then stalls too.
 12. Unless it's stopped, a group makes all of its nodes, each with the values that it was given, or makes none. If it fails, the slots that were free are still free, and so are those that its sweep freed.
 13. A group that's larger than the capacity never takes a free slot, even for a moment. It still makes its full sweep before it fails.
 

@@ -26,6 +26,11 @@ test "the formulas here are the README's" {
   expect readme.contains("{Load { live: 13, writers: 4, readers: 5, batch: 1 }.capacity()} slots")
 }
 
+test "the README counts members, as the tests here do" {
+  term = each("writers", "readers")
+  expect readme.contains("`{term}` is the number of members that")
+}
+
 test "the README's stack has the capacity that the formula asks for" {
   load = Load { live: 1 + 4, writers: 4, readers: 4, batch: 64 }
   expect readme.contains("capacity: {load.capacity()}, fields: 2, threads: 4)")
@@ -120,11 +125,6 @@ test "the smaller formula has at most a slot to spare for each writer and reader
   expect load.run_in_turns(load.capacity_in_turns() - 2 * load.readers - 1) fails Full {}
 }
 
-// What README.md gives for `writers` or `readers`, if one thread runs this many such members.
-fn on_one_thread(term: Str, members: Int) -> Int {
-  if readme.contains("`{term}` is the number of members") { members } else { min(members, 1) }
-}
-
 fn replace_under_two_reads(capacity: Int) {
   pool = Pool.new(fake_words, capacity, fields: 1, threads: 3, batch: 1)
   pool.join((edit a) => pool.join((edit b) => pool.join((edit c) => {
@@ -139,14 +139,9 @@ fn replace_under_two_reads(capacity: Int) {
 }
 
 test "the smaller formula's capacity is enough when one thread runs a writer and two readers" {
-  load = Load {
-    live: 10,
-    writers: on_one_thread("writers", 1),
-    readers: on_one_thread("readers", 2),
-    batch: 1,
-  }
-
-  expect replace_under_two_reads(each(32, load.capacity_in_turns())) succeeds
+  load = Load { live: 10, writers: 1, readers: 2, batch: 1 }
+  expect load.capacity_in_turns() == 32 and readme.contains("needs 32 slots")
+  expect replace_under_two_reads(32) succeeds
 }
 
 type Who = u8 where it < 4
@@ -183,11 +178,8 @@ test "both formulas' capacities are enough for any moves by one thread's members
 ) {
   load = Load {
     live: each(1, 10),
-    writers: on_one_thread(
-      "writers",
-      max(1, members_that(moves, move => move is not :begin_read | :end_read)),
-    ),
-    readers: on_one_thread("readers", members_that(moves, move => move is :begin_read)),
+    writers: max(1, members_that(moves, move => move is not :begin_read | :end_read)),
+    readers: members_that(moves, move => move is :begin_read),
     batch: each(1, 3),
   }
 
