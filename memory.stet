@@ -22,11 +22,12 @@ pub trait Memory: Owned {
 }
 
 // Words are dealt out to the stripes a row at a time, so that a small node is mostly in one.
-const stripes = 127
+const stripes = 128
 const row_words = 8
 
-// One more stripe has no words, and threads that pause queue for its lock. In a list of more than
-// 128, it might share that lock with another.
+// One more stripe has no words, and threads that pause queue for its lock. Stet may have it share
+// that lock with another stripe, which would only cost time. test/crowded_list.stet checks the
+// time.
 const waiting_room = stripes
 
 // This takes tens of microseconds, which is long enough for the threads in the queue to fall
