@@ -180,6 +180,32 @@ fn large_pool_is_recycled() {
   check_no_slot_lost(pool, share * threads, live: 0)
 }
 
+// Two reads hold every node, and the first ends. The threads then move its nodes to the second, a
+// handful at a time, while their own reads come and go. They free them once that one has ended too.
+fn sweeps_share_an_ended_read() {
+  capacity = 400_000
+  pool = Pool.new(memory.new_words, capacity, fields: 2, threads: threads + 2)
+  pool.join((edit first) => pool.join((edit second) => {
+    nodes = first.allocate_group(List.filled(capacity, [7, 7]))
+    second.read((reader, _) => {
+      watched = nodes.filter_map(node => reader.protect(node))
+      first.read((_, edit inside) => {
+        for node in nodes { inside.retire(node) }
+      })
+
+      cores.each(threads, _ => pool.join((edit member) => member.read((_, edit inside) => {
+        check(inside.full_sweep() == 0, "a held slot isn't freed")
+      })))
+
+      check(watched.all(node => node.get(0) == 7), "a node never changes under its reader")
+    })
+
+    cores.each(threads, _ => pool.join(_ => {}))
+  }))
+
+  check_no_slot_lost(pool, capacity, live: 0)
+}
+
 fn main() {
   with Ram = memory.new_ram() {
     readers_keep_their_nodes(batch: 1)
@@ -187,6 +213,7 @@ fn main() {
     list_outlasts_a_sleeper(keys: 64, batch: 16, capacity: 4000)
     list_outlasts_a_sleeper(keys: 8, batch: 1, capacity: 357)  // The example in README.md.
     large_pool_is_recycled()
+    sweeps_share_an_ended_read()
     groups_compete(batch: 1)
     groups_compete(batch: 64)
     oversized_groups_harm_nobody()
