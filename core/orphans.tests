@@ -1,5 +1,7 @@
 import cores
+import sim
 import ../memory { fake_words }
+import ../tests/pacing { Pace, Steady, paced_words }
 
 with memory
 
@@ -95,6 +97,31 @@ test "what an adoption passes over stays on the stack, and is still its read's" 
   expect by_birth(
     orphans.adopted(slots, seats, 0) + orphans.adopted(slots, seats, orphans.overflow())
   ) == candidates
+}
+
+// The other thread takes the top node, leaves it to any read at either seat, and does no more.
+test "wherever an adoption stalls, it passes over no node of a read that has ended"
+    with Pace = Steady {} {
+  slots = Slots.new(paced_words, 3, 1, 1)
+  seats = Seats.new(paced_words, 2)
+  orphans = Orphans.new(paced_words, 3, 2)
+  expect orphans.leave(slots, 0, 1, orphans.swept_from(slots))
+  seats.advance_epoch()
+  seats.open_span(0)
+  (stall_at, seat, first_epoch) = (each(1..16), each(0, 1), u64(each(1, 2, 3)))
+  counts = cores.map(
+    [0, 1],
+    thread => with Pace = Steady { stall_at: if thread == 0 { stall_at } else { none } } {
+      if thread == 0 { return orphans.adopted(slots, seats, 0).size }
+
+      sim.sleep(10m)
+      taken = orphans.adopted(slots, seats, 0, 1)
+      _ = orphans.leave(slots, seat, first_epoch, taken)
+      taken.size
+    },
+  )
+
+  expect counts[0] >= 3 - counts[1] and orphans.adopted(slots, seats, 0) == []
 }
 
 // The same node keeps coming back to the top, with others under it.
