@@ -152,7 +152,11 @@ fn Orphans.take_if_ended(
       first_epoch = @read_of(slots, top)
 
       // If the seat was idle, it may be that the stack's read hadn't begun yet.
-      if (seen else seats.span(stack)) is some(span) and span.first <= first_epoch { return 0 }
+      if (seen else seats.span(stack)) is some(span) and span.first <= first_epoch {
+        // If the top has moved on, that epoch may say nothing about the nodes that are left.
+        if @words.get(top_word(stack)) == head { return 0 }
+        continue
+      }
     }
 
     next_head = slots.format.next_head(head, @skip(slots, top, limit))

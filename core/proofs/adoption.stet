@@ -521,7 +521,10 @@ fn take_accounted(
     if stack != orphans.overflow() {
       with Solo = edit ram {
         first_epoch = orphans.read_of(slots, top)
-        if (seen else seats.span(stack)) is some(span) and span.first <= first_epoch { return 0 }
+        if (seen else seats.span(stack)) is some(span) and span.first <= first_epoch {
+          if orphans.words.get(top_word(stack)) == head { return 0 }
+          continue
+        }
       }
     }
 
