@@ -11,7 +11,7 @@ None.
 5. A reader that falls asleep holds back only the nodes that were alive during its span. Newer ones keep being recycled, so garbage stays small.
 6. The sorted list behaves as a set, however many threads use it at once.
 7. Joining, leaving, sweeping and failing to allocate are cheap to repeat. Their time doesn't grow with the capacity, or with the number of nodes held back by readers that are still in the same `read`. A node may cost some work when it's first swept, and again each time a reader that held it ends its `read`. A group's time may grow with its size.
-8. No call on the pool waits for a stalled member, and one that's stopped counts as stalled for good. Wherever it stands, it keeps only its seat, what its span holds back, the slots of the node or group that it's making, and `batch + threads + 256` more. One that's between calls keeps none of those last two. No node is freed early or twice on its account.
+8. No call on the pool waits for a stalled member, and one that's stopped counts as stalled for good. Wherever it stands, it keeps only its seat, what its span holds back, the slots of the node or group that it's making, and `batch + threads + 256` more. One that's between calls keeps only its seat and its span. No node is freed early or twice on its account.
 9. Where calls don't overlap, allocating a node fails only if every slot is live, held back by a span, or out of generations. A group fails only if it's larger than the number of slots that are free or that a full sweep would free.
 10. A report changes nothing, needs no seat, and never fails or waits. It's exact where calls don't overlap.
 11. README.md's formulas give enough slots when they're followed word for word, however the members are spread over threads and tasks. The one for overlapping calls needn't cover a chain of stalls, in which one stalled member hands extra nodes to another that then stalls too.
