@@ -317,7 +317,6 @@ fn leave_accounted(
   for seat, span in member.spans {
     invariant orphans.keeps_retirements(pool.orphans, old ram, ram)
     invariant books == Books { ..before, piles: books.piles }
-    invariant keeps_lasting(pool, old ram, before.piles, books.piles)
     invariant orphans.are_batched(pool.orphans, pool.slots, ram, books.batches)
     invariant orphans.are_piled(pool.orphans, pool.slots, ram, books.piles)
     invariant are_reached(pool.seats, old ram, books.piles)
@@ -330,7 +329,6 @@ fn leave_accounted(
     holder = span else continue
     held = member.garbage.held_by(seat)
     spec piles = orphans.after_leaving(books.piles, seat, holder.first, held)
-    prove books.have_retired(member.garbage)
     proof held_are_apart(books, member.garbage, held)
     proof listed_are_waiting(books)
     proof slots.other_blocks_are_apart(pool.slots, old ram, ram)

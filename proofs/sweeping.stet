@@ -388,12 +388,11 @@ fn settle_accounted(
 
   var count = free_accounted(edit member, edit ram, edit books)
   loop {
-    invariant identical(member.pool, old member.pool), member.seat == old member.seat
-    invariant is_seated(member), keeps_spans(member.pool, old ram, ram), is_swept(member, ram)
-    invariant books.are_kept(member.pool, ram, member.garbage)
     invariant books.follow(before), books.batches == before.batches
     invariant count == books.ledger.stacked_count() - before.ledger.stacked_count()
     invariant keeps_lasting(member.pool, old ram, before.piles, books.piles)
+
+    // Between turns, each candidate is still waiting, or else was rightly freed.
     invariant every candidate: Candidate {
       if own.copies_of(candidate) + before.orphaned(candidate) > 0 {
         member.garbage.copies_of(candidate) + books.orphaned(candidate) > 0
@@ -466,10 +465,7 @@ fn adopt_accounted(
 
   var room: Size = member.pool.handful
   for seat in 0..member.spans.size {
-    invariant identical(member.pool, old member.pool), member.seat == old member.seat
     invariant member.spans == old member.spans, keeps_spans(member.pool, old ram, ram)
-    invariant books.are_kept(member.pool, ram, member.garbage)
-    invariant books.have_given(before, member.garbage, own)
     invariant keeps_lasting(member.pool, old ram, before.piles, books.piles)
     invariant are_lasting(member.pool, old ram, books.piles, seat)
 
@@ -499,8 +495,6 @@ proof fn lasting_are_held(books: Books, pool: Pool<SoloWords>, ram: SoloRam) {
   claim every candidate: Candidate {
     if books.orphaned(candidate) > 0 { is_held_back(pool, ram, candidate) }
   }
-
-  listed_are_waiting(books)
 }
 
 fn adopt_from_alone(

@@ -76,7 +76,6 @@ pub fn count_accounted(
     invariant ram == old ram, seen == min(wanted, counted(ledger, own, donor, turn))
 
     proof counts_none_twice(ledger, own, donor, turn)
-    proof one_more_stack(ledger, donor, turn)
     if seen == wanted { return true }
     stack = (donor + turn) % slots.stacks
     prove stack
@@ -114,18 +113,4 @@ spec fn stacked_from(ledger: Ledger, first: Int, turns: Int) -> Int {
 
 spec fn stacked_below(ledger: Ledger, end: Int) -> Int {
   ledger.stacks[..end.clamp(0, ledger.stacks.size)].sum(handles => handles.size)
-}
-
-proof fn one_more_stack(ledger: Ledger, first: Int, turn: Int) {
-  require 0 <= first < ledger.stacks.size, 0 <= turn < ledger.stacks.size
-  claim stacked_from(ledger, first, turn + 1)
-    == stacked_from(ledger, first, turn) + ledger.stacks[(first + turn) % ledger.stacks.size].size
-  claim stacked_from(ledger, first, turn + 1) <= ledger.stacked_count()
-
-  prove (first + turn) % ledger.stacks.size
-    == if first + turn < ledger.stacks.size {
-      first + turn
-    } else {
-      first + turn - ledger.stacks.size
-    }
 }
