@@ -2,7 +2,7 @@ import concurrency_check { Timing }
 import cores
 import random
 import ./memory { FakeWords, fake_words }
-import ./reclaim { Capacity, Census, Count, Pool }
+import ./reclaim { Capacity, Census, Count, Holder, Pool }
 
 with memory
 
@@ -18,10 +18,14 @@ fn new_list(pool: Pool<FakeWords>, keys: [Int]) -> SortedList {
   })
 }
 
-fn SortedList.keys(self, pool: Pool<FakeWords>) -> List<Int> {
+fn SortedList.keys_seen_by(self, edit member: Member<FakeWords>) -> List<Int> {
   var keys = List<Int>()
-  pool.join((edit member) => @each(edit member, key => keys.push(key)))
+  @each(edit member, key => keys.push(key))
   keys
+}
+
+fn SortedList.keys(self, pool: Pool<FakeWords>) -> List<Int> {
+  pool.join((edit member) => @keys_seen_by(edit member))
 }
 
 test "keys are kept in order, including the extremes" {
@@ -40,6 +44,55 @@ test "a full pool refuses only new keys, and takes one as soon as another is rem
   })
 
   expect list.keys(pool) == [1, 3]
+}
+
+data Abandoned {}
+
+test "a visitor's failure is passed on, and leaves no read open" {
+  pool = Pool.new(fake_words, capacity: 4, fields: fields, threads: 1)
+  list = new_list(pool, [1, 2, 3])
+  pool.join((edit a) => {
+    var visited = List<Int>()
+    expect list.each(edit a, key => {
+      visited.push(key)
+      if key == 2 { fail Abandoned {} }
+    }) fails Abandoned {}
+
+    expect visited == [1, 2] and pool.report().readers == []
+    expect list.remove(edit a, 2) and list.insert(edit a, 4)
+    expect list.keys_seen_by(edit a) == [1, 3, 4]
+    expect pool.census() == Census { live: 4, retired: 0, free: 0 }
+  })
+}
+
+test "two lists share a pool's slots, but not their keys" {
+  pool = Pool.new(fake_words, capacity: 4, fields: fields, threads: 1)
+  pool.join((edit a) => {
+    first = SortedList.new(edit a)
+    second = SortedList.new(edit a)
+    expect first.insert(edit a, 5) and second.insert(edit a, 5)
+    expect SortedList.new(edit a) fails Full {}
+    expect second.insert(edit a, 6) fails Full {}
+    expect first.remove(edit a, 5) and second.insert(edit a, 6)
+    expect first.keys_seen_by(edit a) == [] and second.keys_seen_by(edit a) == [5, 6]
+    expect pool.census() == Census { live: 4, retired: 0, free: 0 }
+  })
+}
+
+test "a key that's removed inside a read keeps its slot until that read ends" {
+  pool = Pool.new(fake_words, capacity: 3, fields: fields, threads: 1)
+  list = new_list(pool, [1, 2])
+  pool.join((edit a) => {
+    a.read((_, edit inside) => {
+      expect list.remove(edit inside, 2)
+      expect list.insert(edit inside, 3) fails Full {}
+      expect pool.census() == Census { live: 2, retired: 1, free: 0 }
+      expect pool.report().readers == [Holder { seat: inside.seat, held: 1, held_alone: 1 }]
+    })
+
+    expect list.insert(edit a, 3)
+    expect pool.census() == Census { live: 3, retired: 0, free: 0 }
+  })
 }
 
 type Key = u8 where it < 4

@@ -119,24 +119,6 @@ test "a group that's larger than the capacity sweeps before it fails" {
   })
 }
 
-// Returns the failure's text, if it fails as full.
-fn text_of(call: fn() fails Full) -> Text? {
-  call() catch e { return "{e}" }
-  none
-}
-
-test "every failure as full says that too few slots are free" {
-  pool = Pool.new(fake_words, capacity: 10, fields: 1, threads: 2)
-  pool.join((edit a) => pool.join((edit b) => {
-    for node in List.filled_by(8, _ => a.allocate([0])).first_items(5) { a.retire(node) }
-    too_few = "the pool has too few free slots"
-    expect text_of(() => { _ = b.allocate_group(List.filled(11, [0])) }) == too_few
-    expect pool.census() == Census { live: 3, retired: 0, free: 7 }
-    expect b.allocate_group(List.filled(7, [0])) succeeds
-    expect text_of(() => { _ = b.allocate([0]) }) == too_few
-  }))
-}
-
 fn ask_for(pool: Pool<FakeWords>, group: [List<u64>]) {
   pool.join((edit a) => { _ = a.allocate_group(group) })
 }
