@@ -57,6 +57,9 @@ internal fn FakeRam.reserve(edit self, size: Size) -> Size {
   start
 }
 
+// Goes back to an earlier copy of the words.
+internal fn FakeRam.restore(edit self, words: [u64]) { @words = copy words }
+
 internal fn FakeRam.get(self, access: Access) -> u64 {
   (_, value) = @buffered.last_where(store => store.0 == access) else return @words[access.address]
   value

@@ -3,7 +3,7 @@ import cores
 import random { Rng }
 import sim
 import tasks { StopReport }
-import ../memory { Memory, fake_words }
+import ../memory { Buffered, Memory, fake_words }
 import ../reclaim { Census, Full, Handle, Member, Pool }
 import ./pacing { Access, Pace, PacedWords, Steady, paced_words }
 
@@ -161,6 +161,41 @@ test "at every access of a call that takes many turns, it has at most a batch an
   call: Call = each(:full_sweep, :retire)
   expect kept_after_stop(reclaim.with_handful(pool, 2), call, each(1..300), each(1, 2, 3, 4))
     <= 2 + 2
+}
+
+// Three members in turn each retire 200 nodes under a read of their own. Then the reads all end.
+fn members_after_three_reads(pool: Pool<PacedWords>) -> List<Member<PacedWords>> {
+  var members = List.filled_by(3, _ => reclaim.arrive(pool))
+  for edit member in members {
+    nodes = List.filled_by(200, _ => member.allocate([7, 7]))
+    reclaim.begin_read(edit member)
+    for node in nodes { member.retire(node) }
+    member.sweep()
+  }
+
+  expect pool.report().readers.map(reader => reader.held_alone) == [200, 200, 200]
+  for edit member in members { reclaim.end_read(edit member) }
+  members
+}
+
+// Filling the pool takes most of the time, so each run tries 50 stops from the same words.
+test "wherever a member is stopped, it has one handful in all from several ended reads" {
+  many = 3200  // Joining and leaving take fewer accesses than this.
+  first_stop = 1 + 50 * each(0..many / 50)
+  pool = Pool.new(paced_words, capacity: 600, fields: 2, threads: 4)
+  var members = members_after_three_reads(pool)
+  words = copy Buffered.words
+  sim.allow_panics(50)
+  for stop_at in first_stop..first_stop + 50 {
+    Buffered.restore(words)
+    tasks.isolated(() => with Pace = Stop { stop_at } {
+      pool.join(_ => {})
+    }) catch StopReport(_) {
+      expect stop_at < many
+    }
+
+    for _ in 0..600 - most_kept { expect members[0].allocate([8, 8]) succeeds }
+  }
 }
 
 // Every node is left to a read that then ends, and two other reads hold them all too. Three members
