@@ -1,7 +1,7 @@
 // Lets the package's tests interleave several members' reads, which closures can only nest.
 
 internal fn arrive<M: Memory>(pool: Pool<M>) -> Member<M> { pool.arrive() }
-internal fn depart<M: Memory>(take member: Member<M>) { member.depart() }
+internal fn leave<M: Memory>(take member: Member<M>) { member.leave() }
 
 internal fn begin_read<M: Memory>(edit member: Member<M>) {
   if member.reading_since is none { member.begin_reading() }

@@ -57,7 +57,7 @@ pub type Pool<M: Memory = Words> {
   seats: Seats<M>,
   orphans: Orphans<M>,
   batch: Count,
-  handful: Count,  // The most orphans that a sweep adopts at a time.
+  handful: Count,  // The most nodes that a sweep adopts from the piles at a time.
 }
 
 // Makes `capacity` slots of `fields` words each, for up to `threads` members at a time. For `make`,
@@ -108,11 +108,11 @@ pub fn Pool.join<M: Memory, R: Owned, E>(self, work: fn(edit Member<M>) -> R fai
     fails E | TooManyThreads {
   var member = @arrive()
   outcome = work(edit member) catch e {
-    member.depart()
+    member.leave()
     fail e
   }
 
-  member.depart()
+  member.leave()
   outcome
 }
 
@@ -142,7 +142,7 @@ pub unique type Member<M: Memory = Words> {
   freed: List<Candidate> = [],
 }
 
-fn Member.depart(take self) {
+fn Member.leave(take self) {
   // The seat's next thread would overwrite the span of a member that was swapped out of its `read`.
   require @reading_since is none
 
@@ -293,24 +293,24 @@ fn Member.adopt_batch(edit self, seat: Size) {
   @pool.orphans.adopt_batch(@pool.slots, seat, orphan => @garbage.add(orphan))
 }
 
-// Frees each candidate in hand, or else leaves it to a read that holds it back. It does the same
-// for the orphans of reads that have ended, and returns how many slots it made free.
+// Frees each candidate in hand, or else piles it for a read that holds it back. It does the same
+// for the piles of reads that have ended, and returns how many slots it made free.
 //
 // Its hands are empty after each turn, so it never has more than a batch and a handful.
 fn Member.settle(edit self) -> Int {
-  // What's in hand goes first, or a member that stalled here would keep the orphans as well.
+  // What's in hand goes first, or a member that stalled here would keep a handful as well.
   var count = @free_unheld()
   loop {
-    has_adopted_all = @adopt_orphans()
+    has_adopted_all = @adopt_handful()
     if @garbage.unswept_count() > 0 { count += @free_unheld() }
-    if @leave_garbage() and has_adopted_all { return count }
+    if @pile_held() and has_adopted_all { return count }
   }
 }
 
-// Adopts up to a handful of the nodes that were left to reads that have since ended, and returns
-// false if there may be more. The overflow comes last, since its nodes wait for those stacks to
+// Adopts up to a handful of the nodes that were piled for reads that have since ended, and returns
+// false if there may be more. The overflow comes last, since its nodes wait for those piles to
 // be emptied.
-fn Member.adopt_orphans(edit self) -> Bool {
+fn Member.adopt_handful(edit self) -> Bool {
   var room: Size = @pool.handful
   for seat in 0..@spans.size {
     room -= @adopt_from(seat, @spans[seat], room)
@@ -333,13 +333,13 @@ fn Member.free_unheld(edit self) -> Int {
   count
 }
 
-// Leaves the candidates that were kept to the reads that hold them back. Returns false if some had
+// Piles the candidates that were kept for the reads that hold them back. Returns false if some had
 // to go to the overflow.
-fn Member.leave_garbage(edit self) -> Bool {
+fn Member.pile_held(edit self) -> Bool {
   var has_placed_all = true
   for seat, span in @spans {
     holder = span else continue
-    if not @pool.orphans.leave(@pool.slots, seat, holder.first, @garbage.held_by(seat)) {
+    if not @pool.orphans.add_to_pile(@pool.slots, seat, holder.first, @garbage.held_by(seat)) {
       has_placed_all = false
     }
 

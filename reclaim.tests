@@ -160,7 +160,7 @@ test "what a read held back is freed by another's sweep, while the member that r
   expect pool.census() == Census { live: 0, retired: 0, free: 3 }
 }
 
-test "an empty join frees each orphan once the last read that held it has ended" {
+test "an empty join frees each held node once the last read that held it has ended" {
   pool = Pool.new(fake_words, capacity: 2000, fields: 1, threads: 3)
   var a = pool.arrive(), b = pool.arrive()
   held_by_both = List.filled_by(1000, _ => a.allocate([0]))
@@ -246,11 +246,11 @@ test "swapping a member out of its read panics before a node can change" {
   expect pool.census() == Census { live: 0, retired: 1, free: 0 }
 }
 
-test "a pool refuses one thread too many, until another departs" {
+test "a pool refuses one thread too many, until another leaves" {
   pool = Pool.new(fake_words, capacity: 1, fields: 1, threads: 1)
   first = pool.arrive()
   expect pool.join(_ => {}) fails TooManyThreads { threads: 1 }
-  first.depart()
+  first.leave()
   expect pool.join(_ => {}) succeeds
 }
 
@@ -453,7 +453,7 @@ fn Model.take_step(edit self, edit member: Member<FakeWords>, who: Who, action: 
     :replace_thread => if @readers[who] is none {
       @sweep(who)
       @seats[who] = 0 + 1 + 2 + 3 - @seats.sum()  // The one that's vacant.
-      replace(edit member, pool.arrive()).depart()
+      replace(edit member, pool.arrive()).leave()
     }
   }
 }
@@ -463,7 +463,7 @@ fn Model.picked(self, pick: u8) -> Size? {
   if @nodes.is_empty() { none } else { @nodes.size - 1 - Int(pick) % @nodes.size }
 }
 
-// How many orphans a sweep takes at a time makes no difference to the model.
+// How many piled nodes a sweep takes at a time makes no difference to the model.
 type Handful = Int where 1 <= it <= model_capacity + 1
 
 fn check_against_model(steps: [(Who, Action)], handful: Handful) {
@@ -492,7 +492,7 @@ fn check_against_model(steps: [(Who, Action)], handful: Handful) {
 
   // No slot was lost: once everyone has gone, all but the live ones can be allocated.
   for edit member in members { member.end_reading(member.seat) }
-  for member in take members { member.depart() }
+  for member in take members { member.leave() }
   pool.join((edit last) => {
     for _ in model.census().live..model_capacity { expect last.allocate([0]) succeeds }
     expect last.allocate([0]) fails Full {}

@@ -16,8 +16,8 @@ pub data Candidate { handle: Handle, lifetime: Span }
 type Pin { span: Span? = none, held: List<Candidate> = [] }
   claim every candidate in @held { holds_back(@span, candidate) }
 
-// A candidate that survives a sweep is filed under a reader that holds it back, ready to be left to
-// that read. Meanwhile it isn't looked at again unless that reader moves on.
+// A candidate that survives a sweep is filed under a reader that holds it back, ready for that
+// read's pile. Meanwhile it isn't looked at again unless that reader moves on.
 pub type Garbage { unswept: List<Candidate>, pins: List<Pin> }
 
 pub fn Garbage.new(readers: Size) -> Garbage {
@@ -44,7 +44,7 @@ pub fn Garbage.held_by(self, reader: Size) -> [Candidate] {
   @pins[reader].held
 }
 
-// Drops those candidates, once they've been left for adoption.
+// Drops those candidates, once they've been piled.
 pub fn Garbage.forget(edit self, reader: Size) {
   claim every candidate: Candidate {
     @copies_of(candidate)

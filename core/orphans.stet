@@ -1,11 +1,13 @@
-// The retired nodes that no member is keeping, and any may adopt. Each seat has two stacks of them.
-// One holds what one of its reads holds back, which nobody looks through until that read has ended.
-// The other is its batch, which its member has retired and no sweep has looked at. One more
-// stack, the overflow, has nodes that couldn't be left to their read yet.
+// An orphan is a retired node that's waiting in the pool, where any member's sweep may adopt it.
+// It waits on one of three kinds of stack:
+// - A seat's batch has the nodes that its member has retired and no sweep has looked at.
+// - A seat's pile has nodes that one of its reads holds back. Nobody looks through it until that
+//   read has ended.
+// - The overflow is one more pile, which is no read's. It has the held nodes that couldn't go on a
+//   seat's pile, because that was still another read's.
 //
-// A batch is small, and is taken whole. The other stacks may hold most of the pool, so they're
-// taken a few nodes at a time, and the rest stay where others can reach them if the taker never
-// wakes.
+// A batch is small, and is taken whole. A pile may hold most of the pool, so it's taken a few nodes
+// at a time, and the rest stay where others can reach them if the taker never wakes.
 //
 // A read is known by its first epoch. A seat's last epoch only grows, so while its first stays the
 // same, its span still overlaps all that it did.
@@ -21,10 +23,10 @@ part proofs/adoption
 // A slot's words. A reader may still be using an orphan's fields, so they can't hold these.
 const next_word = 0
 const retirement_word = 1  // It's set when the node joins a batch, and lasts until it's freed.
-const read_word = 2        // The read that the node was last left to.
+const read_word = 2        // The read that the node was last piled for.
 const slot_words = 3
 
-// The words hold the slots, after a line for the top of each stack. The reads' stacks come first,
+// The words hold the slots, after a line for the top of each stack. The seats' piles come first,
 // and have the numbers of their seats. Their words and the overflow's are heads, and a batch's is a
 // plain link.
 pub type Orphans<M: Memory> { pub readonly words: M, pub readonly threads: Size }
@@ -74,10 +76,10 @@ fn Orphans.take_batch(self, seat: Size) -> u64 {
 
 // Chains together adopted candidates that a seat's read holds back, and pushes them in one step.
 //
-// If the stack is another read's, they go to the overflow instead, and it returns false. One of the
-// two reads has then ended, and if they shared a stack, adopting its nodes would mean going through
+// If the pile is another read's, they go to the overflow instead, and it returns false. One of the
+// two reads has then ended, and if they shared a pile, adopting its nodes would mean going through
 // the other's too.
-pub fn Orphans.leave(
+pub fn Orphans.add_to_pile(
   self,
   slots: Slots<M>,
   seat: Size,
@@ -97,7 +99,7 @@ pub fn Orphans.leave(
   false
 }
 
-// Pushes a chain, unless a read is given and the stack has nodes that were left to another.
+// Pushes a chain, unless a read is given and the stack has nodes that were piled for another.
 fn Orphans.push(
   self,
   slots: Slots<M>,
@@ -118,10 +120,10 @@ fn Orphans.push(
   }
 }
 
-// Passes up to `limit` of a stack's candidates to `keep`, and returns how many. A seat's stack
-// gives none until the read that it was left to has ended.
+// Passes up to `limit` of a stack's candidates to `keep`, and returns how many. A seat's pile
+// gives none until its read has ended.
 //
-// `seen` is the seat's span when the caller judged its own garbage. What's been left to a later
+// `seen` is the seat's span when the caller judged its own garbage. What's been piled for a later
 // read stays, or a slow caller could be keeping the nodes of both.
 pub fn Orphans.adopt(
   self,
@@ -151,7 +153,7 @@ fn Orphans.take_if_ended(
     if stack != @overflow() {
       first_epoch = @read_of(slots, top)
 
-      // If the seat was idle, it may be that the stack's read hadn't begun yet.
+      // If the seat was idle, it may be that the pile's read hadn't begun yet.
       if (seen else seats.span(stack)) is some(span) and span.first <= first_epoch {
         // If the top has moved on, that epoch may say nothing about the nodes that are left.
         if @words.get(top_word(stack)) == head { return 0 }

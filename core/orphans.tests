@@ -17,7 +17,7 @@ fn candidates_in<M: Memory>(slots: Slots<M>) -> List<Candidate> {
   candidates
 }
 
-// The same, once they've been through a batch, as any that are left to a read have.
+// The same, once they've been through a batch, as any on a pile have.
 fn Orphans.swept_from(self, slots: Slots<M>) -> List<Candidate> {
   candidates = candidates_in(slots)
   for candidate in candidates { @add(slots, 0, candidate) }
@@ -60,10 +60,10 @@ test "orphans are adopted once, with their lifetimes, when their read has ended"
   candidates = orphans.swept_from(slots)
   split = each(0..4)
   first_epoch = seats.open_span(1)
-  expect orphans.leave(slots, 1, first_epoch, candidates[..split])
+  expect orphans.add_to_pile(slots, 1, first_epoch, candidates[..split])
   seats.advance_epoch()
   seats.widen_span(1)
-  expect orphans.leave(slots, 1, first_epoch, candidates[split..])
+  expect orphans.add_to_pile(slots, 1, first_epoch, candidates[split..])
   expect orphans.adopted(slots, seats, 1) == []
 
   seats.close_span(1)
@@ -73,39 +73,39 @@ test "orphans are adopted once, with their lifetimes, when their read has ended"
   expect orphans.adopted(slots, seats, 1) == []
 }
 
-test "the orphans of two reads don't share a stack" {
+test "the orphans of two reads don't share a pile" {
   slots = Slots.new(fake_words, 3, 1, 1)
   orphans = Orphans.new(fake_words, 3, 1)
   candidates = orphans.swept_from(slots)
-  expect orphans.leave(slots, 0, 2, candidates[..1])
-  expect not orphans.leave(slots, 0, each(1, 3), candidates[1..])
+  expect orphans.add_to_pile(slots, 0, 2, candidates[..1])
+  expect not orphans.add_to_pile(slots, 0, each(1, 3), candidates[1..])
   seats = Seats.new(fake_words, 1)
   expect orphans.adopted(slots, seats, 0) == candidates[..1]
   expect by_birth(orphans.adopted(slots, seats, orphans.overflow())) == candidates[1..]
 }
 
-test "what an adoption passes over stays on the stack, and is still its read's" {
+test "what an adoption passes over stays on the pile, and is still its read's" {
   slots = Slots.new(fake_words, 4, 1, 1)
   seats = Seats.new(fake_words, 1)
   orphans = Orphans.new(fake_words, 4, 1)
   candidates = orphans.swept_from(slots)
   limit = each(0..4)
-  expect orphans.leave(slots, 0, 1, candidates)
+  expect orphans.add_to_pile(slots, 0, 1, candidates)
   taken = orphans.adopted(slots, seats, 0, limit)
   expect taken.size == limit
-  expect orphans.leave(slots, 0, 2, taken) == taken.is_empty()
+  expect orphans.add_to_pile(slots, 0, 2, taken) == taken.is_empty()
   expect by_birth(
     orphans.adopted(slots, seats, 0) + orphans.adopted(slots, seats, orphans.overflow())
   ) == candidates
 }
 
-// The other thread takes the top node, leaves it to any read at either seat, and does no more.
+// The other thread takes the top node, piles it for any read at either seat, and does no more.
 test "wherever an adoption stalls, it passes over no node of a read that has ended"
     with Pace = Steady {} {
   slots = Slots.new(paced_words, 3, 1, 1)
   seats = Seats.new(paced_words, 2)
   orphans = Orphans.new(paced_words, 3, 2)
-  expect orphans.leave(slots, 0, 1, orphans.swept_from(slots))
+  expect orphans.add_to_pile(slots, 0, 1, orphans.swept_from(slots))
   seats.advance_epoch()
   seats.open_span(0)
   (stall_at, seat, first_epoch) = (each(1..16), each(0, 1), u64(each(1, 2, 3)))
@@ -116,7 +116,7 @@ test "wherever an adoption stalls, it passes over no node of a read that has end
 
       sim.sleep(10m)
       taken = orphans.adopted(slots, seats, 0, 1)
-      _ = orphans.leave(slots, seat, first_epoch, taken)
+      _ = orphans.add_to_pile(slots, seat, first_epoch, taken)
       taken.size
     },
   )
@@ -125,19 +125,19 @@ test "wherever an adoption stalls, it passes over no node of a read that has end
 }
 
 // The same node keeps coming back to the top, with others under it.
-test "threads that adopt a few orphans and leave them again neither lose nor share one" (
+test "threads that adopt a few orphans and pile them again neither lose nor share one" (
   _order: u64,
 ) {
   slots = Slots.new(fake_words, 4, 1, 1)
   seats = Seats.new(fake_words, 1)
   orphans = Orphans.new(fake_words, 4, 1)
   candidates = orphans.swept_from(slots)
-  expect orphans.leave(slots, 0, 1, candidates)
+  expect orphans.add_to_pile(slots, 0, 1, candidates)
   simulate(only: [], () => cores.each(3, thread => {
     for turn in 0..6 {
       taken = orphans.adopted(slots, seats, 0, 1 + thread)
         + orphans.adopted(slots, seats, orphans.overflow(), 1)
-      _ = orphans.leave(slots, 0, if turn == 2 * thread { 2 } else { 1 }, taken)
+      _ = orphans.add_to_pile(slots, 0, if turn == 2 * thread { 2 } else { 1 }, taken)
     }
   }))
 
@@ -146,14 +146,14 @@ test "threads that adopt a few orphans and leave them again neither lose nor sha
   ) == candidates
 }
 
-test "threads that leave and adopt at once neither lose an orphan nor share one" (_order: u64) {
+test "threads that pile and adopt at once neither lose an orphan nor share one" (_order: u64) {
   slots = Slots.new(fake_words, 6, 1, 1)
   seats = Seats.new(fake_words, 1)
   orphans = Orphans.new(fake_words, 6, 1)
   candidates = orphans.swept_from(slots)
   adopted = simulate(only: [], () => cores.map([0, 2, 4], from => {
-    expect orphans.leave(slots, 0, 1, candidates[from..from + 2])
-    expect orphans.leave(slots, 0, 1, orphans.adopted(slots, seats, 0))
+    expect orphans.add_to_pile(slots, 0, 1, candidates[from..from + 2])
+    expect orphans.add_to_pile(slots, 0, 1, orphans.adopted(slots, seats, 0))
     orphans.adopted(slots, seats, 0)
   }))
 
@@ -165,7 +165,7 @@ test "a batch is adopted once, with its lifetimes, and apart from every other st
   orphans = Orphans.new(fake_words, 4, 2)
   candidates = orphans.swept_from(slots)
   expect orphans.add(slots, 1, candidates[0]) and not orphans.add(slots, 1, candidates[1])
-  expect orphans.add(slots, 0, candidates[2]) and orphans.leave(slots, 1, 1, candidates[3..])
+  expect orphans.add(slots, 0, candidates[2]) and orphans.add_to_pile(slots, 1, 1, candidates[3..])
   expect by_birth(orphans.adopted_batch(slots, 1)) == candidates[..2]
   expect not orphans.has_batch(1) and orphans.adopted_batch(slots, 1) == []
   expect orphans.has_batch(0) and orphans.adopted_batch(slots, 0) == candidates[2..3]

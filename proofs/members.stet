@@ -74,7 +74,7 @@ fn allocate_from(
   )
 }
 
-// The books tie each seat's span to its orphans. So this and the next two cover the ways that a
+// The books tie each seat's span to its pile. So this and the next two cover the ways that a
 // reader changes its span.
 fn begin_accounted(edit member: Member<SoloWords>, edit ram: SoloRam, books: ProofOnly<Books>) {
   proved require books.are_kept(member.pool, ram, member.garbage)
@@ -121,7 +121,7 @@ fn retire_alone(edit member: Member<SoloWords>, edit ram: SoloRam, node: Handle)
   with Solo = edit ram { member.retire(node) }
 }
 
-// Like `sweep_accounted`, this and `depart_accounted` are proved to do just what the real code
+// Like `sweep_accounted`, this and `leave_accounted` are proved to do just what the real code
 // does.
 fn retire_accounted(
   edit member: Member<SoloWords>,
@@ -253,27 +253,27 @@ fn add_candidate(
   is_first
 }
 
-fn depart_alone(take member: Member<SoloWords>, edit ram: SoloRam) {
-  with Solo = edit ram { member.depart() }
+fn leave_alone(take member: Member<SoloWords>, edit ram: SoloRam) {
+  with Solo = edit ram { member.leave() }
 }
 
-fn depart_accounted(
+fn leave_accounted(
   take member: Member<SoloWords>,
   edit ram: SoloRam,
   edit books: ProofOnly<Books>,
 ) {
   proved require books.are_kept(member.pool, ram, member.garbage), is_seated(member)
-  claim same as depart_alone except [books]
+  claim same as leave_alone except [books]
   claim books.are_kept(old member.pool, ram, Garbage.new(0))
   claim books.follow(old books)
 
-  // Its batch is left empty. Each of its candidates, and each that was left to a read, is left to a
-  // read if a span overlaps its lifetime, and freed if none does.
+  // Its batch is left empty. Each of its candidates, and each that was on a pile, is on a pile
+  // if a span overlaps its lifetime, and freed if none does.
   claim books.batches == (old books).batches.with_item_at(old member.seat, [])
   claim every candidate: Candidate {
     if (old member.garbage).copies_of(candidate)
           + copies((old books).batches[old member.seat], candidate)
-          + (old books).orphaned(candidate)
+          + (old books).piled(candidate)
         > 0 {
       books.have_settled(old member.pool, old ram, candidate)
     }
@@ -283,11 +283,11 @@ fn depart_accounted(
   vacate_accounted(member.pool, edit ram, member.seat, proof_only(member.garbage), books)
 }
 
-fn leave_alone(edit member: Member<SoloWords>, edit ram: SoloRam) -> Bool {
-  with Solo = edit ram { member.leave_garbage() }
+fn pile_held_alone(edit member: Member<SoloWords>, edit ram: SoloRam) -> Bool {
+  with Solo = edit ram { member.pile_held() }
 }
 
-fn leave_accounted(
+fn pile_held_accounted(
   edit member: Member<SoloWords>,
   edit ram: SoloRam,
   edit books: ProofOnly<Books>,
@@ -297,7 +297,7 @@ fn leave_accounted(
 
   proved require books.are_kept(member.pool, ram, member.garbage), is_swept(member, ram)
   proved require member.spans.size == member.pool.seats.count
-  claim same as leave_alone except [books]
+  claim same as pile_held_alone except [books]
   claim identical(member.pool, old member.pool) and member.seat == old member.seat
   claim member.spans == old member.spans and keeps_spans(member.pool, old ram, ram)
   claim books.are_kept(member.pool, ram, member.garbage) and is_swept(member, ram)
@@ -305,7 +305,7 @@ fn leave_accounted(
   claim keeps_lasting(member.pool, old ram, before.piles, books.piles)
   claim every candidate: Candidate {
     member.garbage.copies_of(candidate) == 0
-      and books.orphaned(candidate) == before.orphaned(candidate) + own.copies_of(candidate)
+      and books.piled(candidate) == before.piled(candidate) + own.copies_of(candidate)
   }
 
   claim every candidate: Candidate {
@@ -328,12 +328,12 @@ fn leave_accounted(
 
     holder = span else continue
     held = member.garbage.held_by(seat)
-    spec piles = orphans.after_leaving(books.piles, seat, holder.first, held)
+    spec piles = orphans.after_piling(books.piles, seat, holder.first, held)
     proof held_are_apart(books, member.garbage, held)
     proof listed_are_waiting(books)
     proof slots.other_blocks_are_apart(pool.slots, old ram, ram)
     proof slots.retired_are_stamped(pool.slots, old ram, books.ledger)
-    if not orphans.leave_accounted(
+    if not orphans.add_to_pile_accounted(
       pool.orphans,
       pool.slots,
       edit ram,

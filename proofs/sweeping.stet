@@ -10,7 +10,7 @@ spec data Books {
   others: List<Candidate>,
 }
 
-spec fn Books.orphaned(self, candidate: Candidate) -> Int {
+spec fn Books.piled(self, candidate: Candidate) -> Int {
   claim result >= 0
 
   @piles.sum(pile => copies(pile.nodes, candidate))
@@ -24,7 +24,7 @@ spec fn Books.batched(self, candidate: Candidate) -> Int {
 
 // How many times a candidate is waiting for a sweep, by this member or any other.
 spec fn Books.waiting(self, own: Garbage, candidate: Candidate) -> Int {
-  own.copies_of(candidate) + @orphaned(candidate) + @batched(candidate) + copies(@others, candidate)
+  own.copies_of(candidate) + @piled(candidate) + @batched(candidate) + copies(@others, candidate)
 }
 
 // The books agree with memory.
@@ -103,7 +103,7 @@ spec fn is_swept(member: Member<SoloWords>, ram: SoloRam) -> Bool {
 // Each of these piles is empty, or its read is still going.
 spec fn are_lasting(pool: Pool<SoloWords>, ram: SoloRam, piles: [Pile], end: Int) -> Bool {
   every stack, pile in piles {
-    stack >= end or pile.nodes.size == 0 or pile.is_left_to(orphans.read_at(pool.seats, ram, stack))
+    stack >= end or pile.nodes.size == 0 or pile.is_for(orphans.read_at(pool.seats, ram, stack))
   }
 }
 
@@ -117,7 +117,7 @@ spec fn keeps_spans(pool: Pool<SoloWords>, before: SoloRam, after: SoloRam) -> B
   }
 }
 
-// The candidate is left to a read if a span overlaps its lifetime. If none does, its slot is freed,
+// The candidate is on a pile if a span overlaps its lifetime. If none does, its slot is freed,
 // unless that has no generation left.
 spec fn Books.have_settled(
   self,
@@ -126,7 +126,7 @@ spec fn Books.have_settled(
   candidate: Candidate,
 ) -> Bool {
   if is_held_back(pool, ram, candidate) {
-    @orphaned(candidate) == 1 and @ledger.has(candidate.handle, :retired)
+    @piled(candidate) == 1 and @ledger.has(candidate.handle, :retired)
   } else {
     @ledger.has_recycled(candidate.handle)
   }
@@ -145,7 +145,7 @@ spec fn Books.follow(self, before: Books) -> Bool {
 // Each pile whose read is still going is as it was, under any nodes that have been added.
 spec fn keeps_lasting(pool: Pool<SoloWords>, ram: SoloRam, before: [Pile], after: [Pile]) -> Bool {
   after.size == before.size and every seat, pile in before {
-    if pile.is_left_to(orphans.read_at(pool.seats, ram, seat)) {
+    if pile.is_for(orphans.read_at(pool.seats, ram, seat)) {
       after[seat].first_epoch == pile.first_epoch
         and after[seat].nodes.size >= pile.nodes.size
         and every at, orphan in pile.nodes { after[seat].nodes[at] == orphan }
@@ -174,23 +174,23 @@ fn sweep_accounted(
   claim books.are_kept(member.pool, ram, member.garbage) and is_empty(member.garbage)
   claim result == books.ledger.stacked_count() - before.ledger.stacked_count()
 
-  // It takes its own batch and no other, and leaves the orphans of lasting reads where they are.
+  // It takes its own batch and no other, and leaves the piles of lasting reads as they are.
   claim books.batches == before.batches.with_item_at(member.seat, [])
   claim keeps_lasting(member.pool, old ram, before.piles, books.piles)
 
-  // Each of the member's candidates, and each that was left to a read, is kept if a span overlaps
+  // Each of the member's candidates, and each that was on a pile, is kept if a span overlaps
   // its lifetime, and freed if none does.
   claim every candidate: Candidate {
     if own.copies_of(candidate)
           + copies(before.batches[member.seat], candidate)
-          + before.orphaned(candidate)
+          + before.piled(candidate)
         > 0 {
       books.have_settled(member.pool, old ram, candidate)
     }
   }
 
   claim every candidate: Candidate {
-    if books.orphaned(candidate) > 0 { is_held_back(member.pool, old ram, candidate) }
+    if books.piled(candidate) > 0 { is_held_back(member.pool, old ram, candidate) }
   }
 
   // No live node's slot is freed, and nor is one that's in another member's batch or hands.
@@ -231,7 +231,7 @@ fn full_sweep_accounted(
 
   // Whoever retired a candidate, it's kept if a span overlaps its lifetime, and freed if none does.
   claim every candidate: Candidate {
-    if own.copies_of(candidate) + before.batched(candidate) + before.orphaned(candidate) > 0 {
+    if own.copies_of(candidate) + before.batched(candidate) + before.piled(candidate) > 0 {
       books.have_settled(member.pool, old ram, candidate)
     }
   }
@@ -251,13 +251,13 @@ fn full_sweep_accounted(
     invariant count == books.ledger.stacked_count() - before.ledger.stacked_count()
     invariant every done in 0..seat { books.batches[done] == [] }
     invariant every candidate: Candidate {
-      if own.copies_of(candidate) + before.batched(candidate) + before.orphaned(candidate) > 0 {
+      if own.copies_of(candidate) + before.batched(candidate) + before.piled(candidate) > 0 {
         books.batched(candidate) > 0 or books.have_settled(member.pool, old ram, candidate)
       }
     }
 
     invariant every candidate: Candidate {
-      if books.orphaned(candidate) > 0 { is_held_back(member.pool, old ram, candidate) }
+      if books.piled(candidate) > 0 { is_held_back(member.pool, old ram, candidate) }
     }
 
     adopt_batch_accounted(edit member, edit ram, seat, edit books)
@@ -288,7 +288,7 @@ proof fn only_the_held_remain(books: Books, pool: Pool<SoloWords>, ram: SoloRam,
   require books.miss_none(own), books.have_lifetimes(pool, ram, own), is_empty(own)
   require every batch in books.batches { batch == [] }
   require every candidate: Candidate {
-    if books.orphaned(candidate) > 0 { is_held_back(pool, ram, candidate) }
+    if books.piled(candidate) > 0 { is_held_back(pool, ram, candidate) }
   }
 
   claim if books.others == [] { books.retain_only_held(pool, ram) }
@@ -377,13 +377,13 @@ fn settle_accounted(
   claim result == books.ledger.stacked_count() - before.ledger.stacked_count()
   claim keeps_lasting(member.pool, old ram, before.piles, books.piles)
   claim every candidate: Candidate {
-    if own.copies_of(candidate) + before.orphaned(candidate) > 0 {
+    if own.copies_of(candidate) + before.piled(candidate) > 0 {
       books.have_settled(member.pool, old ram, candidate)
     }
   }
 
   claim every candidate: Candidate {
-    if books.orphaned(candidate) > 0 { is_held_back(member.pool, old ram, candidate) }
+    if books.piled(candidate) > 0 { is_held_back(member.pool, old ram, candidate) }
   }
 
   var count = free_accounted(edit member, edit ram, edit books)
@@ -394,22 +394,22 @@ fn settle_accounted(
 
     // Between turns, each candidate is still waiting, or else was rightly freed.
     invariant every candidate: Candidate {
-      if own.copies_of(candidate) + before.orphaned(candidate) > 0 {
-        member.garbage.copies_of(candidate) + books.orphaned(candidate) > 0
+      if own.copies_of(candidate) + before.piled(candidate) > 0 {
+        member.garbage.copies_of(candidate) + books.piled(candidate) > 0
           or (not is_held_back(member.pool, old ram, candidate)
             and books.ledger.has_recycled(candidate.handle))
       }
     }
 
     proof same_spans_hold_the_same(member.pool, old ram, ram)
-    has_adopted_all = adopt_accounted(edit member, edit ram, edit books)
+    has_adopted_all = adopt_handful_accounted(edit member, edit ram, edit books)
     proof same_spans_hold_the_same(member.pool, old ram, ram)
     if member.garbage.unswept_count() > 0 {
       count += free_accounted(edit member, edit ram, edit books)
     }
 
     proof same_spans_hold_the_same(member.pool, old ram, ram)
-    if leave_accounted(edit member, edit ram, edit books) and has_adopted_all { return count }
+    if pile_held_accounted(edit member, edit ram, edit books) and has_adopted_all { return count }
   }
 }
 
@@ -424,8 +424,8 @@ fn advance_accounted(edit member: Member<SoloWords>, edit ram: SoloRam, books: P
   proof slots.other_blocks_are_apart(member.pool.slots, old ram, ram)
 }
 
-fn adopt_alone(edit member: Member<SoloWords>, edit ram: SoloRam) -> Bool {
-  with Solo = edit ram { member.adopt_orphans() }
+fn adopt_handful_alone(edit member: Member<SoloWords>, edit ram: SoloRam) -> Bool {
+  with Solo = edit ram { member.adopt_handful() }
 }
 
 // Some orphans have moved into the member's hands, and none has come off a lasting read's pile.
@@ -433,13 +433,13 @@ spec fn Books.have_given(self, before: Books, own: Garbage, earlier: Garbage) ->
   self == Books { ..before, piles: @piles }
     and (own == earlier or own.unswept_count() > 0)
     and every candidate: Candidate {
-      own.copies_of(candidate) + @orphaned(candidate)
-          == earlier.copies_of(candidate) + before.orphaned(candidate)
+      own.copies_of(candidate) + @piled(candidate)
+          == earlier.copies_of(candidate) + before.piled(candidate)
         and own.copies_of(candidate) >= earlier.copies_of(candidate)
     }
 }
 
-fn adopt_accounted(
+fn adopt_handful_accounted(
   edit member: Member<SoloWords>,
   edit ram: SoloRam,
   edit books: ProofOnly<Books>,
@@ -449,7 +449,7 @@ fn adopt_accounted(
 
   proved require books.are_kept(member.pool, ram, member.garbage)
   proved require member.spans.size == member.pool.seats.count, is_swept(member, ram)
-  claim same as adopt_alone except [books]
+  claim same as adopt_handful_alone except [books]
   claim identical(member.pool, old member.pool) and member.seat == old member.seat
   claim member.spans == old member.spans and keeps_spans(member.pool, old ram, ram)
   claim books.are_kept(member.pool, ram, member.garbage)
@@ -459,7 +459,7 @@ fn adopt_accounted(
   // Unless its hands are full, each orphan that it passes over is held back.
   claim if result {
     every candidate: Candidate {
-      if books.orphaned(candidate) > 0 { is_held_back(member.pool, old ram, candidate) }
+      if books.piled(candidate) > 0 { is_held_back(member.pool, old ram, candidate) }
     }
   }
 
@@ -493,7 +493,7 @@ proof fn lasting_are_held(books: Books, pool: Pool<SoloWords>, ram: SoloRam) {
   require are_reached(pool.seats, ram, books.piles),
     are_lasting(pool, ram, books.piles, books.piles.size)
   claim every candidate: Candidate {
-    if books.orphaned(candidate) > 0 { is_held_back(pool, ram, candidate) }
+    if books.piled(candidate) > 0 { is_held_back(pool, ram, candidate) }
   }
 }
 
@@ -561,7 +561,7 @@ fn adopt_from_accounted(
 
 proof fn listed_are_waiting(books: Books) {
   claim every pile in books.piles {
-    every orphan in pile.nodes { books.orphaned(orphan) > 0 }
+    every orphan in pile.nodes { books.piled(orphan) > 0 }
   }
 
   claim every batch in books.batches {
@@ -569,7 +569,7 @@ proof fn listed_are_waiting(books: Books) {
   }
 
   claim every candidate: Candidate {
-    if books.orphaned(candidate) > 0 {
+    if books.piled(candidate) > 0 {
       any pile in books.piles { pile.nodes.has(candidate) }
     }
   }

@@ -1,4 +1,4 @@
-// Times many short joins while a reader sleeps on the nodes that departed members have left.
+// Times many short joins while a reader sleeps on nodes whose members have left.
 import ../memory { Ram }
 import ../reclaim { Capacity, Census, Handle, Pool, Reader }
 

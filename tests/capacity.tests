@@ -162,7 +162,7 @@ fn make_moves(moves: [(Who, Move)], load: Load, capacity: Int) {
       :sweep => member.sweep()
       :rejoin => {
         reclaim.end_read(edit member)
-        reclaim.depart(members.remove(who))
+        reclaim.leave(members.remove(who))
         members.insert(who, reclaim.arrive(pool))
       }
     }

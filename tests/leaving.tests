@@ -1,4 +1,4 @@
-// What becomes of the nodes that departed members leave, and what they cost the other members.
+// What becomes of a member's retired nodes once it has left, and what they cost the others.
 import cores
 import sim
 import ../memory { Memory, fake_words }
@@ -18,7 +18,7 @@ fn retire_and_leave<M: Memory>(pool: Pool<M>, nodes: [Handle]) {
   })
 }
 
-test "a node that was left is freed once the read that held it ends, though another begins" {
+test "a member's held node is freed once the read that held it ends, though another begins" {
   pool = Pool.new(fake_words, capacity: 1000, fields: 1, threads: 2)
   pool.join((edit sleeper) => {
     nodes = allocate_many(edit sleeper, 1000)
@@ -32,7 +32,7 @@ test "a node that was left is freed once the read that held it ends, though anot
 
 type Few = u8 where it < 6
 
-// A passing reader holds back some nodes of its own, which are left while it reads.
+// A passing reader holds back some nodes of its own, which are piled while it reads.
 type Step = join(Few) | sweep | widen(Few) | pass_by(Few)
 
 fn Step.run(
@@ -58,17 +58,17 @@ fn Step.run(
   }
 }
 
-const most_left = 30
+const most_held = 30
 
-// Returns how many accesses each step makes, once `left` nodes have been left to a sleeper. Another
-// reader held them too at first, from an earlier seat or a later one.
-fn costs(steps: [Step], left: Size, is_sleeper_first: Bool) -> List<Int> {
-  pool = Pool.new(paced_words, most_left + 6 * steps.size, fields: 1, threads: 3, batch: 4)
+// Returns how many accesses each step makes, once `held` nodes have been piled for a sleeper.
+// Another reader held them too at first, from an earlier seat or a later one.
+fn costs(steps: [Step], held: Size, is_sleeper_first: Bool) -> List<Int> {
+  pool = Pool.new(paced_words, most_held + 6 * steps.size, fields: 1, threads: 3, batch: 4)
   pool.join((edit sleeper) => pool.join((edit stayer) => {
     if not is_sleeper_first { swap(edit sleeper, edit stayer) }
-    nodes = allocate_many(edit sleeper, most_left)
+    nodes = allocate_many(edit sleeper, most_held)
     sleeper.read((reader, _) => {
-      stayer.read((_, _) => retire_and_leave(pool, nodes[..left]))
+      stayer.read((_, _) => retire_and_leave(pool, nodes[..held]))
       pool.join(_ => {})
       steps.map(step => {
         before = Pace.accesses
@@ -79,11 +79,11 @@ fn costs(steps: [Step], left: Size, is_sleeper_first: Bool) -> List<Int> {
   }))
 }
 
-test "no call costs more for the number of nodes that were left to a sleeper" (
+test "no call costs more for the number of nodes that a sleeper holds back" (
   steps: List<Step>,
   is_sleeper_first: Bool,
 ) {
-  expect costs(steps, most_left, is_sleeper_first) == costs(steps, 1, is_sleeper_first)
+  expect costs(steps, most_held, is_sleeper_first) == costs(steps, 1, is_sleeper_first)
 }
 
 // No join below makes this many accesses as it arrives and leaves.
@@ -104,13 +104,13 @@ fn expect_all_free<M: Memory>(pool: Pool<M>, capacity: Size) {
   })
 }
 
-// A member stalls on its way out, with two nodes that a read held. They're its own, or else orphans
-// that it's adopting. Meanwhile that read ends, and `left` nodes are left to the next at that seat.
+// A member stalls on its way out, with two nodes that a read held. They're its own, or else ones
+// that it's adopting. Meanwhile that read ends, and the next at that seat gets `held` nodes.
 // Returns how many accesses the stalled member makes, and how many an empty join does afterward.
-fn costs_after_stall(stall_at: Int, is_adopting: Bool, left: Size) -> List<Int> {
-  pool = Pool.new(paced_words, 2 + most_left, fields: 1, threads: 3)
+fn costs_after_stall(stall_at: Int, is_adopting: Bool, held: Size) -> List<Int> {
+  pool = Pool.new(paced_words, 2 + most_held, fields: 1, threads: 3)
   (early, late) = pool.join(
-    (edit member) => (allocate_many(edit member, 2), allocate_many(edit member, most_left))
+    (edit member) => (allocate_many(edit member, 2), allocate_many(edit member, most_held))
   )
   cores.map([0, 1], thread => {
     with Pace = Steady {} {
@@ -137,7 +137,7 @@ fn costs_after_stall(stall_at: Int, is_adopting: Bool, left: Size) -> List<Int> 
         sleeper.read((_, _) => {
           // This doesn't wait for the stalled member.
           start = Clock.monotonic()
-          retire_and_leave(pool, late[..left])
+          retire_and_leave(pool, late[..held])
           expect Clock.monotonic() - start < 1h
           sim.sleep(4h)
 
@@ -146,7 +146,7 @@ fn costs_after_stall(stall_at: Int, is_adopting: Bool, left: Size) -> List<Int> 
             pool.join(_ => {})
           }
 
-          expect pool.census() == Census { live: most_left - left, retired: left, free: 2 }
+          expect pool.census() == Census { live: most_held - held, retired: held, free: 2 }
           pace.accesses
         })
       })
@@ -157,12 +157,12 @@ fn costs_after_stall(stall_at: Int, is_adopting: Bool, left: Size) -> List<Int> 
 test "wherever a leaving member stalls, its nodes are freed, and the next read's are left alone" {
   stall_at = each(3..many)  // Before that, it's looking for a seat, and has retired nothing.
   is_adopting = each(false, true)
-  expect costs_after_stall(stall_at, is_adopting, most_left)
+  expect costs_after_stall(stall_at, is_adopting, most_held)
     == costs_after_stall(stall_at, is_adopting, 1)
 }
 
 // The stalled member has one node for the sleeper, and one for a read that ends meanwhile. A third
-// node is then left to the next read at that seat, which ends too, while another still holds it.
+// node is then piled for the next read at that seat, which ends too, while another still holds it.
 test "wherever a leaving member stalls, no node is freed under a reader, or freed twice" {
   stall_at = each(5..many)  // Before that, it's looking for a seat.
   pool = Pool.new(paced_words, capacity: 3, fields: 1, threads: 5)
@@ -200,7 +200,7 @@ test "wherever a leaving member stalls, no node is freed under a reader, or free
   expect_all_free(pool, 3)
 }
 
-// Three members leave nodes to one read just as it ends, and more are left to the next.
+// Three members pile nodes for one read just as it ends, and more are piled for the next.
 test "members that leave as one read follows another free nothing early, and nothing late" (
   _order: u64,
 ) {

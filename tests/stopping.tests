@@ -198,8 +198,8 @@ test "wherever a member is stopped, it has one handful in all from several ended
   }
 }
 
-// Every node is left to a read that then ends, and two other reads hold them all too. Three members
-// sweep a few at a time, while one of those reads ends, and the next at its seat gets some nodes.
+// Every node is piled for a read that then ends, and two other reads hold them all too. Three
+// members sweep a few at a time, while one of those reads ends, and the next at its seat gets some.
 test "members that share out an ended read's nodes free none early, and each once" (_order: u64) {
   pool = reclaim.with_handful(Pool.new(fake_words, capacity: 9, fields: 1, threads: 6), 2)
   pool.join((edit first) => pool.join((edit second) => pool.join((edit last) => {

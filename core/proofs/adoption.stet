@@ -28,16 +28,15 @@ pub fn record_then_recall(
   }
 }
 
-// One seat's stack from the bottom up, and the first epoch of the read that it was left to. The
-// overflow is a pile too, whose epoch means nothing.
+// A pile from the bottom up, and the first epoch of its read. The overflow's epoch means nothing.
 pub spec data Pile { first_epoch: Epoch, nodes: List<Candidate> }
 
-// The read that the pile was left to is the one that has this span.
-pub spec fn Pile.is_left_to(self, span: Span?) -> Bool {
+// The pile's read is the one that has this span.
+pub spec fn Pile.is_for(self, span: Span?) -> Bool {
   span is some(current) and current.first == @first_epoch
 }
 
-// The read that the pile was left to isn't a later one than has this span.
+// The pile's read isn't a later one than has this span.
 pub spec fn Pile.is_not_after(self, span: Span?) -> Bool {
   if span is some(current) { @first_epoch <= current.first }
 }
@@ -101,7 +100,7 @@ spec fn top_index(slots: Slots<SoloWords>, nodes: [Candidate]) -> u32? {
   if nodes.size > 0 { slots.index(nodes[nodes.size - 1].handle) } else { none }
 }
 
-spec fn are_left_to(
+spec fn are_for_read(
   orphans: Orphans<SoloWords>,
   slots: Slots<SoloWords>,
   ram: SoloRam,
@@ -123,7 +122,8 @@ pub spec fn is_piled(
 ) -> Bool {
   slots.format.top_index(ram.word(orphans.words, top_at(stack))) == top_index(slots, pile.nodes)
     and is_chained(orphans, slots, ram, pile.nodes, pile.nodes.size, 0)
-    and (stack == orphans.threads or are_left_to(orphans, slots, ram, pile.nodes, pile.first_epoch))
+    and (stack == orphans.threads
+      or are_for_read(orphans, slots, ram, pile.nodes, pile.first_epoch))
 }
 
 pub spec fn are_piled(
@@ -203,7 +203,7 @@ pub fn add_accounted(
   with Solo = edit ram { orphans.add_to_batch(slots, seat, handle, retirement) }
 }
 
-pub fn leave_alone(
+pub fn add_to_pile_alone(
   orphans: Orphans<SoloWords>,
   slots: Slots<SoloWords>,
   edit ram: SoloRam,
@@ -211,12 +211,12 @@ pub fn leave_alone(
   first_epoch: Epoch,
   candidates: [Candidate],
 ) -> Bool {
-  with Solo = edit ram { orphans.leave(slots, seat, first_epoch, candidates) }
+  with Solo = edit ram { orphans.add_to_pile(slots, seat, first_epoch, candidates) }
 }
 
-// The piles once these candidates are left to a seat's read. They join its pile, unless that has
+// The piles once these candidates are piled for a seat's read. They join its pile, unless that has
 // another read's nodes.
-pub spec fn after_leaving(
+pub spec fn after_piling(
   piles: [Pile],
   seat: Int,
   first_epoch: Epoch,
@@ -246,8 +246,8 @@ pub spec fn are_unlisted(
   }
 }
 
-// This repeats the loop of `leave` with invariants, and is proved to leave the same words.
-pub fn leave_accounted(
+// This repeats the loop of `add_to_pile` with invariants, and is proved to leave the same words.
+pub fn add_to_pile_accounted(
   orphans: Orphans<SoloWords>,
   slots: Slots<SoloWords>,
   edit ram: SoloRam,
@@ -261,11 +261,11 @@ pub fn leave_accounted(
   proved require are_batched(orphans, slots, ram, batches), are_stamped(slots, ram, piles)
   proved require orphans.words.block != slots.words.block
   proved require are_unlisted(slots, piles, batches, candidates)
-  claim same as leave_alone
+  claim same as add_to_pile_alone
 
-  // Every candidate joins the seat's orphans or the overflow, and all those that were there stay.
+  // Every candidate joins the seat's pile or the overflow, and all those that were there stay.
   claim result == (candidates.size == 0 or piles[seat].has_room_for(first_epoch))
-  claim are_piled(orphans, slots, ram, after_leaving(piles, seat, first_epoch, candidates))
+  claim are_piled(orphans, slots, ram, after_piling(piles, seat, first_epoch, candidates))
   claim are_batched(orphans, slots, ram, batches) and keeps_retirements(orphans, old ram, ram)
 
   bottom = candidates.first() else return true
@@ -339,7 +339,7 @@ fn push_accounted(
   proved require are_unlisted(slots, piles, batches, nodes), nodes.size > 0
   proved require bottom == nodes[0].handle, top == nodes[nodes.size - 1].handle
   proved require is_chained(orphans, slots, ram, nodes, nodes.size, bottom.bits)
-  proved require are_left_to(orphans, slots, ram, nodes, added.first_epoch)
+  proved require are_for_read(orphans, slots, ram, nodes, added.first_epoch)
   proved require first_epoch == if stack < orphans.threads { some(added.first_epoch) } else { none }
   claim result == (stack == orphans.threads or piles[stack].has_room_for(added.first_epoch))
   claim if result {
@@ -468,7 +468,7 @@ fn skip_accounted(
 
 // How many of a pile's nodes a sweep takes: none while its read lasts, and then all that it may.
 pub spec fn Pile.takings(self, span: Span?, limit: Int) -> Int {
-  if @is_left_to(span) { 0 } else { min(max(limit, 0), @nodes.size) }
+  if @is_for(span) { 0 } else { min(max(limit, 0), @nodes.size) }
 }
 
 // The span of the read at a stack's seat. The overflow has none.
@@ -505,7 +505,7 @@ fn take_accounted(
   proved require is_piled(orphans, slots, ram, stack, pile)
   proved require every orphan in pile.nodes { is_stamped(slots, ram, orphan.handle) }
   claim same as take_alone
-  claim result == if pile.is_left_to(seen) { 0 } else { link_to(pile.nodes, pile.nodes.size) }
+  claim result == if pile.is_for(seen) { 0 } else { link_to(pile.nodes, pile.nodes.size) }
   claim slots.format.top_index(ram.word(orphans.words, top_at(stack))) == top_index(slots, rest)
   claim ram.differs_only_in(old ram, orphans.words)
   claim every at: Int {
@@ -581,8 +581,8 @@ pub fn adopt_accounted(
   proved require seen == read_at(seats, ram, stack), pile.is_not_after(seen)
   claim same as adopt_alone
 
-  // While its read lasts, the stack is left alone. After that, up to `limit` of its orphans are
-  // adopted, once each and with the lifetimes that they were left with, and the rest stay.
+  // While its read lasts, the pile is left alone. After that, up to `limit` of its orphans are
+  // adopted, once each and with the lifetimes that they were piled with, and the rest stay.
   claim result == pile.takings(seen, limit)
   claim are_piled(orphans, slots, ram, piles.with_item_at(stack, Pile {
     ..pile,
@@ -599,7 +599,7 @@ pub fn adopt_accounted(
 
   top = take_accounted(orphans, slots, seats, edit ram, stack, seen, limit, proof_only(pile))
   proof other_blocks_are_apart(slots, old ram, ram)
-  spec offered = if pile.is_left_to(seen) { [] } else { nodes }
+  spec offered = if pile.is_for(seen) { [] } else { nodes }
   recall_accounted(orphans, slots, edit ram, top, limit, edit garbage, proof_only(offered))
 }
 
