@@ -313,15 +313,21 @@ fn Member.settle(edit self) -> Int {
 fn Member.adopt_handful(edit self) -> Bool {
   var room: Size = @pool.handful
   for seat in 0..@spans.size {
-    room -= @adopt_from(seat, @spans[seat], room)
+    room -= @adopt_pile(seat, room)
     if room == 0 { return false }
   }
 
-  @adopt_from(@pool.orphans.overflow(), none, room) < room
+  @adopt_overflow(room) < room
 }
 
-fn Member.adopt_from(edit self, stack: Size, seen: Span?, limit: Size) -> Size {
-  @pool.orphans.adopt(@pool.slots, @pool.seats, stack, seen, limit, orphan => @garbage.add(orphan))
+fn Member.adopt_pile(edit self, seat: Size, limit: Size) -> Size {
+  pool = @pool
+  seen = @spans[seat]
+  pool.orphans.adopt_pile(pool.slots, pool.seats, seat, seen, limit, orphan => @garbage.add(orphan))
+}
+
+fn Member.adopt_overflow(edit self, limit: Size) -> Size {
+  @pool.orphans.adopt_overflow(@pool.slots, limit, orphan => @garbage.add(orphan))
 }
 
 // Spans say nothing about a node that's retired after they're read, so this reads them afresh.

@@ -26,9 +26,7 @@ const retirement_word = 1  // It's set when the node joins a batch, and lasts un
 const read_word = 2        // The read that the node was last piled for.
 const slot_words = 3
 
-// The words hold the slots, after a line for the top of each stack. The seats' piles come first,
-// and have the numbers of their seats. Their words and the overflow's are heads, and a batch's is a
-// plain link.
+// The words have a line for each stack, and then the slots.
 pub type Orphans<M: Memory> { pub readonly words: M, pub readonly threads: Size }
 
 pub fn Orphans.new(make: fn(Size) -> M?, capacity: Size, threads: Size) -> Orphans<M> {
@@ -36,10 +34,15 @@ pub fn Orphans.new(make: fn(Size) -> M?, capacity: Size, threads: Size) -> Orpha
   Orphans { words, threads }
 }
 
-fn top_word(stack: Int) -> Int { (stack + 1) * line_words - 1 }
+fn last_word_of(line: Int) -> Int { (line + 1) * line_words - 1 }
 
-pub fn Orphans.overflow(self) -> Size { @threads }
-pub fn Orphans.batch_stack(self, seat: Size) -> Int { @threads + 1 + seat }
+// A pile's word is a head, which counts the pile's changes, since the same node may come back to
+// the top with others under it.
+fn pile_head_word(seat: Size) -> Int { last_word_of(seat) }
+fn Orphans.overflow_head_word(self) -> Int { last_word_of(@threads) }
+
+// A batch's word is a plain link to its top, since it's only ever taken whole.
+fn Orphans.batch_link_word(self, seat: Size) -> Int { last_word_of(@threads + 1 + seat) }
 
 fn Orphans.start(self, slots: Slots<M>, handle: Handle) -> Int {
   (@threads * 2 + 1) * line_words + Int(slots.index(handle)) * slot_words
@@ -55,19 +58,24 @@ pub fn Orphans.add_to_batch(
 ) -> ignorable Bool {
   at = @start(slots, handle)
   @words.set_soon(at + retirement_word, retirement)
-  memory.push_chain(@words, top_word(@batch_stack(seat)), handle.bits, at + next_word) == 0
+  memory.push_chain(@words, @batch_link_word(seat), handle.bits, at + next_word) == 0
 }
 
-pub fn Orphans.has_batch(self, seat: Size) -> Bool { @words.get(top_word(@batch_stack(seat))) != 0 }
+pub fn Orphans.has_batch(self, seat: Size) -> Bool { @words.get(@batch_link_word(seat)) != 0 }
 
 // Passes each candidate in a seat's batch to `keep`.
 pub fn Orphans.adopt_batch(self, slots: Slots<M>, seat: Size, keep: fn(Candidate)) {
-  @recall_chain(slots, @take_batch(seat), none, keep)
+  var link = @take_batch(seat)
+  while Handle.from_link(link) is some(handle) {
+    (orphan, next) = @recall(slots, handle)
+    link = next
+    keep(orphan)
+  }
 }
 
 // Takes the whole batch in one step, and returns the link to it, or 0.
 fn Orphans.take_batch(self, seat: Size) -> u64 {
-  at = top_word(@batch_stack(seat))
+  at = @batch_link_word(seat)
   loop {
     top = @words.get(at)
     if top == 0 or @words.compare_swap(at, top, 0) { return top }
@@ -94,79 +102,109 @@ pub fn Orphans.add_to_pile(
     top = candidate.handle
   }
 
-  if @push(slots, seat, top, bottom.handle, first_epoch) { return true }
-  _ = @push(slots, @overflow(), top, bottom.handle, none)
+  if @push_on_pile(slots, seat, first_epoch, top, bottom.handle) { return true }
+  @push_on_overflow(slots, top, bottom.handle)
   false
 }
 
-// Pushes a chain, unless a read is given and the stack has nodes that were piled for another.
-fn Orphans.push(
+// Returns false, and pushes nothing, if the pile has another read's nodes.
+fn Orphans.push_on_pile(
   self,
   slots: Slots<M>,
-  stack: Size,
+  seat: Size,
+  first_epoch: Epoch,
   top: Handle,
   bottom: Handle,
-  first_epoch: Epoch?,
 ) -> Bool {
   loop {
-    head = @words.get(top_word(stack))
-    below = top_of(slots, head)
-    if first_epoch is some(ours) and below is some(other) and @read_of(slots, other) != ours {
-      return false
-    }
-
-    @link(slots, bottom, below?.bits else 0)
-    if @words.compare_swap(top_word(stack), head, slots.format.next_head(head, top)) { return true }
+    head = @head_at(slots, pile_head_word(seat))
+    if head.top is some(other) and @read_of(slots, other) != first_epoch { return false }
+    if @try_push(slots, head, top, bottom) { return true }
   }
 }
 
-// Passes up to `limit` of a stack's candidates to `keep`, and returns how many. A seat's pile
-// gives none until its read has ended.
+fn Orphans.push_on_overflow(self, slots: Slots<M>, top: Handle, bottom: Handle) {
+  loop {
+    head = @head_at(slots, @overflow_head_word())
+    if @try_push(slots, head, top, bottom) { return }
+  }
+}
+
+// Passes up to `limit` candidates from a seat's pile to `keep`, and returns how many. It gives none
+// until its read has ended.
 //
 // `seen` is the seat's span when the caller judged its own garbage. What's been piled for a later
 // read stays, or a slow caller could be keeping the nodes of both.
-pub fn Orphans.adopt(
+pub fn Orphans.adopt_pile(
   self,
   slots: Slots<M>,
   seats: Seats<M>,
-  stack: Size,
+  seat: Size,
   seen: Span?,
   limit: Size,
   keep: fn(Candidate),
 ) -> Size {
-  @recall_chain(slots, @take_if_ended(slots, seats, stack, seen, limit), limit, keep)
+  @recall_chain(slots, @take_from_pile(slots, seats, seat, seen, limit), limit, keep)
 }
 
-// Takes up to `limit` nodes in one step, and returns the link to them, or 0. Until that step,
-// others may take and reuse them, but then the head has changed, and what was read is thrown away.
-fn Orphans.take_if_ended(
+// Passes up to `limit` candidates from the overflow to `keep`, and returns how many.
+pub fn Orphans.adopt_overflow(self, slots: Slots<M>, limit: Size, keep: fn(Candidate)) -> Size {
+  @recall_chain(slots, @take_from_overflow(slots, limit), limit, keep)
+}
+
+// This and the next take up to `limit` nodes in one step, and return the link to them, or 0. Until
+// that step, others may take and reuse them, but then the head has changed, and what was read is
+// thrown away.
+fn Orphans.take_from_pile(
   self,
   slots: Slots<M>,
   seats: Seats<M>,
-  stack: Size,
+  seat: Size,
   seen: Span?,
   limit: Size,
 ) -> u64 {
   loop {
-    head = @words.get(top_word(stack))
-    top = top_of(slots, head) else return 0
-    if stack != @overflow() {
-      first_epoch = @read_of(slots, top)
+    head = @head_at(slots, pile_head_word(seat))
+    top = head.top else return 0
+    first_epoch = @read_of(slots, top)
 
-      // If the seat was idle, it may be that the pile's read hadn't begun yet.
-      if (seen else seats.span(stack)) is some(span) and span.first <= first_epoch {
-        // If the top has moved on, that epoch may say nothing about the nodes that are left.
-        if @words.get(top_word(stack)) == head { return 0 }
-        continue
-      }
+    // If the seat was idle, it may be that the pile's read hadn't begun yet.
+    if (seen else seats.span(seat)) is some(span) and span.first <= first_epoch {
+      // If the top has moved on, that epoch may say nothing about the nodes that are left.
+      if @words.get(head.at) == head.bits { return 0 }
+    } else if @try_set_top(slots, head, @skip(slots, top, limit)) {
+      return top.bits
     }
-
-    next_head = slots.format.next_head(head, @skip(slots, top, limit))
-    if @words.compare_swap(top_word(stack), head, next_head) { return top.bits }
   }
 }
 
-// The node that's `count` below this one, or none if the stack ends first.
+fn Orphans.take_from_overflow(self, slots: Slots<M>, limit: Size) -> u64 {
+  loop {
+    head = @head_at(slots, @overflow_head_word())
+    top = head.top else return 0
+    if @try_set_top(slots, head, @skip(slots, top, limit)) { return top.bits }
+  }
+}
+
+// A pile's head as it was read: where it is, what it held, and the node that it named.
+data Head { at: Int, bits: u64, top: Handle? }
+
+inline fn Orphans.head_at(self, slots: Slots<M>, at: Int) -> Head {
+  bits = @words.get(at)
+  Head { at, bits, top: top_of(slots, bits) }
+}
+
+// This and the next return false if the pile has changed since its head was read.
+fn Orphans.try_set_top(self, slots: Slots<M>, head: Head, top: Handle?) -> Bool {
+  @words.compare_swap(head.at, head.bits, slots.format.next_head(head.bits, top))
+}
+
+fn Orphans.try_push(self, slots: Slots<M>, head: Head, top: Handle, bottom: Handle) -> Bool {
+  @link(slots, bottom, head.top?.bits else 0)
+  @try_set_top(slots, head, top)
+}
+
+// The node that's `count` below this one, or none if the pile ends first.
 fn Orphans.skip(self, slots: Slots<M>, top: Handle, count: Size) -> Handle? {
   var handle = top
   for _ in 0..count {
@@ -188,16 +226,10 @@ fn Orphans.link(self, slots: Slots<M>, handle: Handle, next: u64) {
   @words.set_soon(@start(slots, handle) + next_word, next)
 }
 
-// Passes a chain's candidates to `keep`, up to any limit, and returns how many.
-fn Orphans.recall_chain(
-  self,
-  slots: Slots<M>,
-  top: u64,
-  limit: Size?,
-  keep: fn(Candidate),
-) -> ignorable Size {
+// Passes up to `limit` of a chain's candidates to `keep`, and returns how many.
+fn Orphans.recall_chain(self, slots: Slots<M>, top: u64, limit: Size, keep: fn(Candidate)) -> Size {
   var link = top, count: Size = 0
-  while count != limit and Handle.from_link(link) is some(handle) {
+  while count < limit and Handle.from_link(link) is some(handle) {
     (orphan, next) = @recall(slots, handle)
     link = next
     keep(orphan)

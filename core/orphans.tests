@@ -25,16 +25,22 @@ fn Orphans.swept_from(self, slots: Slots<M>) -> List<Candidate> {
   candidates
 }
 
-fn Orphans.adopted(
+fn Orphans.adopted_pile(
   self,
   slots: Slots<M>,
   seats: Seats<M>,
-  stack: Size,
+  seat: Size,
   limit: Size = 100,
 ) -> List<Candidate> {
   var adopted = List<Candidate>()
-  seen = if stack == @overflow() { none } else { seats.span(stack) }
-  count = @adopt(slots, seats, stack, seen, limit, candidate => adopted.push(candidate))
+  count = @adopt_pile(slots, seats, seat, seats.span(seat), limit, orphan => adopted.push(orphan))
+  expect count == adopted.size and count <= limit
+  adopted
+}
+
+fn Orphans.adopted_overflow(self, slots: Slots<M>, limit: Size = 100) -> List<Candidate> {
+  var adopted = List<Candidate>()
+  count = @adopt_overflow(slots, limit, orphan => adopted.push(orphan))
   expect count == adopted.size and count <= limit
   adopted
 }
@@ -64,13 +70,13 @@ test "orphans are adopted once, with their lifetimes, when their read has ended"
   seats.advance_epoch()
   seats.widen_span(1)
   expect orphans.add_to_pile(slots, 1, first_epoch, candidates[split..])
-  expect orphans.adopted(slots, seats, 1) == []
+  expect orphans.adopted_pile(slots, seats, 1) == []
 
   seats.close_span(1)
   if each(false, true) { seats.open_span(1) }
-  expect orphans.adopted(slots, seats, 0) == []
-  expect by_birth(orphans.adopted(slots, seats, 1)) == candidates
-  expect orphans.adopted(slots, seats, 1) == []
+  expect orphans.adopted_pile(slots, seats, 0) == []
+  expect by_birth(orphans.adopted_pile(slots, seats, 1)) == candidates
+  expect orphans.adopted_pile(slots, seats, 1) == []
 }
 
 test "the orphans of two reads don't share a pile" {
@@ -80,8 +86,8 @@ test "the orphans of two reads don't share a pile" {
   expect orphans.add_to_pile(slots, 0, 2, candidates[..1])
   expect not orphans.add_to_pile(slots, 0, each(1, 3), candidates[1..])
   seats = Seats.new(fake_words, 1)
-  expect orphans.adopted(slots, seats, 0) == candidates[..1]
-  expect by_birth(orphans.adopted(slots, seats, orphans.overflow())) == candidates[1..]
+  expect orphans.adopted_pile(slots, seats, 0) == candidates[..1]
+  expect by_birth(orphans.adopted_overflow(slots)) == candidates[1..]
 }
 
 test "what an adoption passes over stays on the pile, and is still its read's" {
@@ -91,12 +97,11 @@ test "what an adoption passes over stays on the pile, and is still its read's" {
   candidates = orphans.swept_from(slots)
   limit = each(0..4)
   expect orphans.add_to_pile(slots, 0, 1, candidates)
-  taken = orphans.adopted(slots, seats, 0, limit)
+  taken = orphans.adopted_pile(slots, seats, 0, limit)
   expect taken.size == limit
   expect orphans.add_to_pile(slots, 0, 2, taken) == taken.is_empty()
-  expect by_birth(
-    orphans.adopted(slots, seats, 0) + orphans.adopted(slots, seats, orphans.overflow())
-  ) == candidates
+  expect by_birth(orphans.adopted_pile(slots, seats, 0) + orphans.adopted_overflow(slots))
+    == candidates
 }
 
 // The other thread takes the top node, piles it for any read at either seat, and does no more.
@@ -112,16 +117,16 @@ test "wherever an adoption stalls, it passes over no node of a read that has end
   counts = cores.map(
     [0, 1],
     thread => with Pace = Steady { stall_at: if thread == 0 { stall_at } else { none } } {
-      if thread == 0 { return orphans.adopted(slots, seats, 0).size }
+      if thread == 0 { return orphans.adopted_pile(slots, seats, 0).size }
 
       sim.sleep(10m)
-      taken = orphans.adopted(slots, seats, 0, 1)
+      taken = orphans.adopted_pile(slots, seats, 0, 1)
       _ = orphans.add_to_pile(slots, seat, first_epoch, taken)
       taken.size
     },
   )
 
-  expect counts[0] >= 3 - counts[1] and orphans.adopted(slots, seats, 0) == []
+  expect counts[0] >= 3 - counts[1] and orphans.adopted_pile(slots, seats, 0) == []
 }
 
 // The same node keeps coming back to the top, with others under it.
@@ -135,15 +140,13 @@ test "threads that adopt a few orphans and pile them again neither lose nor shar
   expect orphans.add_to_pile(slots, 0, 1, candidates)
   simulate(only: [], () => cores.each(3, thread => {
     for turn in 0..6 {
-      taken = orphans.adopted(slots, seats, 0, 1 + thread)
-        + orphans.adopted(slots, seats, orphans.overflow(), 1)
+      taken = orphans.adopted_pile(slots, seats, 0, 1 + thread) + orphans.adopted_overflow(slots, 1)
       _ = orphans.add_to_pile(slots, 0, if turn == 2 * thread { 2 } else { 1 }, taken)
     }
   }))
 
-  expect by_birth(
-    orphans.adopted(slots, seats, 0) + orphans.adopted(slots, seats, orphans.overflow())
-  ) == candidates
+  expect by_birth(orphans.adopted_pile(slots, seats, 0) + orphans.adopted_overflow(slots))
+    == candidates
 }
 
 test "threads that pile and adopt at once neither lose an orphan nor share one" (_order: u64) {
@@ -153,8 +156,8 @@ test "threads that pile and adopt at once neither lose an orphan nor share one" 
   candidates = orphans.swept_from(slots)
   adopted = simulate(only: [], () => cores.map([0, 2, 4], from => {
     expect orphans.add_to_pile(slots, 0, 1, candidates[from..from + 2])
-    expect orphans.add_to_pile(slots, 0, 1, orphans.adopted(slots, seats, 0))
-    orphans.adopted(slots, seats, 0)
+    expect orphans.add_to_pile(slots, 0, 1, orphans.adopted_pile(slots, seats, 0))
+    orphans.adopted_pile(slots, seats, 0)
   }))
 
   expect by_birth(adopted.flatten()) == candidates
@@ -169,7 +172,7 @@ test "a batch is adopted once, with its lifetimes, and apart from every other st
   expect by_birth(orphans.adopted_batch(slots, 1)) == candidates[..2]
   expect not orphans.has_batch(1) and orphans.adopted_batch(slots, 1) == []
   expect orphans.has_batch(0) and orphans.adopted_batch(slots, 0) == candidates[2..3]
-  expect orphans.adopted(slots, Seats.new(fake_words, 2), 1) == candidates[3..]
+  expect orphans.adopted_pile(slots, Seats.new(fake_words, 2), 1) == candidates[3..]
 }
 
 test "threads that adopt a batch as it grows neither lose a node nor share one" (_order: u64) {

@@ -96,8 +96,11 @@ spec fn is_held_back(pool: Pool<SoloWords>, ram: SoloRam, candidate: Candidate) 
 
 // The member's last sweep read the spans that are published now, and filed its garbage by them.
 spec fn is_swept(member: Member<SoloWords>, ram: SoloRam) -> Bool {
-  member.garbage.is_filed_by(member.spans)
-    and every seat, span in member.spans { span == seats.span_at(member.pool.seats, ram, seat) }
+  member.garbage.is_filed_by(member.spans) and has_read_spans(member, ram)
+}
+
+spec fn has_read_spans(member: Member<SoloWords>, ram: SoloRam) -> Bool {
+  every seat, span in member.spans { span == seats.span_at(member.pool.seats, ram, seat) }
 }
 
 // Each of these piles is empty, or its read is still going.
@@ -469,15 +472,14 @@ fn adopt_handful_accounted(
     invariant keeps_lasting(member.pool, old ram, before.piles, books.piles)
     invariant are_lasting(member.pool, old ram, books.piles, seat)
 
-    room -= adopt_from_accounted(edit member, edit ram, seat, member.spans[seat], room, edit books)
+    room -= adopt_pile_or_overflow_accounted(edit member, edit ram, seat, room, edit books)
     if room == 0 { return false }
   }
 
-  count = adopt_from_accounted(
+  count = adopt_pile_or_overflow_accounted(
     edit member,
     edit ram,
-    member.pool.orphans.overflow(),
-    none,
+    member.pool.seats.count,
     room,
     edit books,
   )
@@ -497,43 +499,49 @@ proof fn lasting_are_held(books: Books, pool: Pool<SoloWords>, ram: SoloRam) {
   }
 }
 
-fn adopt_from_alone(
+fn adopt_pile_or_overflow_alone(
   edit member: Member<SoloWords>,
   edit ram: SoloRam,
   stack: Size,
-  seen: Span?,
   limit: Size,
 ) -> Size {
-  with Solo = edit ram { member.adopt_from(stack, seen, limit) }
+  with Solo = edit ram {
+    if stack < member.pool.seats.count {
+      member.adopt_pile(stack, limit)
+    } else {
+      member.adopt_overflow(limit)
+    }
+  }
 }
 
-fn adopt_from_accounted(
+fn adopt_pile_or_overflow_accounted(
   edit member: Member<SoloWords>,
   edit ram: SoloRam,
   stack: Size,
-  seen: Span?,
   limit: Size,
   edit books: ProofOnly<Books>,
 ) -> Size {
   spec before = old books
   spec own = old member.garbage
   spec pile = before.piles[stack]
-  spec height = pile.nodes.size - pile.takings(seen, limit)
+  spec taken = pile.takings(orphans.read_at((old member).pool.seats, old ram, stack), limit)
+  spec height = pile.nodes.size - taken
 
   proved require books.are_kept(member.pool, ram, member.garbage), stack <= member.pool.seats.count
-  proved require seen == orphans.read_at(member.pool.seats, ram, stack)
-  claim same as adopt_from_alone except [books]
+  proved require member.spans.size == member.pool.seats.count, has_read_spans(member, ram)
+  claim same as adopt_pile_or_overflow_alone except [books]
   claim identical(member.pool, old member.pool) and member.seat == old member.seat
   claim member.spans == old member.spans and keeps_spans(member.pool, old ram, ram)
   claim books.are_kept(member.pool, ram, member.garbage)
-  claim books.have_given(before, member.garbage, own) and result == pile.takings(seen, limit)
+  claim books.have_given(before, member.garbage, own) and result == taken
   claim books.piles
     == before.piles.with_item_at(stack, Pile { ..pile, nodes: pile.nodes[..height] })
 
   pool = member.pool
   proof listed_are_waiting(before)
   proof slots.retired_are_stamped(pool.slots, ram, before.ledger)
-  count = orphans.adopt_accounted(
+  seen = if stack < pool.seats.count { member.spans[stack] } else { none }
+  count = orphans.adopt_pile_or_overflow_accounted(
     pool.orphans,
     pool.slots,
     pool.seats,

@@ -288,75 +288,55 @@ pub fn add_to_pile_accounted(
   }
 
   proof other_blocks_are_apart(slots, old ram, ram)
+  spec chained = ram
   spec added = Pile { first_epoch, nodes: candidates }
-  if push_accounted(
-    orphans,
-    slots,
-    edit ram,
-    seat,
-    top,
-    bottom.handle,
-    first_epoch,
-    proof_only(added),
-    piles,
-    batches,
-  ) {
+  if push_on_pile_accounted(orphans, slots, edit ram, seat, first_epoch, top, bottom.handle) {
+    proof chain_joins_pile(orphans, slots, chained, ram, seat, added, piles, batches)
     return true
   }
 
-  _ = push_accounted(
-    orphans,
-    slots,
-    edit ram,
-    orphans.overflow(),
-    top,
-    bottom.handle,
-    none,
-    proof_only(added),
-    piles,
-    batches,
-  )
+  push_on_overflow_accounted(orphans, slots, edit ram, top, bottom.handle)
+  proof chain_joins_pile(orphans, slots, chained, ram, orphans.threads, added, piles, batches)
   false
 }
 
-fn push_accounted(
+proof fn chain_joins_pile(
   orphans: Orphans<SoloWords>,
   slots: Slots<SoloWords>,
-  edit ram: SoloRam,
-  stack: Size,
-  top: Handle,
-  bottom: Handle,
-  first_epoch: Epoch?,
-  added: ProofOnly<Pile>,
-  piles: ProofOnly<List<Pile>>,
-  batches: ProofOnly<List<List<Candidate>>>,
-) -> Bool {
+  before: SoloRam,
+  after: SoloRam,
+  stack: Int,
+  added: Pile,
+  piles: [Pile],
+  batches: [List<Candidate>],
+) {
   spec nodes = added.nodes
 
-  proved require are_piled(orphans, slots, ram, piles), stack < piles.size
-  proved require are_batched(orphans, slots, ram, batches), are_stamped(slots, ram, piles)
-  proved require orphans.words.block != slots.words.block
-  proved require are_unlisted(slots, piles, batches, nodes), nodes.size > 0
-  proved require bottom == nodes[0].handle, top == nodes[nodes.size - 1].handle
-  proved require is_chained(orphans, slots, ram, nodes, nodes.size, bottom.bits)
-  proved require are_for_read(orphans, slots, ram, nodes, added.first_epoch)
-  proved require first_epoch == if stack < orphans.threads { some(added.first_epoch) } else { none }
-  claim result == (stack == orphans.threads or piles[stack].has_room_for(added.first_epoch))
-  claim if result {
-    are_piled(orphans, slots, ram, piles.with_item_at(stack, Pile {
-      ..added,
-      nodes: piles[stack].nodes + nodes,
-    }))
-  } else {
-    ram == old ram
-  }
+  require are_piled(orphans, slots, before, piles), 0 <= stack < piles.size
+  require are_batched(orphans, slots, before, batches), are_stamped(slots, before, piles)
+  require are_unlisted(slots, piles, batches, nodes), nodes.size > 0
+  require is_chained(orphans, slots, before, nodes, nodes.size, nodes[0].handle.bits)
+  require are_for_read(orphans, slots, before, nodes, added.first_epoch)
+  require stack == orphans.threads or piles[stack].has_room_for(added.first_epoch)
+  require is_pushed(
+    orphans,
+    slots,
+    before,
+    after,
+    stack,
+    nodes[nodes.size - 1].handle,
+    nodes[0].handle,
+  )
 
-  claim are_batched(orphans, slots, ram, batches) and keeps_retirements(orphans, old ram, ram)
+  claim are_piled(orphans, slots, after, piles.with_item_at(stack, Pile {
+    ..added,
+    nodes: piles[stack].nodes + nodes,
+  }))
 
-  push_words(orphans, slots, edit ram, stack, top, bottom, first_epoch)
+  claim are_batched(orphans, slots, after, batches) and keeps_retirements(orphans, before, after)
 }
 
-// The top node of a stack, as memory gives it.
+// The top node of a pile, as memory gives it.
 spec fn top_in(
   orphans: Orphans<SoloWords>,
   slots: Slots<SoloWords>,
@@ -366,46 +346,57 @@ spec fn top_in(
   handle_of(slots, ram, try slots.format.top_index(ram.word(orphans.words, top_at(stack))))
 }
 
-fn push_alone(
+// The pile has a new top, the chain's bottom links to the old one, and no other word has changed.
+spec fn is_pushed(
   orphans: Orphans<SoloWords>,
   slots: Slots<SoloWords>,
-  edit ram: SoloRam,
-  stack: Size,
+  before: SoloRam,
+  after: SoloRam,
+  stack: Int,
   top: Handle,
   bottom: Handle,
-  first_epoch: Epoch?,
 ) -> Bool {
-  with Solo = edit ram { orphans.push(slots, stack, top, bottom, first_epoch) }
+  end = (orphans.threads * 2 + 1) * line_words + slots.index(bottom) * slot_words + next_word
+  after.differs_only_in(before, orphans.words)
+    and slots.format.top_index(after.word(orphans.words, top_at(stack))) == slots.index(top)
+    and after.word(orphans.words, end) == (top_in(orphans, slots, before, stack)?.bits else 0)
+    and every at: Int {
+      at == top_at(stack)
+        or at == end
+        or after.word(orphans.words, at) == before.word(orphans.words, at)
+    }
 }
 
-// This repeats the loop of `push`, and says which words it changes.
-fn push_words(
+fn push_on_pile_alone(
   orphans: Orphans<SoloWords>,
   slots: Slots<SoloWords>,
   edit ram: SoloRam,
-  stack: Size,
+  seat: Size,
+  first_epoch: Epoch,
   top: Handle,
   bottom: Handle,
-  first_epoch: Epoch?,
 ) -> Bool {
-  spec under = top_in(orphans, slots, old ram, stack)
-  spec end = (orphans.threads * 2 + 1) * line_words + slots.index(bottom) * slot_words + next_word
+  with Solo = edit ram { orphans.push_on_pile(slots, seat, first_epoch, top, bottom) }
+}
 
-  proved require stack <= orphans.threads, orphans.words.block != slots.words.block
-  claim same as push_alone
+fn push_on_pile_accounted(
+  orphans: Orphans<SoloWords>,
+  slots: Slots<SoloWords>,
+  edit ram: SoloRam,
+  seat: Size,
+  first_epoch: Epoch,
+  top: Handle,
+  bottom: Handle,
+) -> Bool {
+  spec under = top_in(orphans, slots, old ram, seat)
+
+  proved require seat < orphans.threads, orphans.words.block != slots.words.block
+  claim same as push_on_pile_alone
   claim result
-    == not (first_epoch is some(ours)
-      and under is some(other)
-      and word_of(orphans, old ram, slots.index(other), read_word) != ours)
-  claim ram.differs_only_in(old ram, orphans.words)
+    == not (under is some(other)
+      and word_of(orphans, old ram, slots.index(other), read_word) != first_epoch)
   claim if result {
-    slots.format.top_index(ram.word(orphans.words, top_at(stack))) == slots.index(top)
-      and ram.word(orphans.words, end) == (under?.bits else 0)
-      and every at: Int {
-        at == top_at(stack)
-          or at == end
-          or ram.word(orphans.words, at) == (old ram).word(orphans.words, at)
-      }
+    is_pushed(orphans, slots, old ram, ram, seat, top, bottom)
   } else {
     ram == old ram
   }
@@ -413,19 +404,43 @@ fn push_words(
   loop {
     invariant ram == old ram
 
-    head = with Solo = edit ram { orphans.words.get(top_word(stack)) }
-    below = top_alone(slots, edit ram, head)
-    prove below == under
+    head = head_at_alone(orphans, slots, edit ram, pile_head_word(seat))
+    prove head.top == under
     with Solo = edit ram {
-      if first_epoch is some(ours)
-          and below is some(other)
-          and orphans.read_of(slots, other) != ours {
-        return false
-      }
+      if head.top is some(other) and orphans.read_of(slots, other) != first_epoch { return false }
+      if orphans.try_push(slots, head, top, bottom) { return true }
+    }
+  }
+}
 
-      orphans.link(slots, bottom, below?.bits else 0)
-      next_head = slots.format.next_head(head, top)
-      if orphans.words.compare_swap(top_word(stack), head, next_head) { return true }
+fn push_on_overflow_alone(
+  orphans: Orphans<SoloWords>,
+  slots: Slots<SoloWords>,
+  edit ram: SoloRam,
+  top: Handle,
+  bottom: Handle,
+) {
+  with Solo = edit ram { orphans.push_on_overflow(slots, top, bottom) }
+}
+
+fn push_on_overflow_accounted(
+  orphans: Orphans<SoloWords>,
+  slots: Slots<SoloWords>,
+  edit ram: SoloRam,
+  top: Handle,
+  bottom: Handle,
+) {
+  proved require orphans.words.block != slots.words.block
+  claim same as push_on_overflow_alone
+  claim is_pushed(orphans, slots, old ram, ram, orphans.threads, top, bottom)
+
+  loop {
+    invariant ram == old ram
+
+    head = head_at_alone(orphans, slots, edit ram, orphans.overflow_head_word())
+    prove head.top == top_in(orphans, slots, old ram, orphans.threads)
+    with Solo = edit ram {
+      if orphans.try_push(slots, head, top, bottom) { return }
     }
   }
 }
@@ -476,74 +491,128 @@ pub spec fn read_at(seats: Seats<SoloWords>, ram: SoloRam, stack: Int) -> Span? 
   if stack < seats.count { span_at(seats, ram, stack) } else { none }
 }
 
-fn take_alone(
+// The pile's head names the top of these nodes, and no other word has changed.
+spec fn is_cut_to(
+  orphans: Orphans<SoloWords>,
+  slots: Slots<SoloWords>,
+  before: SoloRam,
+  after: SoloRam,
+  stack: Int,
+  rest: [Candidate],
+) -> Bool {
+  after.differs_only_in(before, orphans.words)
+    and slots.format.top_index(after.word(orphans.words, top_at(stack))) == top_index(slots, rest)
+    and every at: Int {
+      at == top_at(stack) or after.word(orphans.words, at) == before.word(orphans.words, at)
+    }
+}
+
+fn take_from_pile_alone(
   orphans: Orphans<SoloWords>,
   slots: Slots<SoloWords>,
   seats: Seats<SoloWords>,
   edit ram: SoloRam,
-  stack: Size,
+  seat: Size,
   seen: Span?,
   limit: Size,
 ) -> u64 {
-  with Solo = edit ram { orphans.take_if_ended(slots, seats, stack, seen, limit) }
+  with Solo = edit ram { orphans.take_from_pile(slots, seats, seat, seen, limit) }
 }
 
-fn take_accounted(
+fn take_from_pile_accounted(
   orphans: Orphans<SoloWords>,
   slots: Slots<SoloWords>,
   seats: Seats<SoloWords>,
   edit ram: SoloRam,
-  stack: Size,
+  seat: Size,
   seen: Span?,
   limit: Size,
   pile: ProofOnly<Pile>,
 ) -> u64 {
   spec rest = pile.nodes[..pile.nodes.size - pile.takings(seen, limit)]
 
-  proved require seats.count == orphans.threads, stack <= orphans.threads
-  proved require seen == read_at(seats, ram, stack), pile.is_not_after(seen)
-  proved require is_piled(orphans, slots, ram, stack, pile)
+  proved require seat < orphans.threads, is_piled(orphans, slots, ram, seat, pile)
+  proved require seen == span_at(seats, ram, seat), pile.is_not_after(seen)
   proved require every orphan in pile.nodes { is_stamped(slots, ram, orphan.handle) }
-  claim same as take_alone
+  claim same as take_from_pile_alone
   claim result == if pile.is_for(seen) { 0 } else { link_to(pile.nodes, pile.nodes.size) }
-  claim slots.format.top_index(ram.word(orphans.words, top_at(stack))) == top_index(slots, rest)
-  claim ram.differs_only_in(old ram, orphans.words)
-  claim every at: Int {
-    at == top_at(stack) or ram.word(orphans.words, at) == (old ram).word(orphans.words, at)
-  }
+  claim is_cut_to(orphans, slots, old ram, ram, seat, rest)
 
   loop {
     invariant ram == old ram
 
-    head = with Solo = edit ram { orphans.words.get(top_word(stack)) }
-    top = top_alone(slots, edit ram, head) else return 0
-    if stack != orphans.overflow() {
-      with Solo = edit ram {
-        first_epoch = orphans.read_of(slots, top)
-        if (seen else seats.span(stack)) is some(span) and span.first <= first_epoch {
-          if orphans.words.get(top_word(stack)) == head { return 0 }
-          continue
-        }
+    head = head_at_alone(orphans, slots, edit ram, pile_head_word(seat))
+    top = head.top else return 0
+    with Solo = edit ram {
+      first_epoch = orphans.read_of(slots, top)
+      if (seen else seats.span(seat)) is some(span) and span.first <= first_epoch {
+        if orphans.words.get(head.at) == head.bits { return 0 }
+        continue
       }
     }
 
     below = skip_accounted(orphans, slots, edit ram, top, limit, proof_only(pile.nodes))
-    next_head = slots.format.next_head(head, below)
     with Solo = edit ram {
-      if orphans.words.compare_swap(top_word(stack), head, next_head) { return top.bits }
+      if orphans.try_set_top(slots, head, below) { return top.bits }
     }
   }
 }
 
-fn top_alone(slots: Slots<SoloWords>, edit ram: SoloRam, head: u64) -> Handle? {
-  claim ram == old ram
-  claim result
-    == if slots.format.top_index(head) is some(index) { handle_of(slots, ram, index) } else { none }
-
-  with Solo = edit ram { top_of(slots, head) }
+fn take_from_overflow_alone(
+  orphans: Orphans<SoloWords>,
+  slots: Slots<SoloWords>,
+  edit ram: SoloRam,
+  limit: Size,
+) -> u64 {
+  with Solo = edit ram { orphans.take_from_overflow(slots, limit) }
 }
 
-pub fn adopt_alone(
+fn take_from_overflow_accounted(
+  orphans: Orphans<SoloWords>,
+  slots: Slots<SoloWords>,
+  edit ram: SoloRam,
+  limit: Size,
+  pile: ProofOnly<Pile>,
+) -> u64 {
+  spec rest = pile.nodes[..pile.nodes.size - pile.takings(none, limit)]
+
+  proved require is_piled(orphans, slots, ram, orphans.threads, pile)
+  proved require every orphan in pile.nodes { is_stamped(slots, ram, orphan.handle) }
+  claim same as take_from_overflow_alone
+  claim result == link_to(pile.nodes, pile.nodes.size)
+  claim is_cut_to(orphans, slots, old ram, ram, orphans.threads, rest)
+
+  loop {
+    invariant ram == old ram
+
+    head = head_at_alone(orphans, slots, edit ram, orphans.overflow_head_word())
+    top = head.top else return 0
+    below = skip_accounted(orphans, slots, edit ram, top, limit, proof_only(pile.nodes))
+    with Solo = edit ram {
+      if orphans.try_set_top(slots, head, below) { return top.bits }
+    }
+  }
+}
+
+fn head_at_alone(
+  orphans: Orphans<SoloWords>,
+  slots: Slots<SoloWords>,
+  edit ram: SoloRam,
+  at: Int,
+) -> Head {
+  claim ram == old ram and result.at == at and result.bits == ram.word(orphans.words, at)
+  claim result.top
+    == if slots.format.top_index(result.bits) is some(index) {
+      handle_of(slots, ram, index)
+    } else {
+      none
+    }
+
+  with Solo = edit ram { orphans.head_at(slots, at) }
+}
+
+// The proofs list the overflow after the seats' piles, so that one law can cover both calls.
+pub fn adopt_pile_or_overflow_alone(
   orphans: Orphans<SoloWords>,
   slots: Slots<SoloWords>,
   seats: Seats<SoloWords>,
@@ -554,11 +623,15 @@ pub fn adopt_alone(
   edit garbage: Garbage,
 ) -> Size {
   with Solo = edit ram {
-    orphans.adopt(slots, seats, stack, seen, limit, orphan => garbage.add(orphan))
+    if stack < orphans.threads {
+      orphans.adopt_pile(slots, seats, stack, seen, limit, orphan => garbage.add(orphan))
+    } else {
+      orphans.adopt_overflow(slots, limit, orphan => garbage.add(orphan))
+    }
   }
 }
 
-pub fn adopt_accounted(
+pub fn adopt_pile_or_overflow_accounted(
   orphans: Orphans<SoloWords>,
   slots: Slots<SoloWords>,
   seats: Seats<SoloWords>,
@@ -579,7 +652,7 @@ pub fn adopt_accounted(
   proved require seats.count == orphans.threads, are_stamped(slots, ram, piles)
   proved require every orphan in nodes { has_lifetime(orphans, slots, ram, orphan) }
   proved require seen == read_at(seats, ram, stack), pile.is_not_after(seen)
-  claim same as adopt_alone
+  claim same as adopt_pile_or_overflow_alone
 
   // While its read lasts, the pile is left alone. After that, up to `limit` of its orphans are
   // adopted, once each and with the lifetimes that they were piled with, and the rest stay.
@@ -597,10 +670,15 @@ pub fn adopt_accounted(
   claim are_batched(orphans, slots, ram, batches) and keeps_retirements(orphans, old ram, ram)
   claim if result == 0 { garbage == old garbage } else { garbage.unswept_count() > 0 }
 
-  top = take_accounted(orphans, slots, seats, edit ram, stack, seen, limit, proof_only(pile))
+  top = if stack < orphans.threads {
+    take_from_pile_accounted(orphans, slots, seats, edit ram, stack, seen, limit, proof_only(pile))
+  } else {
+    take_from_overflow_accounted(orphans, slots, edit ram, limit, proof_only(pile))
+  }
+
   proof other_blocks_are_apart(slots, old ram, ram)
   spec offered = if pile.is_for(seen) { [] } else { nodes }
-  recall_accounted(orphans, slots, edit ram, top, limit, edit garbage, proof_only(offered))
+  recall_chain_accounted(orphans, slots, edit ram, top, limit, edit garbage, proof_only(offered))
 }
 
 pub fn adopt_batch_alone(
@@ -640,8 +718,24 @@ pub fn adopt_batch_accounted(
   claim are_piled(orphans, slots, ram, piles) and keeps_retirements(orphans, old ram, ram)
   claim if nodes == [] { garbage == old garbage } else { garbage.unswept_count() > 0 }
 
-  top = take_batch_alone(orphans, edit ram, seat)
-  _ = recall_accounted(orphans, slots, edit ram, top, none, edit garbage, proof_only(nodes))
+  var link = take_batch_alone(orphans, edit ram, seat)
+  spec emptied = ram
+  spec var left = nodes.size
+  proof other_blocks_are_apart(slots, old ram, ram)
+  while Handle.from_link(link) is some(handle) {
+    invariant ram == emptied, 0 <= left <= nodes.size, link == link_to(nodes, left)
+    invariant if left == nodes.size { garbage == old garbage } else { garbage.unswept_count() > 0 }
+    invariant every candidate: Candidate {
+      garbage.copies_of(candidate)
+        == (old garbage).copies_of(candidate) + copies(nodes[left..], candidate)
+    }
+
+    (orphan, next) = with Solo = edit ram { orphans.recall(slots, handle) }
+    prove left > 0 and orphan == nodes[left - 1]
+    link = next
+    garbage.add(orphan)
+    spec left -= 1
+  }
 }
 
 fn take_batch_alone(orphans: Orphans<SoloWords>, edit ram: SoloRam, seat: Size) -> u64 {
@@ -656,12 +750,12 @@ fn take_batch_alone(orphans: Orphans<SoloWords>, edit ram: SoloRam, seat: Size) 
   with Solo = edit ram { orphans.take_batch(seat) }
 }
 
-fn recall_alone(
+fn recall_chain_alone(
   orphans: Orphans<SoloWords>,
   slots: Slots<SoloWords>,
   edit ram: SoloRam,
   top: u64,
-  limit: Size?,
+  limit: Size,
   edit garbage: Garbage,
 ) -> Size {
   with Solo = edit ram {
@@ -670,21 +764,20 @@ fn recall_alone(
 }
 
 // This repeats the loop of `recall_chain` with invariants.
-fn recall_accounted(
+fn recall_chain_accounted(
   orphans: Orphans<SoloWords>,
   slots: Slots<SoloWords>,
   edit ram: SoloRam,
   top: u64,
-  limit: Size?,
+  limit: Size,
   edit garbage: Garbage,
   nodes: ProofOnly<List<Candidate>>,
 ) -> Size {
   proved require top == link_to(nodes, nodes.size),
     is_chained(orphans, slots, ram, nodes, nodes.size, 0)
   proved require every orphan in nodes { has_lifetime(orphans, slots, ram, orphan) }
-  claim same as recall_alone
-  claim ram == old ram
-    and result == if limit is some(most) { min(most, nodes.size) } else { nodes.size }
+  claim same as recall_chain_alone
+  claim ram == old ram and result == min(limit, nodes.size)
   claim if result == 0 { garbage == old garbage } else { garbage.unswept_count() > 0 }
   claim every candidate: Candidate {
     garbage.copies_of(candidate)
@@ -692,7 +785,7 @@ fn recall_accounted(
   }
 
   var link = top, count: Size = 0
-  while count != limit and Handle.from_link(link) is some(handle) {
+  while count < limit and Handle.from_link(link) is some(handle) {
     spec left = nodes.size - count
 
     invariant ram == old ram, count <= nodes.size, link == link_to(nodes, left)
