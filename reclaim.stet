@@ -118,13 +118,7 @@ pub fn Pool.join<M: Memory, R: Owned, E>(self, work: fn(edit Member<M>) -> R fai
 
 fn Pool.arrive(self) -> Member<M> {
   seat = @seats.occupy() else fail TooManyThreads { threads: @seats.count }
-  Member {
-    pool: self,
-    seat,
-    donor: seat,
-    garbage: Garbage.new(@seats.count),
-    spans: List.filled(@seats.count, none),
-  }
+  Member { pool: self, seat, donor: seat, garbage: Garbage.new(@seats.count) }
 }
 
 // One thread's access to a pool. It's unique because a copy would share its seat and its span.
@@ -136,10 +130,7 @@ pub unique type Member<M: Memory = Words> {
   retirements: Size = 0,    // Since its last sweep.
   batch_size: Size = 0,     // As of its last retirement. A sweep may have emptied the batch since.
   reading_since: Epoch? = none,
-  // Scratch space for sweeps. It holds no node between calls, as the member may go idle for good.
-  garbage: Garbage,
-  spans: List<Span?>,
-  freed: List<Candidate> = [],
+  garbage: Garbage,  // It holds no node between calls, as the member may go idle for good.
 }
 
 fn Member.leave(take self) {
@@ -275,7 +266,7 @@ pub fn Member.full_sweep(edit self) -> ignorable Int {
   // It settles each batch before it takes the next, so that if it stalls, it keeps only one.
   for seat in 0..@pool.seats.count {
     @adopt_batch(seat)
-    if @garbage.unswept_count() > 0 { count += @settle() }
+    if not @garbage.loose.is_empty() { count += @settle() }
   }
 
   count
@@ -302,7 +293,7 @@ fn Member.settle(edit self) -> Int {
   var count = @free_unheld()
   loop {
     has_adopted_all = @adopt_handful()
-    if @garbage.unswept_count() > 0 { count += @free_unheld() }
+    if not @garbage.loose.is_empty() { count += @free_unheld() }
     if @pile_held() and has_adopted_all { return count }
   }
 }
@@ -312,7 +303,7 @@ fn Member.settle(edit self) -> Int {
 // be emptied.
 fn Member.adopt_handful(edit self) -> Bool {
   var room: Size = @pool.handful
-  for seat in 0..@spans.size {
+  for seat in 0..@garbage.spans.size {
     room -= @adopt_pile(seat, room)
     if room == 0 { return false }
   }
@@ -322,7 +313,7 @@ fn Member.adopt_handful(edit self) -> Bool {
 
 fn Member.adopt_pile(edit self, seat: Size, limit: Size) -> Size {
   pool = @pool
-  seen = @spans[seat]
+  seen = @garbage.spans[seat]
   pool.orphans.adopt_pile(pool.slots, pool.seats, seat, seen, limit, orphan => @garbage.add(orphan))
 }
 
@@ -332,10 +323,10 @@ fn Member.adopt_overflow(edit self, limit: Size) -> Size {
 
 // Spans say nothing about a node that's retired after they're read, so this reads them afresh.
 fn Member.free_unheld(edit self) -> Int {
-  for seat, edit span in @spans { span = @pool.seats.span(seat) }
-  @garbage.sweep(@spans, edit @freed)
-  count = @pool.slots.push_free(@seat, @freed)
-  @freed.clear()
+  @garbage.read_spans(seat => @pool.seats.span(seat))
+  @garbage.judge()
+  count = @pool.slots.push_free(@seat, @garbage.loose)
+  @garbage.forget_loose()
   count
 }
 
@@ -343,13 +334,13 @@ fn Member.free_unheld(edit self) -> Int {
 // to go to the overflow.
 fn Member.pile_held(edit self) -> Bool {
   var has_placed_all = true
-  for seat, span in @spans {
-    holder = span else continue
+  for seat in 0..@garbage.spans.size {
+    holder = @garbage.spans[seat] else continue
     if not @pool.orphans.add_to_pile(@pool.slots, seat, holder.first, @garbage.held_by(seat)) {
       has_placed_all = false
     }
 
-    @garbage.forget(seat)
+    @garbage.forget_held(seat)
   }
 
   has_placed_all

@@ -7,72 +7,53 @@ pub type Epoch = u64
 pub data Span { first: Epoch, last: Epoch }
 
 pub fn Span.overlaps(self, other: Span) -> Bool { @first <= other.last and other.first <= @last }
-fn Span.covers(self, other: Span) -> Bool { @first <= other.first and other.last <= @last }
 
 // A retired node, whose lifetime runs from its birth to its retirement.
 pub data Candidate { handle: Handle, lifetime: Span }
 
-// The candidates that one reader's span overlapped at the last sweep.
-type Pin { span: Span? = none, held: List<Candidate> = [] }
-  claim every candidate in @held { holds_back(@span, candidate) }
+// A sweep's scratch space: the candidates in its hands, and the spans that it judges them by. It
+// has no candidate between sweeps, and is only kept so that its lists needn't be made again.
+pub type Garbage {
+  pub readonly spans: List<Span?>,      // Each seat's, or none if it wasn't reading.
+  held: List<List<Candidate>>,          // Filed under a seat whose span holds them back.
+  pub readonly loose: List<Candidate>,  // Not judged yet, or else judged and held back by no span.
+}
+  claim @held.size == @spans.size
 
-// A candidate that survives a sweep is filed under a reader that holds it back, ready for that
-// read's pile. Meanwhile it isn't looked at again unless that reader moves on.
-pub type Garbage { unswept: List<Candidate>, pins: List<Pin> }
-
-pub fn Garbage.new(readers: Size) -> Garbage {
+pub fn Garbage.new(seats: Size) -> Garbage {
   claim every candidate: Candidate { result.copies_of(candidate) == 0 }
 
-  Garbage { unswept: [], pins: List.filled(readers, Pin {}) }
+  Garbage { spans: List.filled(seats, none), held: List.filled(seats, []), loose: [] }
 }
 
 pub fn Garbage.add(edit self, candidate: Candidate) {
+  claim @spans == old @spans
   claim every other: Candidate {
     @copies_of(other) == (old self).copies_of(other) + Int(other == candidate)
   }
 
-  @unswept.push(candidate)
+  @loose.push(candidate)
 }
 
-pub fn Garbage.unswept_count(self) -> Size { @unswept.size }
-
-// The candidates that the last sweep filed under this reader.
-pub fn Garbage.held_by(self, reader: Size) -> [Candidate] {
-  claim result == @filed_under(reader)
-  claim every candidate: Candidate { copies(result, candidate) <= @copies_of(candidate) }
-
-  @pins[reader].held
+pub fn Garbage.read_spans(edit self, span_at: fn(Size) -> Span?) {
+  for seat, edit span in @spans { span = span_at(seat) }
 }
 
-// Drops those candidates, once they've been piled.
-pub fn Garbage.forget(edit self, reader: Size) {
-  claim every candidate: Candidate {
-    @copies_of(candidate)
-      == (old self).copies_of(candidate) - copies((old self).filed_under(reader), candidate)
-  }
+// Files each candidate under a seat whose span overlaps it, and leaves the rest loose, to be freed.
+pub fn Garbage.judge(edit self) {
+  claim @spans == old @spans and @is_filed()
 
-  @pins[reader].held.clear()
-}
-
-// Moves the candidates that overlap no span to `freed`, which starts empty. Each reader has its own
-// place in `spans`, which is none while it isn't reading.
-pub fn Garbage.sweep(edit self, spans: [Span?], edit freed: List<Candidate>) {
-  require spans.size == @pins.size, freed.is_empty()
-
-  // Exactly the candidates that overlap no span are freed, and the rest stay. None is lost, and
-  // none is freed twice.
+  // Exactly the candidates that overlap no span are loose, and the rest are filed. None is lost,
+  // and none is there twice.
   claim every candidate: Candidate {
     had = (old self).copies_of(candidate)
-    if any span in spans { holds_back(span, candidate) } {
-      @copies_of(candidate) == had and copies(freed, candidate) == 0
-    } else {
-      @copies_of(candidate) == 0 and copies(freed, candidate) == had
-    }
+    is_held = any span in @spans { holds_back(span, candidate) }
+    @copies_of(candidate) == had and copies(@loose, candidate) == if is_held { 0 } else { had }
   }
 
-  // No reader has touched an epoch in which a freed node was alive.
-  claim every candidate in freed {
-    every span in spans {
+  // No reader has touched an epoch in which a loose node was alive.
+  claim every candidate in @loose {
+    every span in @spans {
       every epoch: Epoch {
         not (span is some(touched)
           and includes(touched, epoch)
@@ -81,65 +62,99 @@ pub fn Garbage.sweep(edit self, spans: [Span?], edit freed: List<Candidate>) {
     }
   }
 
-  claim @is_filed_by(spans)
-
-  for reader in 0..spans.size {
-    invariant @pins.size == spans.size
-
-    @pins[reader].move_to(spans[reader], edit @unswept)
-  }
-
-  for reader in 0..spans.size {
-    invariant every other in 0..spans.size { @pins[other].span == spans[other] }
-    invariant every candidate in @unswept {
-      every done in 0..reader { not holds_back(spans[done], candidate) }
+  // A sweep judges its batch again along with its first handful, and a read may have ended since.
+  for seat in 0..@spans.size {
+    invariant @held.size == @spans.size
+    invariant every done in 0..seat {
+      every candidate in @held[done] { holds_back(@spans[done], candidate) }
     }
 
     invariant every candidate: Candidate {
       @copies_of(candidate) == (old self).copies_of(candidate)
     }
 
-    @pins[reader].hold_overlapping(edit @unswept)
+    release(@spans[seat], edit @held[seat], edit @loose)
   }
 
-  freed.extend(@unswept)
-  @unswept.clear()
+  for seat in 0..@spans.size {
+    invariant @is_filed()
+    invariant every candidate in @loose {
+      every done in 0..seat { not holds_back(@spans[done], candidate) }
+    }
+
+    invariant every candidate: Candidate {
+      @copies_of(candidate) == (old self).copies_of(candidate)
+    }
+
+    hold(@spans[seat], edit @held[seat], edit @loose)
+  }
 }
 
-// Follows the reader to its current span. Unless that covers the old one, the candidates that it
-// held have to be judged again.
-fn Pin.move_to(edit self, span: Span?, edit unswept: List<Candidate>) {
-  claim @span == span
-  claim every candidate: Candidate {
-    copies(@held, candidate) + copies(unswept, candidate)
-      == copies(old @held, candidate) + copies(old unswept, candidate)
-  }
-
-  if not (span is some(current) and @span is some(previous) and current.covers(previous)) {
-    unswept.extend(@held)
-    @held.clear()
-  }
-
-  @span = span
+fn is_held_by(span: Span?, candidate: Candidate) -> Bool {
+  span is some(touched) and touched.overlaps(candidate.lifetime)
 }
 
-fn Pin.hold_overlapping(edit self, edit unswept: List<Candidate>) {
-  claim @span == old @span
-  claim every candidate in unswept {
-    (old unswept).has(candidate) and not holds_back(@span, candidate)
+// Moves the candidates that the span doesn't overlap from `held` to `loose`.
+fn release(span: Span?, edit held: List<Candidate>, edit loose: List<Candidate>) {
+  claim every candidate in held { holds_back(span, candidate) }
+  claim every candidate: Candidate {
+    copies(held, candidate) + copies(loose, candidate)
+      == copies(old held, candidate) + copies(old loose, candidate)
+  }
+
+  for candidate in held {
+    if not is_held_by(span, candidate) { loose.push(candidate) }
+  }
+
+  held.retain(candidate => is_held_by(span, candidate))
+}
+
+// Moves the candidates that the span overlaps from `loose` to `held`.
+fn hold(span: Span?, edit held: List<Candidate>, edit loose: List<Candidate>) {
+  claim every candidate in held { (old held).has(candidate) or holds_back(span, candidate) }
+  claim every candidate in loose {
+    (old loose).has(candidate) and not holds_back(span, candidate)
   }
 
   claim every candidate: Candidate {
-    copies(@held, candidate) + copies(unswept, candidate)
-      == copies(old @held, candidate) + copies(old unswept, candidate)
+    copies(held, candidate) + copies(loose, candidate)
+      == copies(old held, candidate) + copies(old loose, candidate)
   }
 
-  span = @span else return
-  for candidate in unswept {
-    if span.overlaps(candidate.lifetime) { @held.push(candidate) }
+  touched = span else return
+  for candidate in loose {
+    if touched.overlaps(candidate.lifetime) { held.push(candidate) }
   }
 
-  unswept.retain(candidate => not span.overlaps(candidate.lifetime))
+  loose.retain(candidate => not touched.overlaps(candidate.lifetime))
+}
+
+// Drops the loose candidates, once they've been freed.
+pub fn Garbage.forget_loose(edit self) {
+  claim @spans == old @spans and @loose == []
+  claim every candidate: Candidate {
+    @copies_of(candidate) == (old self).copies_of(candidate) - copies(old @loose, candidate)
+  }
+
+  @loose.clear()
+}
+
+// The candidates that are filed under this seat.
+pub fn Garbage.held_by(self, seat: Size) -> [Candidate] {
+  claim result == @filed_under(seat)
+  claim every candidate: Candidate { copies(result, candidate) <= @copies_of(candidate) }
+
+  @held[seat]
+}
+
+// Drops those candidates, once they've been piled.
+pub fn Garbage.forget_held(edit self, seat: Size) {
+  claim every candidate: Candidate {
+    @copies_of(candidate)
+      == (old self).copies_of(candidate) - copies((old self).filed_under(seat), candidate)
+  }
+
+  @held[seat].clear()
 }
 
 // The claims above are written in these terms, which are never compiled.
@@ -157,19 +172,19 @@ pub spec fn copies(candidates: [Candidate], wanted: Candidate) -> Int {
   candidates.count(candidate => candidate == wanted)
 }
 
-pub spec fn Garbage.filed_under(self, reader: Int) -> List<Candidate> {
-  if 0 <= reader < @pins.size { @pins[reader].held } else { [] }
+pub spec fn Garbage.filed_under(self, seat: Int) -> List<Candidate> {
+  if 0 <= seat < @held.size { @held[seat] } else { [] }
 }
 
-// Each candidate is filed under a reader whose span holds it back.
-pub spec fn Garbage.is_filed_by(self, spans: [Span?]) -> Bool {
-  @unswept == [] and @pins.size == spans.size and every reader, pin in @pins {
-    every candidate in pin.held { holds_back(spans[reader], candidate) }
+// Each candidate that's filed is under a seat whose span holds it back.
+pub spec fn Garbage.is_filed(self) -> Bool {
+  @held.size == @spans.size and every seat, candidates in @held {
+    every candidate in candidates { holds_back(@spans[seat], candidate) }
   }
 }
 
 pub spec fn Garbage.copies_of(self, wanted: Candidate) -> Int {
   claim result >= 0
 
-  copies(@unswept, wanted) + @pins.sum(pin => copies(pin.held, wanted))
+  copies(@loose, wanted) + @held.sum(candidates => copies(candidates, wanted))
 }

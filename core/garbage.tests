@@ -3,12 +3,14 @@ fn node(id: Size, born: Epoch, retired: Epoch) -> Candidate {
   Candidate { handle, lifetime: Span { first: born, last: retired } }
 }
 
-fn Garbage.size(self) -> Int { @unswept.size + @pins.sum(pin => pin.held.size) }
+fn Garbage.size(self) -> Int { @loose.size + @held.sum(held => held.size) }
 
 fn Garbage.freed_by(edit self, spans: [Span?]) -> List<Candidate> {
-  var freed = List<Candidate>()
-  @sweep(spans, edit freed)
-  freed.sorted_by(candidate => candidate.handle.bits)
+  @read_spans(seat => spans[seat])
+  @judge()
+  freed = @loose.sorted_by(candidate => candidate.handle.bits)
+  @forget_loose()
+  freed
 }
 
 fn is_freed(born: Epoch, retired: Epoch) -> Bool {
@@ -32,7 +34,7 @@ test "what a sleeper holds is set aside, and freed when it moves on" {
   garbage.add(node(0, 1, 5))
   garbage.add(node(1, 3, 5))
   expect garbage.freed_by([none, Span { first: 2, last: 2 }]) == [node(1, 3, 5)]
-  expect garbage.size() == 1 and garbage.unswept_count() == 0
+  expect garbage.size() == 1 and garbage.held_by(1) == [node(0, 1, 5)]
   expect garbage.freed_by([none, Span { first: 2, last: 7 }]) == []
   expect garbage.freed_by([none, Span { first: 6, last: 7 }]) == [node(0, 1, 5)]
 }

@@ -296,10 +296,10 @@ fn pile_held_accounted(
   spec own = old member.garbage
 
   proved require books.are_kept(member.pool, ram, member.garbage), is_swept(member, ram)
-  proved require member.spans.size == member.pool.seats.count
+  proved require member.garbage.spans.size == member.pool.seats.count
   claim same as pile_held_alone except [books]
   claim identical(member.pool, old member.pool) and member.seat == old member.seat
-  claim member.spans == old member.spans and keeps_spans(member.pool, old ram, ram)
+  claim member.garbage.spans == old member.garbage.spans and keeps_spans(member.pool, old ram, ram)
   claim books.are_kept(member.pool, ram, member.garbage) and is_swept(member, ram)
   claim books == Books { ..before, piles: books.piles }
   claim keeps_lasting(member.pool, old ram, before.piles, books.piles)
@@ -314,19 +314,20 @@ fn pile_held_accounted(
 
   pool = member.pool
   var has_placed_all = true
-  for seat, span in member.spans {
+  for seat in 0..member.garbage.spans.size {
     invariant orphans.keeps_retirements(pool.orphans, old ram, ram)
     invariant books == Books { ..before, piles: books.piles }
     invariant orphans.are_batched(pool.orphans, pool.slots, ram, books.batches)
     invariant orphans.are_piled(pool.orphans, pool.slots, ram, books.piles)
     invariant are_reached(pool.seats, old ram, books.piles)
-    invariant member.garbage.is_filed_by(member.spans)
+    invariant member.garbage.is_filed(), member.garbage.loose == []
+    invariant member.garbage.spans == own.spans
     invariant every done in 0..seat { member.garbage.filed_under(done) == [] }
     invariant every candidate: Candidate {
       books.waiting(member.garbage, candidate) == before.waiting(own, candidate)
     }
 
-    holder = span else continue
+    holder = member.garbage.spans[seat] else continue
     held = member.garbage.held_by(seat)
     spec piles = orphans.after_piling(books.piles, seat, holder.first, held)
     proof held_are_apart(books, member.garbage, held)
@@ -346,7 +347,7 @@ fn pile_held_accounted(
       has_placed_all = false
     }
 
-    member.garbage.forget(seat)
+    member.garbage.forget_held(seat)
     books = proof_only(Books { ..books, piles })
   }
 

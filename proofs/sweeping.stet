@@ -96,11 +96,11 @@ spec fn is_held_back(pool: Pool<SoloWords>, ram: SoloRam, candidate: Candidate) 
 
 // The member's last sweep read the spans that are published now, and filed its garbage by them.
 spec fn is_swept(member: Member<SoloWords>, ram: SoloRam) -> Bool {
-  member.garbage.is_filed_by(member.spans) and has_read_spans(member, ram)
+  member.garbage.is_filed() and member.garbage.loose == [] and has_read_spans(member, ram)
 }
 
 spec fn has_read_spans(member: Member<SoloWords>, ram: SoloRam) -> Bool {
-  every seat, span in member.spans { span == seats.span_at(member.pool.seats, ram, seat) }
+  every seat, span in member.garbage.spans { span == seats.span_at(member.pool.seats, ram, seat) }
 }
 
 // Each of these piles is empty, or its read is still going.
@@ -265,7 +265,7 @@ fn full_sweep_accounted(
 
     adopt_batch_accounted(edit member, edit ram, seat, edit books)
     proof same_spans_hold_the_same(member.pool, old ram, ram)
-    if member.garbage.unswept_count() > 0 {
+    if not member.garbage.loose.is_empty() {
       count += settle_accounted(edit member, edit ram, edit books)
     }
   }
@@ -300,7 +300,7 @@ proof fn only_the_held_remain(books: Books, pool: Pool<SoloWords>, ram: SoloRam,
 spec fn is_seated(member: Member<SoloWords>) -> Bool {
   member.seat < member.pool.slots.stacks
     and member.seat < member.pool.seats.count
-    and member.spans.size == member.pool.seats.count
+    and member.garbage.spans.size == member.pool.seats.count
 }
 
 proof fn same_spans_hold_the_same(pool: Pool<SoloWords>, before: SoloRam, after: SoloRam) {
@@ -326,13 +326,13 @@ fn adopt_batch_accounted(
   proved require books.are_kept(member.pool, ram, member.garbage), seat < member.pool.seats.count
   claim same as adopt_batch_alone except [books]
   claim identical(member.pool, old member.pool) and member.seat == old member.seat
-  claim member.spans == old member.spans and keeps_spans(member.pool, old ram, ram)
+  claim member.garbage.spans == old member.garbage.spans and keeps_spans(member.pool, old ram, ram)
   claim books.are_kept(member.pool, ram, member.garbage)
   claim books == Books { ..before, batches: before.batches.with_item_at(seat, []) }
   claim if before.batches[seat] == [] {
     member.garbage == own
   } else {
-    member.garbage.unswept_count() > 0
+    member.garbage.loose.size > 0
   }
 
   claim every candidate: Candidate {
@@ -407,7 +407,7 @@ fn settle_accounted(
     proof same_spans_hold_the_same(member.pool, old ram, ram)
     has_adopted_all = adopt_handful_accounted(edit member, edit ram, edit books)
     proof same_spans_hold_the_same(member.pool, old ram, ram)
-    if member.garbage.unswept_count() > 0 {
+    if not member.garbage.loose.is_empty() {
       count += free_accounted(edit member, edit ram, edit books)
     }
 
@@ -419,7 +419,7 @@ fn settle_accounted(
 fn advance_accounted(edit member: Member<SoloWords>, edit ram: SoloRam, books: ProofOnly<Books>) {
   proved require books.are_kept(member.pool, ram, member.garbage)
   claim identical(member.pool, old member.pool) and member.seat == old member.seat
-  claim member.garbage == old member.garbage and member.spans == old member.spans
+  claim member.garbage == old member.garbage
   claim books.are_kept(member.pool, ram, member.garbage)
   claim keeps_spans(member.pool, old ram, ram)
 
@@ -434,7 +434,7 @@ fn adopt_handful_alone(edit member: Member<SoloWords>, edit ram: SoloRam) -> Boo
 // Some orphans have moved into the member's hands, and none has come off a lasting read's pile.
 spec fn Books.have_given(self, before: Books, own: Garbage, earlier: Garbage) -> Bool {
   self == Books { ..before, piles: @piles }
-    and (own == earlier or own.unswept_count() > 0)
+    and (own == earlier or own.loose.size > 0)
     and every candidate: Candidate {
       own.copies_of(candidate) + @piled(candidate)
           == earlier.copies_of(candidate) + before.piled(candidate)
@@ -451,10 +451,10 @@ fn adopt_handful_accounted(
   spec own = old member.garbage
 
   proved require books.are_kept(member.pool, ram, member.garbage)
-  proved require member.spans.size == member.pool.seats.count, is_swept(member, ram)
+  proved require member.garbage.spans.size == member.pool.seats.count, is_swept(member, ram)
   claim same as adopt_handful_alone except [books]
   claim identical(member.pool, old member.pool) and member.seat == old member.seat
-  claim member.spans == old member.spans and keeps_spans(member.pool, old ram, ram)
+  claim member.garbage.spans == old member.garbage.spans and keeps_spans(member.pool, old ram, ram)
   claim books.are_kept(member.pool, ram, member.garbage)
   claim books.have_given(before, member.garbage, own)
   claim keeps_lasting(member.pool, old ram, before.piles, books.piles)
@@ -467,8 +467,9 @@ fn adopt_handful_accounted(
   }
 
   var room: Size = member.pool.handful
-  for seat in 0..member.spans.size {
-    invariant member.spans == old member.spans, keeps_spans(member.pool, old ram, ram)
+  for seat in 0..member.garbage.spans.size {
+    invariant member.garbage.spans == old member.garbage.spans,
+      keeps_spans(member.pool, old ram, ram)
     invariant keeps_lasting(member.pool, old ram, before.piles, books.piles)
     invariant are_lasting(member.pool, old ram, books.piles, seat)
 
@@ -528,10 +529,10 @@ fn adopt_pile_or_overflow_accounted(
   spec height = pile.nodes.size - taken
 
   proved require books.are_kept(member.pool, ram, member.garbage), stack <= member.pool.seats.count
-  proved require member.spans.size == member.pool.seats.count, has_read_spans(member, ram)
+  proved require member.garbage.spans.size == member.pool.seats.count, has_read_spans(member, ram)
   claim same as adopt_pile_or_overflow_alone except [books]
   claim identical(member.pool, old member.pool) and member.seat == old member.seat
-  claim member.spans == old member.spans and keeps_spans(member.pool, old ram, ram)
+  claim member.garbage.spans == old member.garbage.spans and keeps_spans(member.pool, old ram, ram)
   claim books.are_kept(member.pool, ram, member.garbage)
   claim books.have_given(before, member.garbage, own) and result == taken
   claim books.piles
@@ -540,7 +541,7 @@ fn adopt_pile_or_overflow_accounted(
   pool = member.pool
   proof listed_are_waiting(before)
   proof slots.retired_are_stamped(pool.slots, ram, before.ledger)
-  seen = if stack < pool.seats.count { member.spans[stack] } else { none }
+  seen = if stack < pool.seats.count { member.garbage.spans[stack] } else { none }
   count = orphans.adopt_pile_or_overflow_accounted(
     pool.orphans,
     pool.slots,
@@ -598,7 +599,7 @@ fn free_accounted(
   proved require books.are_kept(member.pool, ram, member.garbage), is_seated(member)
   claim same as free_alone except [books]
   claim identical(member.pool, old member.pool) and member.seat == old member.seat
-  claim member.spans.size == old member.spans.size
+  claim member.garbage.spans.size == old member.garbage.spans.size
   claim ram.differs_only_in(old ram, member.pool.slots.words)
   claim books.are_kept(member.pool, ram, member.garbage) and is_swept(member, ram)
   claim books.piles == before.piles and books.batches == before.batches and books.follow(before)
@@ -612,30 +613,31 @@ fn free_accounted(
   }
 
   pool = member.pool
-  read_spans(edit member, edit ram)
-
-  member.garbage.sweep(member.spans, edit member.freed)
-  spec picked = member.freed
-
+  read_spans_alone(edit member, edit ram)
+  member.garbage.judge()
+  spec picked = member.garbage.loose
   proof picked_are_retired(before, own, picked)
 
   var ledger: ProofOnly<Ledger> = proof_only(books.ledger)
-  count = slots.push_free_accounted(pool.slots, edit ram, member.seat, member.freed, edit ledger)
-  member.freed.clear()
+  count =
+    slots.push_free_accounted(pool.slots, edit ram, member.seat, member.garbage.loose, edit ledger)
+  member.garbage.forget_loose()
   books = proof_only(Books { ..books, ledger })
   proof the_rest_stay_retired(before, books, own, member.garbage, picked, member.seat)
   prove books.have_lifetimes(pool, ram, member.garbage)
   count
 }
 
-fn read_spans(edit member: Member<SoloWords>, edit ram: SoloRam) {
+fn read_spans_alone(edit member: Member<SoloWords>, edit ram: SoloRam) {
   claim identical(member.pool, old member.pool) and member.seat == old member.seat
-  claim member.garbage == old member.garbage and member.spans.size == old member.spans.size
-  claim ram == old ram
-  claim every seat, span in member.spans { span == seats.span_at(member.pool.seats, old ram, seat) }
+  claim member.garbage.spans.size == old member.garbage.spans.size
+  claim ram == old ram and has_read_spans(member, ram)
+  claim every candidate: Candidate {
+    member.garbage.copies_of(candidate) == (old member.garbage).copies_of(candidate)
+  }
 
   with Solo = edit ram {
-    for seat, edit span in member.spans { span = member.pool.seats.span(seat) }
+    member.garbage.read_spans(seat => member.pool.seats.span(seat))
   }
 }
 
