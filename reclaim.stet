@@ -5,6 +5,8 @@
 // of its retirement, and each reader publishes the span of epochs that it has touched. A slot is
 // freed when its lifetime overlaps no span, so a reader that falls asleep doesn't hold back the
 // nodes that are born afterward.
+//
+// This file has the public calls, and their private steps are in steps/.
 
 pub module
 
@@ -18,6 +20,7 @@ import ./core/seats { Seats }
 import ./core/slots { Slots }
 import ./memory { Memory, Words }
 
+part steps/joining, steps/allocating, steps/sweeping
 part proofs/protection, proofs/sweeping, proofs/members, proofs/groups
 
 pub type Capacity = handle.Capacity
@@ -79,10 +82,6 @@ pub fn Pool.new(
   }
 }
 
-// A stopped member keeps its handful, so it's small. But each handful means reading every seat, so
-// it has a node for each, and enough more that the other costs hardly count.
-fn handful_for(threads: Count) -> Count { threads + 256 }
-
 // Looks at every slot. If other threads are at work, each slot is counted as it was when its turn
 // came.
 pub fn Pool.census(self) -> Census { @slots.census() }
@@ -116,11 +115,6 @@ pub fn Pool.join<M: Memory, R: Owned, E>(self, work: fn(edit Member<M>) -> R fai
   outcome
 }
 
-fn Pool.arrive(self) -> Member<M> {
-  seat = @seats.occupy() else fail TooManyThreads { threads: @seats.count }
-  Member { pool: self, seat, donor: seat, garbage: Garbage.new(@seats.count) }
-}
-
 // One thread's access to a pool. It's unique because a copy would share its seat and its span.
 pub unique type Member<M: Memory = Words> {
   pool: read Pool<M>,
@@ -133,23 +127,15 @@ pub unique type Member<M: Memory = Words> {
   garbage: Garbage,  // It holds no node between calls, as the member may go idle for good.
 }
 
-fn Member.leave(take self) {
-  // The seat's next thread would overwrite the span of a member that was swapped out of its `read`.
-  require @reading_since is none
-
-  @sweep()
-  @pool.seats.vacate(@seat)
-}
-
 // Makes a node with a value for each field. If no slot is free, it makes a full sweep before it
 // gives up. Inside `read`, the member's own span holds slots back like any other, so a call that
 // fails there may succeed in the next `read`.
 pub fn Member.allocate(edit self, values: [u64]) -> Handle fails Full {
   require values.size == @pool.slots.fields
 
-  node = @find_free_slot() else {
+  node = @take_in_one_pass() else {
     @full_sweep()
-    @search_until_settled() else fail Full {}
+    @take_with_retries() else fail Full {}
   }
 
   @make_node(node, values)
@@ -164,75 +150,9 @@ pub fn Member.allocate_group(edit self, group: [List<u64>]) -> List<Handle> fail
   // Whatever other threads do to the words meanwhile, a group that can never fit takes no slot.
   claim if group.size > old @pool.slots.capacity { Slots.pop_free never called }
 
-  nodes = @find_free_slots(group.size) else fail Full {}
+  nodes = @take_sweeping_if_short(group.size) else fail Full {}
   for at, node in nodes { @make_node(node, group[at]) }
   nodes
-}
-
-inline fn Member.make_node(edit self, node: Handle, values: [u64]) {
-  @pool.slots.make_live(node, @pool.seats.epoch(), values)
-  @births += 1
-  if @births == @pool.batch { @advance_epoch() }
-}
-
-// It counts before it takes, since slots that it can't use would be kept from other threads for a
-// while, and would each lose a generation by being put back. It counts in the order that it takes,
-// so it doesn't go back over the stacks that it has emptied.
-fn Member.find_free_slots(edit self, count: Size) -> List<Handle>? {
-  if @pool.slots.may_have_free(count, @seat, @donor) and @take_all_or_none(count) is some(found) {
-    return found
-  }
-
-  @full_sweep()
-  if count > @pool.slots.capacity { return none }
-
-  // If slots are pushed during the count, it may miss some that moved between stacks.
-  pushes = @pool.slots.push_count()
-  if not @pool.slots.may_have_free(count, @seat, @donor) and @pool.slots.push_count() == pushes {
-    return none
-  }
-
-  @take_all_or_none(count)
-}
-
-fn Member.take_all_or_none(edit self, count: Size) -> List<Handle>? {
-  var taken = List<Handle>()
-  for _ in 0..count {
-    slot = (@find_free_slot() else @search_until_settled()) else {
-      for unused in taken { @pool.slots.put_back(@seat, unused) }
-      return none
-    }
-
-    taken.push(slot)
-  }
-
-  taken
-}
-
-// Takes from another stack if its own is empty, so that a sleeping thread can't hoard free slots.
-fn Member.find_free_slot(edit self) -> Handle? {
-  if @pool.slots.pop_free(@seat) is some(own) { return own }
-  for _ in 0..@pool.slots.stacks {
-    if @pool.slots.pop_free(@donor) is some(spare) { return spare }
-    @donor = (@donor + 1) % @pool.slots.stacks
-  }
-
-  none
-}
-
-// While one pass goes round, other threads may use up the stacks ahead of it and refill those
-// behind. So it only gives up after a pass during which no push of free slots finished.
-fn Member.search_until_settled(edit self) -> Handle? {
-  loop {
-    pushes = @pool.slots.push_count()
-    if @find_free_slot() is some(found) { return found }
-    if @pool.slots.push_count() == pushes { return none }
-  }
-}
-
-fn Member.advance_epoch(edit self) {
-  @pool.seats.advance_epoch()
-  @births = 0
 }
 
 // Gives up a node, which makes its handle stale. Unlink it first, or readers that follow a link to
@@ -245,23 +165,14 @@ pub fn Member.retire(edit self, node: Handle) fails Stale {
   if @retirements >= @pool.batch { @sweep() }
 }
 
-// Stamps a node as retired and returns the last epoch of its lifetime, or none if it wasn't live.
-fn Pool.end_life(self, node: Handle) -> Epoch? {
-  if not @slots.retire(node) { return none }
-
-  // The epoch is read after the stamp has changed. So it's no earlier than the first epoch of any
-  // reader that saw the node as live.
-  @seats.epoch()
-}
-
 // Frees each retired node whose lifetime overlaps no reader's span, apart from those that are still
 // in other members' batches. `retire` does this once per batch.
-pub fn Member.sweep(edit self) { @sweep_own_batch() }
+pub fn Member.sweep(edit self) { @ordinary_sweep() }
 
 // Frees each retired node whose lifetime overlaps no reader's span, whoever retired it. Returns how
 // many slots it made free. A member that's stalled or stopped inside a call may keep a few.
 pub fn Member.full_sweep(edit self) -> ignorable Int {
-  var count = @sweep_own_batch()
+  var count = @ordinary_sweep()
 
   // It settles each batch before it takes the next, so that if it stalls, it keeps only one.
   for seat in 0..@pool.seats.count {
@@ -270,80 +181,6 @@ pub fn Member.full_sweep(edit self) -> ignorable Int {
   }
 
   count
-}
-
-fn Member.sweep_own_batch(edit self) -> ignorable Int {
-  // Readers that start from here on can't hold back these candidates.
-  @advance_epoch()
-  @retirements = 0
-  @adopt_batch(@seat)
-  @settle()
-}
-
-fn Member.adopt_batch(edit self, seat: Size) {
-  @pool.orphans.adopt_batch(@pool.slots, seat, orphan => @garbage.add(orphan))
-}
-
-// Frees each candidate in hand, or else piles it for a read that holds it back. It does the same
-// for the piles of reads that have ended, and returns how many slots it made free.
-//
-// Its hands are empty after each turn, so it never has more than a batch and a handful.
-fn Member.settle(edit self) -> Int {
-  // What's in hand goes first, or a member that stalled here would keep a handful as well.
-  var count = @free_unheld()
-  loop {
-    has_adopted_all = @adopt_handful()
-    if not @garbage.loose.is_empty() { count += @free_unheld() }
-    if @pile_held() and has_adopted_all { return count }
-  }
-}
-
-// Adopts up to a handful of the nodes that were piled for reads that have since ended, and returns
-// false if there may be more. The overflow comes last, since its nodes wait for those piles to
-// be emptied.
-fn Member.adopt_handful(edit self) -> Bool {
-  var room: Size = @pool.handful
-  for seat in 0..@garbage.spans.size {
-    room -= @adopt_pile(seat, room)
-    if room == 0 { return false }
-  }
-
-  @adopt_overflow(room) < room
-}
-
-fn Member.adopt_pile(edit self, seat: Size, limit: Size) -> Size {
-  pool = @pool
-  seen = @garbage.spans[seat]
-  pool.orphans.adopt_pile(pool.slots, pool.seats, seat, seen, limit, orphan => @garbage.add(orphan))
-}
-
-fn Member.adopt_overflow(edit self, limit: Size) -> Size {
-  @pool.orphans.adopt_overflow(@pool.slots, limit, orphan => @garbage.add(orphan))
-}
-
-// Spans say nothing about a node that's retired after they're read, so this reads them afresh.
-fn Member.free_unheld(edit self) -> Int {
-  @garbage.read_spans(seat => @pool.seats.span(seat))
-  @garbage.judge()
-  count = @pool.slots.push_free(@seat, @garbage.loose)
-  @garbage.forget_loose()
-  count
-}
-
-// Piles the candidates that were kept for the reads that hold them back. Returns false if some had
-// to go to the overflow.
-fn Member.pile_held(edit self) -> Bool {
-  var has_placed_all = true
-  for seat in 0..@garbage.spans.size {
-    holder = @garbage.spans[seat] else continue
-    if not @pool.orphans.add_to_pile(@pool.slots, seat, holder.first, @garbage.held_by(seat)) {
-      has_placed_all = false
-    }
-
-    @garbage.forget_held(seat)
-  }
-
-  has_placed_all
 }
 
 // How many of the nodes that this member has retired no sweep has looked at yet.
@@ -367,20 +204,6 @@ pub fn Member.read<M: Memory, R: Owned, E>(
 
   if is_outermost { @end_reading(reader.seat) }
   outcome
-}
-
-fn Member.begin_reading(edit self) -> ignorable Epoch {
-  first_epoch = @pool.seats.open_span(@seat)
-  @reading_since = first_epoch
-  first_epoch
-}
-
-// If `work` swapped its member for another, this would end a span that's still in use.
-fn Member.end_reading(edit self, seat: Size) {
-  require seat == @seat
-
-  @pool.seats.close_span(@seat)
-  @reading_since = none
 }
 
 // Turns handles into nodes, for the length of one `read`. Threads that the `read` starts may share

@@ -14,7 +14,7 @@ spec fn Books.are_kept_except(
 }
 
 fn find_alone(edit member: Member<SoloWords>, edit ram: SoloRam) -> Handle? {
-  with Solo = edit ram { member.find_free_slot() }
+  with Solo = edit ram { member.take_in_one_pass() }
 }
 
 // It sets `stack` to the one that the slot came from.
@@ -70,7 +70,7 @@ fn find_accounted(
 }
 
 fn search_alone(edit member: Member<SoloWords>, edit ram: SoloRam) -> Handle? {
-  with Solo = edit ram { member.search_until_settled() }
+  with Solo = edit ram { member.take_with_retries() }
 }
 
 fn take_alone(edit member: Member<SoloWords>, edit ram: SoloRam, count: Size) -> List<Handle>? {
@@ -125,7 +125,7 @@ fn take_accounted(
 }
 
 fn gather_alone(edit member: Member<SoloWords>, edit ram: SoloRam, count: Size) -> List<Handle>? {
-  with Solo = edit ram { member.find_free_slots(count) }
+  with Solo = edit ram { member.take_sweeping_if_short(count) }
 }
 
 // `swept` is the books after its full sweep, or as they were if it makes none.

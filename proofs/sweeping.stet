@@ -157,7 +157,7 @@ spec fn keeps_lasting(pool: Pool<SoloWords>, ram: SoloRam, before: [Pile], after
 }
 
 fn sweep_alone(edit member: Member<SoloWords>, edit ram: SoloRam) -> Int {
-  with Solo = edit ram { member.sweep_own_batch() }
+  with Solo = edit ram { member.ordinary_sweep() }
 }
 
 // This takes the steps of an ordinary sweep with the books beside them, and is proved to leave the
