@@ -117,8 +117,6 @@ pub fn Slots.pop_free(self, stack: Size) -> Handle? {
 // stack and then at the rest from `donor` on. It also returns true if a stack changes while it's
 // being counted.
 pub fn Slots.may_have_free(self, wanted: Size, own: Size, donor: Size) -> Bool {
-  if wanted > @capacity { return false }
-
   var seen = @height(own, wanted) else return true
   for turn in 0..@stacks {
     if seen == wanted { return true }

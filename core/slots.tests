@@ -101,15 +101,6 @@ test "a count isn't cut short by slots that are taken under it" (_order: u64) {
   }))
 }
 
-test "a count never finds more slots than there are, even while the stack changes" (_order: u64) {
-  slots = Slots.new(fake_words, 6, 1, 1)
-  simulate(only: [], () => cores.each(2, thread => {
-    for _ in 0..3 {
-      if thread == 0 { expect not slots.may_have_free(7, 0, 0) } else { _ = slots.allocate(0) }
-    }
-  }))
-}
-
 test "a slot that's put back is free under a new handle, unless it has no generation left" {
   slots = Slots.new(fake_words, 2, 1, 1)
   _ = try slots.pop_free(0)

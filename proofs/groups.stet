@@ -157,6 +157,12 @@ fn gather_accounted(
   }
 
   table = member.pool.slots
+  if count > table.capacity {
+    _ = full_sweep_accounted(edit member, edit ram, edit books)
+    swept = books
+    return none
+  }
+
   swept = books
   if slots.count_accounted(
     table,
@@ -171,7 +177,6 @@ fn gather_accounted(
 
   _ = full_sweep_accounted(edit member, edit ram, edit books)
   swept = books
-  if count > table.capacity { return none }
   pushes = pushes_alone(table, edit ram)
   if not slots.count_accounted(
     table,

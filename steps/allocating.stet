@@ -29,12 +29,17 @@ fn Member.take_with_retries(edit self) -> Handle? {
 // while, and would each lose a generation by being put back. It counts in the order that it takes,
 // so it doesn't go back over the stacks that it has emptied.
 fn Member.take_sweeping_if_short(edit self, count: Size) -> List<Handle>? {
+  // Counting may be too hopeful while others work, and this group must never take a slot.
+  if count > @pool.slots.capacity {
+    @full_sweep()
+    return none
+  }
+
   if @pool.slots.may_have_free(count, @seat, @donor) and @take_all_or_none(count) is some(found) {
     return found
   }
 
   @full_sweep()
-  if count > @pool.slots.capacity { return none }
 
   // If slots are pushed during the count, it may miss some that moved between stacks.
   pushes = @pool.slots.push_count()

@@ -118,6 +118,22 @@ test "a group that's larger than the capacity never makes a busy member fail" {
   expect_no_slot_lost(pool, 4, live: 0)
 }
 
+// A slot that was taken and put back would have a later handle than in an undisturbed pool.
+test "a group that's larger than the capacity takes no slot, even while the stack changes" (
+  _order: u64,
+) {
+  undisturbed = Pool.new(fake_words, capacity: 6, fields: 1, threads: 2)
+  expected = undisturbed.join((edit member) => ask(edit member, 6, 0)).map(node => node.bits)
+  pool = Pool.new(fake_words, capacity: 6, fields: 1, threads: 2)
+  made = simulate(only: [], () => cores.map([0, 1], thread => pool.join((edit member) => {
+    List.filled_by(3, _ => ask(edit member, if thread == 0 { 7 } else { 1 }, 0)).flatten()
+  })))
+
+  expect made.map(nodes => nodes.size) == [0, 3]
+  rest = pool.join((edit member) => ask(edit member, 3, 0))
+  expect Set.of((made[1] + rest).map(node => node.bits)) == Set.of(expected)
+}
+
 data Slow {}
 
 Slow is Pace {

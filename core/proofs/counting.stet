@@ -69,8 +69,6 @@ pub fn count_accounted(
   claim result == (wanted <= ledger.stacked_count())
   claim ram == old ram
 
-  if wanted > slots.capacity { return false }
-
   var seen = height_accounted(slots, edit ram, own, wanted, ledger) else return true
   for turn in 0..slots.stacks {
     invariant ram == old ram, seen == min(wanted, counted(ledger, own, donor, turn))
