@@ -636,9 +636,7 @@ fn read_spans_alone(edit member: Member<SoloWords>, edit ram: SoloRam) {
     member.garbage.copies_of(candidate) == (old member.garbage).copies_of(candidate)
   }
 
-  with Solo = edit ram {
-    member.garbage.read_spans(seat => member.pool.seats.span(seat))
-  }
+  with Solo = edit ram { member.read_spans() }
 }
 
 // The member's candidates are now either kept or picked.

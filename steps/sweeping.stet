@@ -70,14 +70,17 @@ fn Member.adopt_overflow(edit self, limit: Size) -> Size {
   @pool.orphans.adopt_overflow(@pool.slots, limit, orphan => @garbage.add(orphan))
 }
 
-// Spans say nothing about a node that's retired after they're read, so this reads them afresh.
+// Frees the candidates in hand that no span overlaps, and returns how many slots that made free.
 fn Member.free_unheld(edit self) -> Int {
-  @garbage.read_spans(seat => @pool.seats.span(seat))
+  // Spans say nothing about a node that's retired after they're read, so they're read afresh.
+  @read_spans()
   @garbage.judge()
   count = @pool.slots.push_free(@seat, @garbage.loose)
   @garbage.forget_loose()
   count
 }
+
+fn Member.read_spans(edit self) { @garbage.read_spans(seat => @pool.seats.span(seat)) }
 
 // Piles the candidates that were kept for the reads that hold them back. Returns false if some had
 // to go to the overflow.
