@@ -1,5 +1,6 @@
-// The law for allocating a group, for one thread, which `group_accounted` states at the end. Each
-// step is repeated with the books beside it, and is proved to do just what the real code does.
+// The law for allocating a group, for one thread, which `allocate_group_accounted` states at the
+// end. Each step is repeated with the books beside it, and is proved to do just what the real code
+// does.
 part of reclaim
 
 // The books are kept, except that the pending slots have been taken and not yet filled in.
@@ -13,12 +14,12 @@ spec fn Books.are_kept_except(
     and @list_the_retired(member.pool, ram, member.garbage)
 }
 
-fn find_alone(edit member: Member<SoloWords>, edit ram: SoloRam) -> Handle? {
+fn take_in_one_pass_alone(edit member: Member<SoloWords>, edit ram: SoloRam) -> Handle? {
   with Solo = edit ram { member.take_in_one_pass() }
 }
 
 // It sets `stack` to the one that the slot came from.
-fn find_accounted(
+fn take_in_one_pass_accounted(
   edit member: Member<SoloWords>,
   edit ram: SoloRam,
   ledger: ProofOnly<Ledger>,
@@ -27,7 +28,7 @@ fn find_accounted(
 ) -> Handle? {
   proved require slots.is_accounted_except(member.pool.slots, ram, ledger, pending)
   proved require is_seated(member), member.donor < member.pool.slots.stacks
-  claim same as find_alone except [stack]
+  claim same as take_in_one_pass_alone except [stack]
   claim identical(member, Member { ..old member, donor: member.donor })
   claim member.donor < member.pool.slots.stacks
   claim slots.keeps_births(member.pool.slots, old ram, ram)
@@ -48,7 +49,10 @@ fn find_accounted(
 
   table = member.pool.slots
   stack = proof_only(member.seat)
-  if slots.pop_accounted(table, edit ram, member.seat, ledger, pending) is some(own) { return own }
+  if slots.pop_free_accounted(table, edit ram, member.seat, ledger, pending) is some(own) {
+    return own
+  }
+
   for turn in 0..table.stacks {
     spec start = (old member).donor
 
@@ -59,7 +63,7 @@ fn find_accounted(
     }
 
     stack = proof_only(member.donor)
-    if slots.pop_accounted(table, edit ram, member.donor, ledger, pending) is some(spare) {
+    if slots.pop_free_accounted(table, edit ram, member.donor, ledger, pending) is some(spare) {
       return spare
     }
 
@@ -69,15 +73,19 @@ fn find_accounted(
   none
 }
 
-fn search_alone(edit member: Member<SoloWords>, edit ram: SoloRam) -> Handle? {
+fn take_with_retries_alone(edit member: Member<SoloWords>, edit ram: SoloRam) -> Handle? {
   with Solo = edit ram { member.take_with_retries() }
 }
 
-fn take_alone(edit member: Member<SoloWords>, edit ram: SoloRam, count: Size) -> List<Handle>? {
+fn take_all_or_none_alone(
+  edit member: Member<SoloWords>,
+  edit ram: SoloRam,
+  count: Size,
+) -> List<Handle>? {
   with Solo = edit ram { member.take_all_or_none(count) }
 }
 
-fn take_accounted(
+fn take_all_or_none_accounted(
   edit member: Member<SoloWords>,
   edit ram: SoloRam,
   count: Size,
@@ -88,7 +96,7 @@ fn take_accounted(
   proved require books.are_kept(member.pool, ram, member.garbage)
   proved require is_seated(member), member.donor < member.pool.slots.stacks
   proved require count <= books.ledger.stacked_count()
-  claim same as take_alone except [books]
+  claim same as take_all_or_none_alone except [books]
   claim identical(member, Member { ..old member, donor: member.donor })
   claim books == Books { ..before, ledger: books.ledger }
   claim result is some(nodes)
@@ -105,9 +113,9 @@ fn take_accounted(
     invariant slots.takes_just(before.ledger, ledger, taken)
 
     // With one thread, the slots that were counted are all still there.
-    found = find_accounted(edit member, edit ram, ledger, proof_only(taken), edit stack)
+    found = take_in_one_pass_accounted(edit member, edit ram, ledger, proof_only(taken), edit stack)
     prove found is not none
-    slot = (found else search_alone(edit member, edit ram)) else {
+    slot = (found else take_with_retries_alone(edit member, edit ram)) else {
       with Solo = edit ram {
         for unused in taken { member.pool.slots.put_back(member.seat, unused) }
       }
@@ -124,12 +132,16 @@ fn take_accounted(
   taken
 }
 
-fn gather_alone(edit member: Member<SoloWords>, edit ram: SoloRam, count: Size) -> List<Handle>? {
+fn take_sweeping_if_short_alone(
+  edit member: Member<SoloWords>,
+  edit ram: SoloRam,
+  count: Size,
+) -> List<Handle>? {
   with Solo = edit ram { member.take_sweeping_if_short(count) }
 }
 
 // `swept` is the books after its full sweep, or as they were if it makes none.
-fn gather_accounted(
+fn take_sweeping_if_short_accounted(
   edit member: Member<SoloWords>,
   edit ram: SoloRam,
   count: Size,
@@ -140,7 +152,7 @@ fn gather_accounted(
 
   proved require books.are_kept(member.pool, ram, member.garbage)
   proved require is_seated(member), member.donor < member.pool.slots.stacks
-  claim same as gather_alone except [books, swept]
+  claim same as take_sweeping_if_short_alone except [books, swept]
   claim identical(member.pool, old member.pool)
   claim books == Books { ..swept, ledger: books.ledger } and swept.follow(before)
   claim if count <= before.ledger.stacked_count() { swept == before }
@@ -164,45 +176,45 @@ fn gather_accounted(
   }
 
   swept = books
-  if slots.count_accounted(
+  if slots.may_have_free_accounted(
     table,
     edit ram,
     count,
     member.seat,
     member.donor,
     proof_only(books.ledger),
-  ) and take_accounted(edit member, edit ram, count, edit books) is some(found) {
+  ) and take_all_or_none_accounted(edit member, edit ram, count, edit books) is some(found) {
     return found
   }
 
   _ = full_sweep_accounted(edit member, edit ram, edit books)
   swept = books
-  pushes = pushes_alone(table, edit ram)
-  if not slots.count_accounted(
+  pushes = push_count_alone(table, edit ram)
+  if not slots.may_have_free_accounted(
     table,
     edit ram,
     count,
     member.seat,
     member.donor,
     proof_only(books.ledger),
-  ) and pushes_alone(table, edit ram) == pushes {
+  ) and push_count_alone(table, edit ram) == pushes {
     return none
   }
 
-  take_accounted(edit member, edit ram, count, edit books)
+  take_all_or_none_accounted(edit member, edit ram, count, edit books)
 }
 
-fn pushes_alone(table: Slots<SoloWords>, edit ram: SoloRam) -> u64 {
+fn push_count_alone(table: Slots<SoloWords>, edit ram: SoloRam) -> u64 {
   claim ram == old ram
 
   with Solo = edit ram { table.push_count() }
 }
 
-fn make_alone(edit member: Member<SoloWords>, edit ram: SoloRam, node: Handle, values: [u64]) {
+fn make_node_alone(edit member: Member<SoloWords>, edit ram: SoloRam, node: Handle, values: [u64]) {
   with Solo = edit ram { member.make_node(node, values) }
 }
 
-fn make_accounted(
+fn make_node_accounted(
   edit member: Member<SoloWords>,
   edit ram: SoloRam,
   node: Handle,
@@ -211,13 +223,21 @@ fn make_accounted(
   rest: ProofOnly<List<Handle>>,
 ) {
   proved require books.are_kept_except(member, ram, [node] + rest), books.ledger.has(node, :live)
-  claim same as make_alone
+  claim same as make_node_alone
   claim identical(member.pool, old member.pool) and books.are_kept_except(member, ram, rest)
   claim slots.fills_just(member.pool.slots, old ram, ram, node, values)
 
   pool = member.pool
   birth = with Solo = edit ram { pool.seats.epoch() }
-  slots.fill_accounted(pool.slots, edit ram, node, birth, values, proof_only(books.ledger), rest)
+  slots.make_live_accounted(
+    pool.slots,
+    edit ram,
+    node,
+    birth,
+    values,
+    proof_only(books.ledger),
+    rest,
+  )
   spec filled = ram
   prove books.list_the_retired(pool, ram, member.garbage)
   member.births += 1
@@ -227,7 +247,7 @@ fn make_accounted(
   }
 }
 
-fn group_alone(
+fn allocate_group_alone(
   edit member: Member<SoloWords>,
   edit ram: SoloRam,
   group: [List<u64>],
@@ -235,8 +255,8 @@ fn group_alone(
   with Solo = edit ram { member.allocate_group(group) }
 }
 
-// This is the whole call. `swept` is as in `gather_accounted`.
-fn group_accounted(
+// This is the whole call. `swept` is as in `take_sweeping_if_short_accounted`.
+fn allocate_group_accounted(
   edit member: Member<SoloWords>,
   edit ram: SoloRam,
   group: [List<u64>],
@@ -247,7 +267,7 @@ fn group_accounted(
 
   proved require books.are_kept(member.pool, ram, member.garbage)
   proved require is_seated(member), member.donor < member.pool.slots.stacks
-  claim same as group_alone except [books, swept]
+  claim same as allocate_group_alone except [books, swept]
   claim books.are_kept(member.pool, ram, member.garbage)
 
   // Nothing is swept if enough slots are free. A sweep leaves the live and the free ones alone.
@@ -267,15 +287,20 @@ fn group_accounted(
   claim fails == (group.size > swept.ledger.stacked_count())
   claim if fails and before.others == [] { books.retain_only_held(member.pool, ram) }
 
-  nodes = gather_accounted(edit member, edit ram, group.size, edit books, edit swept)
-    else fail Full {}
+  nodes = take_sweeping_if_short_accounted(
+    edit member,
+    edit ram,
+    group.size,
+    edit books,
+    edit swept,
+  ) else fail Full {}
   for at, node in nodes {
     invariant books.are_kept_except(member, ram, nodes[at..])
     invariant every done in 0..at {
       slots.holds(member.pool.slots, ram, nodes[done], group[done])
     }
 
-    make_accounted(edit member, edit ram, node, group[at], books, proof_only(nodes[at + 1..]))
+    make_node_accounted(edit member, edit ram, node, group[at], books, proof_only(nodes[at + 1..]))
   }
 
   nodes

@@ -41,7 +41,7 @@ fn new_pool_accounted(
 }
 
 // These are the two steps of `Member.allocate` that change the table, for any stack that it picks.
-fn allocate_from(
+fn allocate_from_stack(
   member: Member<SoloWords>,
   edit ram: SoloRam,
   stack: Size,
@@ -64,7 +64,7 @@ fn allocate_from(
     }
   }
 
-  slots.allocate_accounted(
+  slots.pop_free_then_make_live_accounted(
     member.pool.slots,
     edit ram,
     stack,
@@ -76,7 +76,11 @@ fn allocate_from(
 
 // The books tie each seat's span to its pile. So this and the next two cover the ways that a
 // reader changes its span.
-fn begin_accounted(edit member: Member<SoloWords>, edit ram: SoloRam, books: ProofOnly<Books>) {
+fn begin_reading_accounted(
+  edit member: Member<SoloWords>,
+  edit ram: SoloRam,
+  books: ProofOnly<Books>,
+) {
   proved require books.are_kept(member.pool, ram, member.garbage)
   claim books.are_kept(member.pool, ram, member.garbage)
 
@@ -109,7 +113,11 @@ fn protect_accounted(
   proof slots.other_blocks_are_apart(member.pool.slots, old ram, ram)
 }
 
-fn end_accounted(edit member: Member<SoloWords>, edit ram: SoloRam, books: ProofOnly<Books>) {
+fn end_reading_accounted(
+  edit member: Member<SoloWords>,
+  edit ram: SoloRam,
+  books: ProofOnly<Books>,
+) {
   proved require books.are_kept(member.pool, ram, member.garbage)
   claim books.are_kept(member.pool, ram, member.garbage)
 
@@ -121,8 +129,8 @@ fn retire_alone(edit member: Member<SoloWords>, edit ram: SoloRam, node: Handle)
   with Solo = edit ram { member.retire(node) }
 }
 
-// Like `sweep_accounted`, this and `leave_accounted` are proved to do just what the real code
-// does.
+// Like `ordinary_sweep_accounted`, this and `leave_accounted` are proved to do just what the real
+// code does.
 fn retire_accounted(
   edit member: Member<SoloWords>,
   edit ram: SoloRam,
@@ -164,7 +172,7 @@ fn retire_accounted(
     other == node or books.ledger.has(other, :live) == (old books).ledger.has(other, :live)
   }
 
-  is_first = add_candidate(
+  is_first = end_life_then_add_to_batch_accounted(
     member.pool,
     edit ram,
     member.seat,
@@ -175,7 +183,9 @@ fn retire_accounted(
   member.batch_size = if is_first { 1 } else { member.batch_size + 1 }
   member.retirements += 1
   proof same_spans_hold_the_same(member.pool, old ram, ram)
-  if member.retirements >= member.pool.batch { sweep_accounted(edit member, edit ram, edit books) }
+  if member.retirements >= member.pool.batch {
+    ordinary_sweep_accounted(edit member, edit ram, edit books)
+  }
 }
 
 // The node, with a lifetime that runs from its birth to the current epoch.
@@ -188,7 +198,12 @@ spec fn Books.tracks(self, own: Garbage, candidate: Candidate) -> Bool {
   @waiting(own, candidate) == 1 or @ledger.has_recycled(candidate.handle)
 }
 
-fn add_alone(pool: Pool<SoloWords>, edit ram: SoloRam, seat: Size, node: Handle) -> Bool? {
+fn end_life_then_add_to_batch_alone(
+  pool: Pool<SoloWords>,
+  edit ram: SoloRam,
+  seat: Size,
+  node: Handle,
+) -> Bool? {
   with Solo = edit ram {
     retirement = try pool.end_life(node)
     pool.orphans.add_to_batch(pool.slots, seat, node, retirement)
@@ -196,7 +211,7 @@ fn add_alone(pool: Pool<SoloWords>, edit ram: SoloRam, seat: Size, node: Handle)
 }
 
 // Returns whether the seat's batch was empty, or none if the node wasn't live.
-fn add_candidate(
+fn end_life_then_add_to_batch_accounted(
   pool: Pool<SoloWords>,
   edit ram: SoloRam,
   seat: Size,
@@ -208,7 +223,7 @@ fn add_candidate(
   spec retiree = retired_now(pool, old ram, node)
 
   proved require books.are_kept(pool, ram, own), seat < pool.seats.count
-  claim same as add_alone except [books]
+  claim same as end_life_then_add_to_batch_alone except [books]
   claim result
     == if before.ledger.has(node, :live) { some(before.batches[seat] == []) } else { none }
   claim books.are_kept(pool, ram, own) and keeps_spans(pool, old ram, ram)
@@ -226,7 +241,7 @@ fn add_candidate(
   retirement = with Solo = edit ram { pool.seats.epoch() }
   spec stamped = ram
   proof listed_are_waiting(before)
-  is_first = orphans.add_accounted(
+  is_first = orphans.add_to_batch_accounted(
     pool.orphans,
     pool.slots,
     edit ram,
@@ -279,7 +294,7 @@ fn leave_accounted(
     }
   }
 
-  sweep_accounted(edit member, edit ram, edit books)
+  ordinary_sweep_accounted(edit member, edit ram, edit books)
   vacate_accounted(member.pool, edit ram, member.seat, proof_only(member.garbage), books)
 }
 

@@ -156,13 +156,13 @@ spec fn keeps_lasting(pool: Pool<SoloWords>, ram: SoloRam, before: [Pile], after
   }
 }
 
-fn sweep_alone(edit member: Member<SoloWords>, edit ram: SoloRam) -> Int {
+fn ordinary_sweep_alone(edit member: Member<SoloWords>, edit ram: SoloRam) -> Int {
   with Solo = edit ram { member.ordinary_sweep() }
 }
 
 // This takes the steps of an ordinary sweep with the books beside them, and is proved to leave the
 // same member and the same words as the real code.
-fn sweep_accounted(
+fn ordinary_sweep_accounted(
   edit member: Member<SoloWords>,
   edit ram: SoloRam,
   edit books: ProofOnly<Books>,
@@ -171,7 +171,7 @@ fn sweep_accounted(
   spec own = old member.garbage
 
   proved require books.are_kept(member.pool, ram, member.garbage), is_seated(member)
-  claim same as sweep_alone except [books]
+  claim same as ordinary_sweep_alone except [books]
   claim identical(member.pool, old member.pool) and member.seat == old member.seat
   claim is_seated(member) and keeps_spans(member.pool, old ram, ram)
   claim books.are_kept(member.pool, ram, member.garbage) and is_empty(member.garbage)
@@ -204,7 +204,7 @@ fn sweep_accounted(
     }
   }
 
-  advance_accounted(edit member, edit ram, books)
+  advance_epoch_accounted(edit member, edit ram, books)
   member.retirements = 0
   adopt_batch_accounted(edit member, edit ram, member.seat, edit books)
   proof same_spans_hold_the_same(member.pool, old ram, ram)
@@ -245,7 +245,7 @@ fn full_sweep_accounted(
   // span, or has no generation left.
   claim if before.others == [] { books.retain_only_held(member.pool, ram) }
 
-  var count = sweep_accounted(edit member, edit ram, edit books)
+  var count = ordinary_sweep_accounted(edit member, edit ram, edit books)
   for seat in 0..member.pool.seats.count {
     invariant identical(member.pool, old member.pool), is_seated(member)
     invariant keeps_spans(member.pool, old ram, ram)
@@ -389,7 +389,7 @@ fn settle_accounted(
     if books.piled(candidate) > 0 { is_held_back(member.pool, old ram, candidate) }
   }
 
-  var count = free_accounted(edit member, edit ram, edit books)
+  var count = free_unheld_accounted(edit member, edit ram, edit books)
   loop {
     invariant books.follow(before), books.batches == before.batches
     invariant count == books.ledger.stacked_count() - before.ledger.stacked_count()
@@ -408,7 +408,7 @@ fn settle_accounted(
     has_adopted_all = adopt_handful_accounted(edit member, edit ram, edit books)
     proof same_spans_hold_the_same(member.pool, old ram, ram)
     if not member.garbage.loose.is_empty() {
-      count += free_accounted(edit member, edit ram, edit books)
+      count += free_unheld_accounted(edit member, edit ram, edit books)
     }
 
     proof same_spans_hold_the_same(member.pool, old ram, ram)
@@ -416,7 +416,11 @@ fn settle_accounted(
   }
 }
 
-fn advance_accounted(edit member: Member<SoloWords>, edit ram: SoloRam, books: ProofOnly<Books>) {
+fn advance_epoch_accounted(
+  edit member: Member<SoloWords>,
+  edit ram: SoloRam,
+  books: ProofOnly<Books>,
+) {
   proved require books.are_kept(member.pool, ram, member.garbage)
   claim identical(member.pool, old member.pool) and member.seat == old member.seat
   claim member.garbage == old member.garbage
@@ -584,11 +588,11 @@ proof fn listed_are_waiting(books: Books) {
   }
 }
 
-fn free_alone(edit member: Member<SoloWords>, edit ram: SoloRam) -> Int {
+fn free_unheld_alone(edit member: Member<SoloWords>, edit ram: SoloRam) -> Int {
   with Solo = edit ram { member.free_unheld() }
 }
 
-fn free_accounted(
+fn free_unheld_accounted(
   edit member: Member<SoloWords>,
   edit ram: SoloRam,
   edit books: ProofOnly<Books>,
@@ -597,7 +601,7 @@ fn free_accounted(
   spec own = old member.garbage
 
   proved require books.are_kept(member.pool, ram, member.garbage), is_seated(member)
-  claim same as free_alone except [books]
+  claim same as free_unheld_alone except [books]
   claim identical(member.pool, old member.pool) and member.seat == old member.seat
   claim member.garbage.spans.size == old member.garbage.spans.size
   claim ram.differs_only_in(old ram, member.pool.slots.words)

@@ -5,7 +5,7 @@ fn height_alone(slots: Slots<SoloWords>, edit ram: SoloRam, stack: Size, limit: 
   with Solo = edit ram { slots.height(stack, limit) }
 }
 
-// This and `count_accounted` repeat the real code's loops with invariants.
+// This and `may_have_free_accounted` repeat the real code's loops with invariants.
 fn height_accounted(
   slots: Slots<SoloWords>,
   edit ram: SoloRam,
@@ -44,7 +44,7 @@ fn read_link(slots: Slots<SoloWords>, edit ram: SoloRam, handle: Handle) -> u64 
   with Solo = edit ram { slots.words.get(slots.start(handle) + next_free_word) }
 }
 
-pub fn count_alone(
+pub fn may_have_free_alone(
   slots: Slots<SoloWords>,
   edit ram: SoloRam,
   wanted: Size,
@@ -54,7 +54,7 @@ pub fn count_alone(
   with Solo = edit ram { slots.may_have_free(wanted, own, donor) }
 }
 
-pub fn count_accounted(
+pub fn may_have_free_accounted(
   slots: Slots<SoloWords>,
   edit ram: SoloRam,
   wanted: Size,
@@ -63,7 +63,7 @@ pub fn count_accounted(
   ledger: ProofOnly<Ledger>,
 ) -> Bool {
   proved require is_accounted(slots, ram, ledger), own < slots.stacks, donor < slots.stacks
-  claim same as count_alone
+  claim same as may_have_free_alone
 
   // The answer is exact, and no word changes.
   claim result == (wanted <= ledger.stacked_count())

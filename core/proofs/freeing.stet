@@ -69,12 +69,12 @@ pub fn push_free_accounted(
     prove ledger.has(candidate.handle, :retired)
     prove ledger.format.index(handle) == ledger.format.index(candidate.handle)
     if bottom is none { bottom = handle }
-    top = mark_slot(slots, edit ram, handle, top)
+    top = mark_free_by_slot(slots, edit ram, handle, top)
     count += 1
     ledger = proof_only(ledger.free(stack, handle))
   }
 
-  if bottom is some(handle) { push_onto(slots, edit ram, stack, top, handle) }
+  if bottom is some(handle) { push_by_slot(slots, edit ram, stack, top, handle) }
   count
 }
 
@@ -95,7 +95,7 @@ spec fn is_chain(before: Ledger, after: Ledger, stack: Int, top: u64, bottom: Ha
     }
 }
 
-fn mark_slot(slots: Slots<SoloWords>, edit ram: SoloRam, handle: Handle, next: u64) -> u64 {
+fn mark_free_by_slot(slots: Slots<SoloWords>, edit ram: SoloRam, handle: Handle, next: u64) -> u64 {
   proved require slots.index(handle) < slots.capacity
   claim result == handle.bits and stamp_of(slots, ram, slots.index(handle)) == handle.bits
   claim link_of(slots, ram, slots.index(handle)) == next
@@ -105,7 +105,7 @@ fn mark_slot(slots: Slots<SoloWords>, edit ram: SoloRam, handle: Handle, next: u
   mark_free_alone(slots, edit ram, handle, next)
 }
 
-fn push_onto(slots: Slots<SoloWords>, edit ram: SoloRam, stack: Size, top: u64, bottom: Handle) {
+fn push_by_slot(slots: Slots<SoloWords>, edit ram: SoloRam, stack: Size, top: u64, bottom: Handle) {
   proved require slots.index(bottom) < slots.capacity
   claim keeps_births(slots, old ram, ram)
   claim every other in 0..slots.stacks {

@@ -16,7 +16,7 @@ spec fn is_stale(slots: Slots<SoloWords>, ram: SoloRam, handle: Handle) -> Bool 
   stamp(slots, ram, handle) > handle.bits | live
 }
 
-pub fn look_alone(slots: Slots<SoloWords>, edit ram: SoloRam, handle: Handle) -> Epoch? {
+pub fn birth_if_live_alone(slots: Slots<SoloWords>, edit ram: SoloRam, handle: Handle) -> Epoch? {
   // A stale handle is rejected, and a live one is accepted.
   claim if is_stale(slots, ram, handle) { result is none }
   claim (result is not none) == is_current(slots, ram, handle)
