@@ -6,7 +6,8 @@
 // freed when its lifetime overlaps no span, so a reader that falls asleep doesn't hold back the
 // nodes that are born afterward.
 //
-// This file has the public calls, and their private steps are in steps/.
+// This file has the public calls, and their private steps are in steps/. proofs/README.md is a map
+// of the proofs.
 
 pub module
 
@@ -21,7 +22,7 @@ import ./core/slots { Slots }
 import ./memory { Memory, Words }
 
 part steps/joining, steps/allocating, steps/sweeping
-part proofs/protection, proofs/sweeping, proofs/members, proofs/groups
+part proofs/books, proofs/protection, proofs/sweeping, proofs/members, proofs/groups
 
 pub type Capacity = handle.Capacity
 pub type Census = slots.Census

@@ -1,6 +1,4 @@
-// The law for allocating a group, for one thread, which `allocate_group_accounted` states at the
-// end. Each step is repeated with the books beside it, and is proved to do just what the real code
-// does.
+// The law for allocating a group, for one thread. `allocate_group_accounted` states it, at the end.
 part of reclaim
 
 // The books are kept, except that the pending slots have been taken and not yet filled in.

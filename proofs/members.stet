@@ -129,8 +129,6 @@ fn retire_alone(edit member: Member<SoloWords>, edit ram: SoloRam, node: Handle)
   with Solo = edit ram { member.retire(node) }
 }
 
-// Like `ordinary_sweep_accounted`, this and `leave_accounted` are proved to do just what the real
-// code does.
 fn retire_accounted(
   edit member: Member<SoloWords>,
   edit ram: SoloRam,
@@ -296,97 +294,6 @@ fn leave_accounted(
 
   ordinary_sweep_accounted(edit member, edit ram, edit books)
   vacate_accounted(member.pool, edit ram, member.seat, proof_only(member.garbage), books)
-}
-
-fn pile_held_alone(edit member: Member<SoloWords>, edit ram: SoloRam) -> Bool {
-  with Solo = edit ram { member.pile_held() }
-}
-
-fn pile_held_accounted(
-  edit member: Member<SoloWords>,
-  edit ram: SoloRam,
-  edit books: ProofOnly<Books>,
-) -> Bool {
-  spec before = old books
-  spec own = old member.garbage
-
-  proved require books.are_kept(member.pool, ram, member.garbage), is_swept(member, ram)
-  proved require member.garbage.spans.size == member.pool.seats.count
-  claim same as pile_held_alone except [books]
-  claim identical(member.pool, old member.pool) and member.seat == old member.seat
-  claim member.garbage.spans == old member.garbage.spans and keeps_spans(member.pool, old ram, ram)
-  claim books.are_kept(member.pool, ram, member.garbage) and is_swept(member, ram)
-  claim books == Books { ..before, piles: books.piles }
-  claim keeps_lasting(member.pool, old ram, before.piles, books.piles)
-  claim every candidate: Candidate {
-    member.garbage.copies_of(candidate) == 0
-      and books.piled(candidate) == before.piled(candidate) + own.copies_of(candidate)
-  }
-
-  claim every candidate: Candidate {
-    if own.copies_of(candidate) > 0 { is_held_back(member.pool, old ram, candidate) }
-  }
-
-  pool = member.pool
-  var has_placed_all = true
-  for seat in 0..member.garbage.spans.size {
-    invariant orphans.keeps_retirements(pool.orphans, old ram, ram)
-    invariant books == Books { ..before, piles: books.piles }
-    invariant orphans.are_batched(pool.orphans, pool.slots, ram, books.batches)
-    invariant orphans.are_piled(pool.orphans, pool.slots, ram, books.piles)
-    invariant are_reached(pool.seats, old ram, books.piles)
-    invariant member.garbage.is_filed(), member.garbage.loose == []
-    invariant member.garbage.spans == own.spans
-    invariant every done in 0..seat { member.garbage.filed_under(done) == [] }
-    invariant every candidate: Candidate {
-      books.waiting(member.garbage, candidate) == before.waiting(own, candidate)
-    }
-
-    holder = member.garbage.spans[seat] else continue
-    held = member.garbage.held_by(seat)
-    spec piles = orphans.after_piling(books.piles, seat, holder.first, held)
-    proof held_are_apart(books, member.garbage, held)
-    proof listed_are_waiting(books)
-    proof slots.other_blocks_are_apart(pool.slots, old ram, ram)
-    proof slots.retired_are_stamped(pool.slots, old ram, books.ledger)
-    if not orphans.add_to_pile_accounted(
-      pool.orphans,
-      pool.slots,
-      edit ram,
-      seat,
-      holder.first,
-      held,
-      proof_only(books.piles),
-      proof_only(books.batches),
-    ) {
-      has_placed_all = false
-    }
-
-    member.garbage.forget_held(seat)
-    books = proof_only(Books { ..books, piles })
-  }
-
-  proof slots.other_blocks_are_apart(pool.slots, old ram, ram)
-  has_placed_all
-}
-
-// No two of these candidates have the same slot, and none has an orphan's.
-proof fn held_are_apart(books: Books, own: Garbage, held: [Candidate]) {
-  require books.have_retired(own)
-  require every candidate: Candidate { copies(held, candidate) <= own.copies_of(candidate) }
-  claim every at, candidate in held {
-    index = books.ledger.format.index(candidate.handle)
-    (every pile in books.piles {
-      every orphan in pile.nodes { books.ledger.format.index(orphan.handle) != index }
-    })
-      and (every batch in books.batches {
-        every orphan in batch { books.ledger.format.index(orphan.handle) != index }
-      })
-      and every earlier in 0..at { books.ledger.format.index(held[earlier].handle) != index }
-  }
-
-  picked_are_retired(books, own, held)
-  listed_are_waiting(books)
 }
 
 fn vacate_accounted(

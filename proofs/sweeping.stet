@@ -1,99 +1,6 @@
 // The law for a whole sweep, from the spans in memory to the stacks of free slots, for one thread.
 part of reclaim
 
-// Where the slots are, which orphans each seat has in its pile and in its batch, and any candidates
-// that other members have in hand. The last pile is the overflow.
-spec data Books {
-  ledger: Ledger,
-  piles: List<Pile>,
-  batches: List<List<Candidate>>,
-  others: List<Candidate>,
-}
-
-spec fn Books.piled(self, candidate: Candidate) -> Int {
-  claim result >= 0
-
-  @piles.sum(pile => copies(pile.nodes, candidate))
-}
-
-spec fn Books.batched(self, candidate: Candidate) -> Int {
-  claim result >= 0
-
-  @batches.sum(batch => copies(batch, candidate))
-}
-
-// How many times a candidate is waiting for a sweep, by this member or any other.
-spec fn Books.waiting(self, own: Garbage, candidate: Candidate) -> Int {
-  own.copies_of(candidate) + @piled(candidate) + @batched(candidate) + copies(@others, candidate)
-}
-
-// The books agree with memory.
-spec fn Books.are_kept(self, pool: Pool<SoloWords>, ram: SoloRam, own: Garbage) -> Bool {
-  slots.is_accounted(pool.slots, ram, @ledger) and @list_the_retired(pool, ram, own)
-}
-
-// Each candidate is a retired node with its true lifetime, and is waiting in just one place.
-spec fn Books.list_the_retired(self, pool: Pool<SoloWords>, ram: SoloRam, own: Garbage) -> Bool {
-  pool.seats.words.block != pool.slots.words.block
-    and pool.seats.words.block != pool.orphans.words.block
-    and pool.slots.words.block != pool.orphans.words.block
-    and pool.orphans.threads == pool.seats.count
-    and orphans.are_piled(pool.orphans, pool.slots, ram, @piles)
-    and orphans.are_batched(pool.orphans, pool.slots, ram, @batches)
-    and are_reached(pool.seats, ram, @piles)
-    and @have_retired(own)
-    and @miss_none(own)
-    and @have_lifetimes(pool, ram, own)
-}
-
-// No orphan was retired before its pile's read began, or born after its seat's last epoch. So that
-// read holds it back for as long as it lasts. Nothing is from the future.
-spec fn are_reached(table: Seats<SoloWords>, ram: SoloRam, piles: [Pile]) -> Bool {
-  every seat, pile in piles {
-    span = seats.span_at(table, ram, seat)
-    last = seats.last_epoch_at(table, ram, seat)
-    seat == table.count
-      or (max(pile.first_epoch, max(span?.first else 0, last)) <= seats.epoch_in(table, ram)
-        and pile.is_not_after(span)
-        and every orphan in pile.nodes {
-          pile.first_epoch <= orphan.lifetime.last and orphan.lifetime.first <= last
-        })
-  }
-}
-
-spec fn Books.have_retired(self, own: Garbage) -> Bool {
-  every candidate: Candidate {
-    if @waiting(own, candidate) > 0 {
-      @waiting(own, candidate) == 1
-        and @ledger.has(candidate.handle, :retired)
-        and every other: Candidate {
-          if @waiting(own, other) > 0 and other.handle == candidate.handle { other == candidate }
-        }
-    }
-  }
-}
-
-// Every retired node is waiting for a sweep, unless its slot has no generation left.
-spec fn Books.miss_none(self, own: Garbage) -> Bool {
-  every handle: Handle {
-    if @ledger.can_recycle(handle) {
-      any candidate: Candidate { candidate.handle == handle and @waiting(own, candidate) > 0 }
-    }
-  }
-}
-
-spec fn Books.have_lifetimes(self, pool: Pool<SoloWords>, ram: SoloRam, own: Garbage) -> Bool {
-  every candidate: Candidate {
-    if @waiting(own, candidate) > 0 {
-      orphans.has_lifetime(pool.orphans, pool.slots, ram, candidate)
-    }
-  }
-}
-
-spec fn is_held_back(pool: Pool<SoloWords>, ram: SoloRam, candidate: Candidate) -> Bool {
-  any seat in 0..pool.seats.count { holds_back(seats.span_at(pool.seats, ram, seat), candidate) }
-}
-
 // The member's last sweep read the spans that are published now, and filed its garbage by them.
 spec fn is_swept(member: Member<SoloWords>, ram: SoloRam) -> Bool {
   member.garbage.is_filed() and member.garbage.loose == [] and has_read_spans(member, ram)
@@ -107,16 +14,6 @@ spec fn has_read_spans(member: Member<SoloWords>, ram: SoloRam) -> Bool {
 spec fn are_lasting(pool: Pool<SoloWords>, ram: SoloRam, piles: [Pile], end: Int) -> Bool {
   every stack, pile in piles {
     stack >= end or pile.nodes.size == 0 or pile.is_for(orphans.read_at(pool.seats, ram, stack))
-  }
-}
-
-spec fn is_empty(own: Garbage) -> Bool {
-  every candidate: Candidate { own.copies_of(candidate) == 0 }
-}
-
-spec fn keeps_spans(pool: Pool<SoloWords>, before: SoloRam, after: SoloRam) -> Bool {
-  every seat in 0..pool.seats.count {
-    seats.span_at(pool.seats, after, seat) == seats.span_at(pool.seats, before, seat)
   }
 }
 
@@ -135,16 +32,6 @@ spec fn Books.have_settled(
   }
 }
 
-// No live node's slot is freed, no other member's candidate is touched, no stale handle comes back,
-// and each free slot stays free.
-spec fn Books.follow(self, before: Books) -> Bool {
-  @others == before.others and @ledger.keeps_stale(before.ledger) and every handle: Handle {
-    @ledger.has(handle, :live) == before.ledger.has(handle, :live)
-      and (if before.ledger.is_free(handle) { @ledger.is_free(handle) })
-      and if before.ledger.has_recycled(handle) { @ledger.has_recycled(handle) }
-  }
-}
-
 // Each pile whose read is still going is as it was, under any nodes that have been added.
 spec fn keeps_lasting(pool: Pool<SoloWords>, ram: SoloRam, before: [Pile], after: [Pile]) -> Bool {
   after.size == before.size and every seat, pile in before {
@@ -160,8 +47,6 @@ fn ordinary_sweep_alone(edit member: Member<SoloWords>, edit ram: SoloRam) -> In
   with Solo = edit ram { member.ordinary_sweep() }
 }
 
-// This takes the steps of an ordinary sweep with the books beside them, and is proved to leave the
-// same member and the same words as the real code.
 fn ordinary_sweep_accounted(
   edit member: Member<SoloWords>,
   edit ram: SoloRam,
@@ -295,19 +180,6 @@ proof fn only_the_held_remain(books: Books, pool: Pool<SoloWords>, ram: SoloRam,
   }
 
   claim if books.others == [] { books.retain_only_held(pool, ram) }
-}
-
-spec fn is_seated(member: Member<SoloWords>) -> Bool {
-  member.seat < member.pool.slots.stacks
-    and member.seat < member.pool.seats.count
-    and member.garbage.spans.size == member.pool.seats.count
-}
-
-proof fn same_spans_hold_the_same(pool: Pool<SoloWords>, before: SoloRam, after: SoloRam) {
-  require keeps_spans(pool, before, after)
-  claim every candidate: Candidate {
-    is_held_back(pool, after, candidate) == is_held_back(pool, before, candidate)
-  }
 }
 
 fn adopt_batch_alone(edit member: Member<SoloWords>, edit ram: SoloRam, seat: Size) {
@@ -572,22 +444,6 @@ fn adopt_pile_or_overflow_accounted(
   count
 }
 
-proof fn listed_are_waiting(books: Books) {
-  claim every pile in books.piles {
-    every orphan in pile.nodes { books.piled(orphan) > 0 }
-  }
-
-  claim every batch in books.batches {
-    every orphan in batch { books.batched(orphan) > 0 }
-  }
-
-  claim every candidate: Candidate {
-    if books.piled(candidate) > 0 {
-      any pile in books.piles { pile.nodes.has(candidate) }
-    }
-  }
-}
-
 fn free_unheld_alone(edit member: Member<SoloWords>, edit ram: SoloRam) -> Int {
   with Solo = edit ram { member.free_unheld() }
 }
@@ -692,8 +548,93 @@ proof fn the_rest_stay_retired(
   }
 }
 
-proof fn picked_are_retired(books: Books, own: Garbage, picked: [Candidate]) {
+fn pile_held_alone(edit member: Member<SoloWords>, edit ram: SoloRam) -> Bool {
+  with Solo = edit ram { member.pile_held() }
+}
+
+fn pile_held_accounted(
+  edit member: Member<SoloWords>,
+  edit ram: SoloRam,
+  edit books: ProofOnly<Books>,
+) -> Bool {
+  spec before = old books
+  spec own = old member.garbage
+
+  proved require books.are_kept(member.pool, ram, member.garbage), is_swept(member, ram)
+  proved require member.garbage.spans.size == member.pool.seats.count
+  claim same as pile_held_alone except [books]
+  claim identical(member.pool, old member.pool) and member.seat == old member.seat
+  claim member.garbage.spans == old member.garbage.spans and keeps_spans(member.pool, old ram, ram)
+  claim books.are_kept(member.pool, ram, member.garbage) and is_swept(member, ram)
+  claim books == Books { ..before, piles: books.piles }
+  claim keeps_lasting(member.pool, old ram, before.piles, books.piles)
+  claim every candidate: Candidate {
+    member.garbage.copies_of(candidate) == 0
+      and books.piled(candidate) == before.piled(candidate) + own.copies_of(candidate)
+  }
+
+  claim every candidate: Candidate {
+    if own.copies_of(candidate) > 0 { is_held_back(member.pool, old ram, candidate) }
+  }
+
+  pool = member.pool
+  var has_placed_all = true
+  for seat in 0..member.garbage.spans.size {
+    invariant orphans.keeps_retirements(pool.orphans, old ram, ram)
+    invariant books == Books { ..before, piles: books.piles }
+    invariant orphans.are_batched(pool.orphans, pool.slots, ram, books.batches)
+    invariant orphans.are_piled(pool.orphans, pool.slots, ram, books.piles)
+    invariant are_reached(pool.seats, old ram, books.piles)
+    invariant member.garbage.is_filed(), member.garbage.loose == []
+    invariant member.garbage.spans == own.spans
+    invariant every done in 0..seat { member.garbage.filed_under(done) == [] }
+    invariant every candidate: Candidate {
+      books.waiting(member.garbage, candidate) == before.waiting(own, candidate)
+    }
+
+    holder = member.garbage.spans[seat] else continue
+    held = member.garbage.held_by(seat)
+    spec piles = orphans.after_piling(books.piles, seat, holder.first, held)
+    proof held_are_apart(books, member.garbage, held)
+    proof listed_are_waiting(books)
+    proof slots.other_blocks_are_apart(pool.slots, old ram, ram)
+    proof slots.retired_are_stamped(pool.slots, old ram, books.ledger)
+    if not orphans.add_to_pile_accounted(
+      pool.orphans,
+      pool.slots,
+      edit ram,
+      seat,
+      holder.first,
+      held,
+      proof_only(books.piles),
+      proof_only(books.batches),
+    ) {
+      has_placed_all = false
+    }
+
+    member.garbage.forget_held(seat)
+    books = proof_only(Books { ..books, piles })
+  }
+
+  proof slots.other_blocks_are_apart(pool.slots, old ram, ram)
+  has_placed_all
+}
+
+// No two of these candidates have the same slot, and none has an orphan's.
+proof fn held_are_apart(books: Books, own: Garbage, held: [Candidate]) {
   require books.have_retired(own)
-  require every candidate: Candidate { copies(picked, candidate) <= books.waiting(own, candidate) }
-  claim slots.are_retired(books.ledger, picked)
+  require every candidate: Candidate { copies(held, candidate) <= own.copies_of(candidate) }
+  claim every at, candidate in held {
+    index = books.ledger.format.index(candidate.handle)
+    (every pile in books.piles {
+      every orphan in pile.nodes { books.ledger.format.index(orphan.handle) != index }
+    })
+      and (every batch in books.batches {
+        every orphan in batch { books.ledger.format.index(orphan.handle) != index }
+      })
+      and every earlier in 0..at { books.ledger.format.index(held[earlier].handle) != index }
+  }
+
+  picked_are_retired(books, own, held)
+  listed_are_waiting(books)
 }

@@ -1,7 +1,8 @@
-// Laws about adoption, for one thread.
+// Laws about batches, piles and the overflow, for one thread.
 part of orphans
 
 // Records two orphans in different slots, and returns whether the first is read back as it was.
+// Unlike the laws below, it holds for any contents of memory, and for any link.
 pub fn record_then_recall(
   orphans: Orphans<SoloWords>,
   slots: Slots<SoloWords>,
@@ -246,7 +247,6 @@ pub spec fn are_unlisted(
   }
 }
 
-// This repeats the loop of `add_to_pile` with invariants, and is proved to leave the same words.
 pub fn add_to_pile_accounted(
   orphans: Orphans<SoloWords>,
   slots: Slots<SoloWords>,
@@ -455,7 +455,6 @@ fn skip_alone(
   with Solo = edit ram { orphans.skip(slots, top, count) }
 }
 
-// This repeats the loop of `skip` with invariants.
 fn skip_accounted(
   orphans: Orphans<SoloWords>,
   slots: Slots<SoloWords>,
@@ -767,7 +766,6 @@ fn recall_chain_alone(
   }
 }
 
-// This repeats the loop of `recall_chain` with invariants.
 fn recall_chain_accounted(
   orphans: Orphans<SoloWords>,
   slots: Slots<SoloWords>,

@@ -11,8 +11,7 @@ pub fn new_alone(
   with Solo = edit ram { Slots.new(_ => some(words), capacity, fields, stacks) }
 }
 
-// This repeats the loops of `deal_out` with a ledger beside them, and is proved to leave the same
-// words as the real code.
+// This is `Slots.new`, with the loops of `deal_out` written out.
 pub fn new_accounted(
   edit ram: SoloRam,
   words: SoloWords,
