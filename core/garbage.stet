@@ -35,9 +35,7 @@ pub fn Garbage.add(edit self, candidate: Candidate) {
   @loose.push(candidate)
 }
 
-pub fn Garbage.read_spans(edit self, span_at: fn(Size) -> Span?) {
-  for seat, edit span in @spans { span = span_at(seat) }
-}
+pub fn Garbage.set_span(edit self, seat: Size, span: Span?) { @spans[seat] = span }
 
 // Files each candidate under a seat whose span overlaps it, and leaves the rest loose, to be freed.
 pub fn Garbage.judge(edit self) {

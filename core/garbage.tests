@@ -6,7 +6,7 @@ fn node(id: Size, born: Epoch, retired: Epoch) -> Candidate {
 fn Garbage.size(self) -> Int { @loose.size + @held.sum(held => held.size) }
 
 fn Garbage.freed_by(edit self, spans: [Span?]) -> List<Candidate> {
-  @read_spans(seat => spans[seat])
+  for seat, span in spans { @set_span(seat, span) }
   @judge()
   freed = @loose.sorted_by(candidate => candidate.handle.bits)
   @forget_loose()

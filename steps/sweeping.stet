@@ -80,7 +80,9 @@ fn Member.free_unheld(edit self) -> Int {
   count
 }
 
-fn Member.read_spans(edit self) { @garbage.read_spans(seat => @pool.seats.span(seat)) }
+fn Member.read_spans(edit self) {
+  for seat in 0..@garbage.spans.size { @garbage.set_span(seat, @pool.seats.span(seat)) }
+}
 
 // Piles the candidates that were kept for the reads that hold them back. Returns false if some had
 // to go to the overflow.
