@@ -2,6 +2,7 @@ import random
 import sim
 import tasks { StopReport }
 import ./memory { FakeWords, fake_words }
+import ./tests/helpers { expect_no_slot_lost }
 
 with memory
 
@@ -493,10 +494,7 @@ fn check_against_model(steps: [(Who, Action)], handful: Handful) {
   // No slot was lost: once everyone has gone, all but the live ones can be allocated.
   for edit member in members { member.end_reading(member.seat) }
   for member in take members { member.leave() }
-  pool.join((edit last) => {
-    for _ in model.census().live..model_capacity { expect last.allocate([0]) succeeds }
-    expect last.allocate([0]) fails Full {}
-  })
+  expect_no_slot_lost(pool, model_capacity, model.census().live)
 }
 
 test "the pool agrees with the model" (steps: List<(Who, Action)>, handful: Handful) {

@@ -3,19 +3,12 @@ import cores
 import random
 import ./memory { FakeWords, fake_words }
 import ./reclaim { Capacity, Census, Count, Holder, Pool }
+import ./tests/helpers { new_list }
 
 with memory
 
 fn new_pool(capacity: Capacity, batch: Count) -> Pool<FakeWords> {
   Pool.new(fake_words, capacity, fields, threads: 3, batch: batch)
-}
-
-fn new_list(pool: Pool<FakeWords>, keys: [Int]) -> SortedList {
-  pool.join((edit member) => {
-    list = SortedList.new(edit member)
-    for key in keys { expect list.insert(edit member, key) }
-    list
-  })
 }
 
 fn SortedList.keys_seen_by(self, edit member: Member<FakeWords>) -> List<Int> {

@@ -4,7 +4,8 @@ import sim
 import ../memory { Memory, FakeWords, fake_words }
 import ../reclaim { Count, Full, Handle, Member, Pool }
 import ../sorted_list { SortedList }
-import ./pacing { Access, Pace, Steady, paced_words }
+import ./helpers { new_list }
+import ./pacing { Access, Pace, Steady, paced_words, sleep_until }
 
 with memory
 with Pace = Steady {}
@@ -223,8 +224,6 @@ fn Load.stall_sweeps(self, capacity: Int, stall_at: Int, is_full: Bool = false) 
 
 fn Load.many_accesses(self) -> Int { 50 + 6 * @live * @readers }
 
-fn sleep_until(time: MonotonicTime) { sim.sleep(time - Clock.monotonic()) }
-
 test "the formula's capacity is enough wherever all the other writers' sweeps stall" {
   load = Load { live: 8, writers: each(2, 3), readers: each(1, 2), batch: 1 }
   expect load.stall_sweeps(
@@ -369,15 +368,6 @@ test "a reader that keeps touching new nodes holds back more each time" {
   })))
 }
 
-// Returns a list of the keys from 0 up to `size`.
-fn new_list<M: Memory>(pool: Pool<M>, size: Int) -> SortedList {
-  pool.join((edit member) => {
-    list = SortedList.new(edit member)
-    for key in 0..size { expect list.insert(edit member, key) }
-    list
-  })
-}
-
 fn replace_key<M: Memory>(list: SortedList, edit writer: Member<M>, key: Int) {
   expect list.remove(edit writer, key)
   expect list.insert(edit writer, key)
@@ -387,7 +377,7 @@ test "a list has room while one removal stalls, and the next key's removal waits
   stall_at = each(1..30)
   capacity = Load { live: 5 + 1 + 3, writers: 3, readers: 3, batch: 1 }.capacity()
   pool = Pool.new(paced_words, capacity, sorted_list.fields, threads: 3, batch: 1)
-  list = new_list(pool, 5)
+  list = new_list(pool, [0, 1, 2, 3, 4])
   cores.each(3, thread => {
     with Pace = Steady { stall_at: if thread == 0 { stall_at } else { none }, stall_for: 3h } {
       sim.sleep(1m * thread)
@@ -404,14 +394,15 @@ test "a list has room while its visitor is slow at every key" {
   size = 20
   capacity = Load { live: size + 1 + 1, writers: 1, readers: 2, batch: 1 }.capacity()
   pool = Pool.new(fake_words, capacity, sorted_list.fields, threads: 2, batch: 1)
-  list = new_list(pool, size)
+  keys = List.filled_by(size, key => key)
+  list = new_list(pool, keys)
   var visited = List<Int>()
   pool.join((edit writer) => pool.join((edit slow) => list.each(edit slow, key => {
     visited.push(key)
     for other in 0..size { replace_key(list, edit writer, other) }
   })))
 
-  expect visited == List.filled_by(size, key => key)
+  expect visited == keys
 }
 
 type Call = insert(Int) | remove(Int) | has(Int) | visit_all
@@ -433,8 +424,7 @@ test "garbage stays small wherever a list's call stalls, and whatever waits for 
   stall_at = each(1..70)
   load = Load { live: 6 + 1 + 3, writers: 3, readers: 3, batch: 1 }
   pool = Pool.new(paced_words, load.capacity(), sorted_list.fields, threads: 3, batch: 1)
-  list = new_list(pool, 4)
-  pool.join((edit member) => { expect list.insert(edit member, 5) })
+  list = new_list(pool, [0, 1, 2, 3, 5])
   start = Clock.monotonic()
   cores.each(3, thread => {
     with Pace = Steady { stall_at: if thread == 0 { stall_at } else { none } } {

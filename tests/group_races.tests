@@ -2,7 +2,8 @@
 import cores
 import sim
 import ../memory { Memory, fake_words }
-import ../reclaim { Capacity, Census, Full, Handle, Member, Pool }
+import ../reclaim { Capacity, Full, Handle, Member, Pool }
+import ./helpers { expect_no_slot_lost, expect_values }
 import ./pacing { Access, Pace, Steady, paced_words }
 
 with memory
@@ -16,23 +17,6 @@ fn ask<M: Memory>(edit member: Member<M>, size: Size, first: Int) -> List<Handle
 
   expect nodes.size == size
   nodes
-}
-
-fn expect_values<M: Memory>(edit member: Member<M>, nodes: [Handle], first: Int) {
-  member.read((reader, _) => {
-    for at, node in nodes { expect reader.protect(node)?.get(0) == u64(first + at) }
-  })
-}
-
-// Expects that each slot that isn't live can be allocated just once.
-fn expect_no_slot_lost<M: Memory>(pool: Pool<M>, capacity: Capacity, live: Int) {
-  pool.join((edit member) => {
-    member.full_sweep()
-    expect pool.census() == Census { live, retired: 0, free: capacity - live }
-    nodes = ask(edit member, capacity - live, 0)
-    expect pool.census().live == capacity and member.allocate([0]) fails Full {}
-    expect_values(edit member, nodes, 0)
-  })
 }
 
 test "groups that compete for too few slots each get all or none, and lose no slot" (_order: u64) {

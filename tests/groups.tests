@@ -3,6 +3,7 @@ import sim
 import tasks { StopReport }
 import ../memory { FakeWords, fake_words }
 import ../reclaim { Capacity, Census, Count, Full, Handle, Member, Pool, Stale }
+import ./helpers { allocate_many }
 
 with memory
 
@@ -11,10 +12,6 @@ fn new_pool(capacity: Capacity, threads: Count) -> Pool<FakeWords> {
 }
 
 fn group_of(size: Size) -> List<List<u64>> { List.filled_by(size, at => [u64(at), 7]) }
-
-fn allocate_singly(edit member: Member<FakeWords>, count: Size) -> List<Handle> {
-  List.filled_by(count, _ => member.allocate([0, 0]))
-}
 
 fn values_of(edit member: Member<FakeWords>, node: Handle) -> (u64, u64)? {
   member.read((reader, _) => reader.protect(node)?.get_pair(0))
@@ -37,7 +34,7 @@ test "a group's nodes hold their values in order, and each is retired by itself"
 test "a group that doesn't fit makes no node, and an empty one never fails or sweeps" {
   pool = new_pool(10, threads: 1)
   pool.join((edit a) => {
-    nodes = allocate_singly(edit a, 7)
+    nodes = allocate_many(edit a, 7, [0, 0])
     expect a.allocate_group(group_of(4)) fails Full {}
     expect pool.census() == Census { live: 7, retired: 0, free: 3 }
     expect a.allocate_group(group_of(3)) succeeds
@@ -52,7 +49,7 @@ test "a group that doesn't fit makes no node, and an empty one never fails or sw
 test "a group sweeps for an idle member only if too few slots are free" {
   pool = new_pool(10, threads: 2)
   pool.join((edit a) => pool.join((edit b) => {
-    for node in allocate_singly(edit a, 8).first_items(5) { a.retire(node) }
+    for node in allocate_many(edit a, 8, [0, 0]).first_items(5) { a.retire(node) }
     expect b.allocate_group(group_of(2)) succeeds
     expect pool.census() == Census { live: 5, retired: 5, free: 0 }
     expect b.allocate_group(group_of(5)) succeeds
@@ -63,7 +60,7 @@ test "a group sweeps for an idle member only if too few slots are free" {
 test "what a failed group's sweep freed stays free, for a group inside a read" {
   pool = new_pool(10, threads: 2)
   pool.join((edit a) => pool.join((edit b) => {
-    for node in allocate_singly(edit a, 8).first_items(5) { a.retire(node) }
+    for node in allocate_many(edit a, 8, [0, 0]).first_items(5) { a.retire(node) }
     expect b.allocate_group(group_of(8)) fails Full {}
     expect pool.census() == Census { live: 3, retired: 0, free: 7 }
     b.read((_, edit inside) => {
@@ -76,7 +73,7 @@ test "what a failed group's sweep freed stays free, for a group inside a read" {
 test "a group gets no slot that a reader holds back, until its read ends" {
   pool = new_pool(10, threads: 2)
   pool.join((edit a) => pool.join((edit b) => {
-    nodes = allocate_singly(edit a, 6)
+    nodes = allocate_many(edit a, 6, [0, 0])
     b.read((_, _) => {
       for node in nodes { a.retire(node) }
       expect a.allocate_group(group_of(5)) fails Full {}

@@ -1,21 +1,13 @@
 // Members that sweep for each other at the same time.
 import cores
 import sim
-import ../memory { Memory, fake_words }
-import ../reclaim { Capacity, Census, Full, Member, Pool }
+import ../memory { fake_words }
+import ../reclaim { Capacity, Census, Full, Pool }
+import ./helpers { expect_room_for }
 import ./pacing { Pace, Steady, paced_words }
 
 with memory
 with Pace = Steady {}
-
-// Expects that each slot can be allocated just once.
-fn expect_all_free<M: Memory>(edit member: Member<M>, capacity: Capacity) {
-  nodes = List.filled_by(capacity, value => member.allocate([u64(value)]))
-  expect member.allocate([0]) fails Full {}
-  member.read((reader, _) => {
-    for value, node in nodes { expect reader.protect(node)?.get(0) == u64(value) }
-  })
-}
 
 // No full sweep below makes this many accesses.
 const many = 280
@@ -44,7 +36,7 @@ test "wherever a full sweep stalls, other sweeps don't wait for it, and each slo
       sim.sleep(6h)
       if thread == 1 {
         expect pool.census() == Census { live: 0, retired: 0, free: 60 }
-        expect_all_free(edit member, 60)
+        expect_room_for(edit member, 60)
       }
     })
   })
@@ -76,7 +68,7 @@ test "members that sweep for each other free nothing early, and count each slot 
     })))
 
     expect counts.sum() == 9
-    expect_all_free(edit last, 9)
+    expect_room_for(edit last, 9)
   })
 }
 

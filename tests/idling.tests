@@ -4,27 +4,19 @@ import tasks { StopReport }
 import ../memory { FakeWords, Memory, fake_words }
 import ../reclaim { Census, Full, Handle, Member, Pool }
 import ../sorted_list { SortedList }
+import ./helpers { allocate_many, expect_room_for }
 
 with memory
 
-fn allocate_many<M: Memory>(edit member: Member<M>, count: Size, value: u64) -> List<Handle> {
-  List.filled_by(count, _ => member.allocate([value]))
-}
-
 fn retire_all<M: Memory>(edit member: Member<M>, nodes: [Handle]) {
   for node in nodes { member.retire(node) }
-}
-
-fn expect_room_for<M: Memory>(edit member: Member<M>, count: Size) {
-  expect allocate_many(edit member, count, 8) succeeds
-  expect member.allocate([8]) fails Full {}
 }
 
 test "allocating frees an idle member's batch, which that member doesn't free again" {
   pool = Pool.new(fake_words, capacity: 60, fields: 1, threads: 2)
   pool.join((edit b) => {
     pool.join((edit a) => {
-      retire_all(edit a, allocate_many(edit a, 60, 7))
+      retire_all(edit a, allocate_many(edit a, 60, [7]))
       expect a.garbage_count() == 60
       expect b.allocate([8]) succeeds
       expect pool.census() == Census { live: 1, retired: 0, free: 59 }
@@ -38,7 +30,7 @@ test "allocating frees an idle member's batch, which that member doesn't free ag
 
 fn retire_then_panic(pool: Pool<FakeWords>) {
   pool.join((edit a) => {
-    retire_all(edit a, allocate_many(edit a, 60, 7))
+    retire_all(edit a, allocate_many(edit a, 60, [7]))
     panic("it stops here")
   })
 }
@@ -58,7 +50,7 @@ test "allocating frees the batch of a member that panicked, which keeps its seat
 test "a full sweep frees what an idle member's sweep couldn't, once the read has ended" {
   pool = Pool.new(fake_words, capacity: 10_000, fields: 1, threads: 3)
   pool.join((edit a) => pool.join((edit b) => pool.join((edit c) => {
-    nodes = allocate_many(edit a, 10_000, 7)
+    nodes = allocate_many(edit a, 10_000, [7])
     b.read((_, _) => {
       retire_all(edit a, nodes)
       a.sweep()
@@ -74,11 +66,11 @@ test "a full sweep frees what an idle member's sweep couldn't, once the read has
 test "a full sweep frees what a sleeping reader retired, apart from what its own span holds" {
   pool = Pool.new(fake_words, capacity: 60, fields: 1, threads: 2)
   pool.join((edit a) => pool.join((edit b) => {
-    early = allocate_many(edit a, 10, 7)
+    early = allocate_many(edit a, 10, [7])
     a.read((reader, edit inside) => {
       node = reader.protect(early[0]) else panic("it's live")
       b.sweep()
-      late = allocate_many(edit inside, 50, 7)
+      late = allocate_many(edit inside, 50, [7])
       retire_all(edit inside, early + late)
       expect b.full_sweep() == 50
       expect pool.census() == Census { live: 0, retired: 10, free: 50 }

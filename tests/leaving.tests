@@ -2,15 +2,12 @@
 import cores
 import sim
 import ../memory { Memory, fake_words }
-import ../reclaim { Census, Full, Handle, Member, Pool, Reader }
+import ../reclaim { Census, Handle, Member, Pool, Reader }
+import ./helpers { allocate_many, expect_no_slot_lost }
 import ./pacing { Pace, PacedWords, Steady, paced_words }
 
 with memory
 with Pace = Steady {}
-
-fn allocate_many<M: Memory>(edit member: Member<M>, count: Size) -> List<Handle> {
-  List.filled_by(count, _ => member.allocate([0]))
-}
 
 fn retire_and_leave<M: Memory>(pool: Pool<M>, nodes: [Handle]) {
   pool.join((edit member) => {
@@ -21,7 +18,7 @@ fn retire_and_leave<M: Memory>(pool: Pool<M>, nodes: [Handle]) {
 test "a member's held node is freed once the read that held it ends, though another begins" {
   pool = Pool.new(fake_words, capacity: 1000, fields: 1, threads: 2)
   pool.join((edit sleeper) => {
-    nodes = allocate_many(edit sleeper, 1000)
+    nodes = allocate_many(edit sleeper, 1000, [0])
     sleeper.read((_, _) => retire_and_leave(pool, nodes))
     sleeper.read((_, _) => pool.join((edit newcomer) => {
       expect newcomer.allocate([0]) succeeds
@@ -47,12 +44,12 @@ fn Step.run(
     })
     :sweep => stayer.sweep()
     :widen(count) => {
-      nodes = allocate_many(edit stayer, count)
+      nodes = allocate_many(edit stayer, count, [0])
       for node in nodes { expect sleeper.protect(node) is not none }
       retire_and_leave(pool, nodes)
     }
     :pass_by(count) => {
-      nodes = allocate_many(edit stayer, count)
+      nodes = allocate_many(edit stayer, count, [0])
       stayer.read((_, _) => retire_and_leave(pool, nodes))
     }
   }
@@ -66,7 +63,7 @@ fn costs(steps: [Step], held: Size, is_sleeper_first: Bool) -> List<Int> {
   pool = Pool.new(paced_words, most_held + 6 * steps.size, fields: 1, threads: 3, batch: 4)
   pool.join((edit sleeper) => pool.join((edit stayer) => {
     if not is_sleeper_first { swap(edit sleeper, edit stayer) }
-    nodes = allocate_many(edit sleeper, most_held)
+    nodes = allocate_many(edit sleeper, most_held, [0])
     sleeper.read((reader, _) => {
       stayer.read((_, _) => retire_and_leave(pool, nodes[..held]))
       pool.join(_ => {})
@@ -96,21 +93,16 @@ fn retire_then_stall(pool: Pool<PacedWords>, nodes: [Handle]) {
   })
 }
 
-fn expect_all_free<M: Memory>(pool: Pool<M>, capacity: Size) {
-  pool.join((edit member) => {
-    expect allocate_many(edit member, capacity) succeeds
-    expect member.allocate([0]) fails Full {}
-    expect pool.census() == Census { live: capacity, retired: 0, free: 0 }
-  })
-}
-
 // A member stalls on its way out, with two nodes that a read held. They're its own, or else ones
 // that it's adopting. Meanwhile that read ends, and the next at that seat gets `held` nodes.
 // Returns how many accesses the stalled member makes, and how many an empty join does afterward.
 fn costs_after_stall(stall_at: Int, is_adopting: Bool, held: Size) -> List<Int> {
   pool = Pool.new(paced_words, 2 + most_held, fields: 1, threads: 3)
   (early, late) = pool.join(
-    (edit member) => (allocate_many(edit member, 2), allocate_many(edit member, most_held))
+    (edit member) => (
+      allocate_many(edit member, 2, [0]),
+      allocate_many(edit member, most_held, [0]),
+    )
   )
   cores.map([0, 1], thread => {
     with Pace = Steady {} {
@@ -197,7 +189,7 @@ test "wherever a leaving member stalls, no node is freed under a reader, or free
     })
   })
 
-  expect_all_free(pool, 3)
+  expect_no_slot_lost(pool, 3, live: 0)
 }
 
 // Three members pile nodes for one read just as it ends, and more are piled for the next.
@@ -230,5 +222,5 @@ test "members that leave as one read follows another free nothing early, and not
     })
   })))
 
-  expect_all_free(pool, 9)
+  expect_no_slot_lost(pool, 9, live: 0)
 }

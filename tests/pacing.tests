@@ -19,6 +19,8 @@ pub Steady is Pace {
   }
 }
 
+pub fn sleep_until(time: MonotonicTime) { sim.sleep(time - Clock.monotonic()) }
+
 pub type PacedWords { words: FakeWords }
 
 pub fn paced_words(size: Size) -> PacedWords? { PacedWords { words: try fake_words(size) } }

@@ -1,7 +1,8 @@
 // Threads that use one pool at the same time, switching at any access to its memory.
 import cores
 import ../memory { FakeWords, fake_words }
-import ../reclaim { Census, Full, Handle, Member, Pool, Reader, Stale }
+import ../reclaim { Full, Handle, Member, Pool, Reader, Stale }
+import ./helpers { expect_no_slot_lost }
 
 with memory
 
@@ -44,15 +45,6 @@ fn watch_targets_with(reader: Reader<FakeWords>, root: Handle, count: Int) {
     value = target.get(0)
     expect 1 <= value <= rounds and target.get(0) == value
   }
-}
-
-fn expect_no_slot_lost(pool: Pool<FakeWords>, capacity: Int, live: Int) {
-  pool.join((edit member) => {
-    member.sweep()
-    expect pool.census() == Census { live, retired: 0, free: capacity - live }
-    for _ in live..capacity { expect member.allocate([0]) succeeds }
-    expect member.allocate([0]) fails Full {}
-  })
 }
 
 test "a node never changes under its reader" (_order: u64) {

@@ -5,7 +5,7 @@ import sim
 import tasks { StopReport }
 import ../memory { Buffered, Memory, fake_words }
 import ../reclaim { Census, Full, Handle, Member, Pool }
-import ./pacing { Access, Pace, PacedWords, Steady, paced_words }
+import ./pacing { Access, Pace, PacedWords, Steady, paced_words, sleep_until }
 
 with memory
 with Pace = Steady {}
@@ -19,8 +19,6 @@ fn allocate_all<M: Memory>(edit member: Member<M>, value: u64) -> List<Handle> {
 }
 
 const week = 168h
-
-fn sleep_until(time: MonotonicTime) { sim.sleep(time - Clock.monotonic()) }
 
 // B's read and C's both hold every node, and B's ends. D's full sweep then stalls for two weeks.
 fn allocate_during_stall(stall_at: Int) {

@@ -4,6 +4,7 @@ import sim
 import ../memory
 import ../reclaim { Member, Pool }
 import ../sorted_list { SortedList }
+import ./helpers { new_list }
 import ./pacing { Access, Pace, PacedWords, Steady, paced_words }
 
 with memory
@@ -42,12 +43,7 @@ fn Change.make(self, list: SortedList, edit member: Member<PacedWords>) {
 // first has ended, a third thread empties the list, while the second may still be in a pause.
 fn change_during_stall(stalled: Change, stall_at: Int, other: Change) {
   pool = Pool.new(paced_words, capacity: 6, fields: sorted_list.fields, threads: 3)
-  list = pool.join((edit member) => {
-    made = SortedList.new(edit member)
-    for key in [1, 3, 5] { expect made.insert(edit member, key) }
-    made
-  })
-
+  list = new_list(pool, [1, 3, 5])
   start = Clock.monotonic()
   cores.each(3, thread => with Pace = Steady {} {
     pool.join((edit member) => match thread {
