@@ -4,10 +4,10 @@ import random
 import ../memory { Ram }
 import ../reclaim { Pool }
 import ../sorted_list { SortedList }
+import ./checks { check_time }
 
 const threads = 64
 
-data TooSlow { took: Duration }
 data WrongSize { found: Int, expected: Int }
 
 // Returns how many more keys this thread inserted than it removed.
@@ -40,11 +40,9 @@ fn main() {
     pool =
       Pool.new(memory.new_words, capacity: 2_000_000, fields: sorted_list.fields, threads: threads)
     list = pool.join((edit member) => SortedList.new(edit member))
-    start = Clock.monotonic()
-    cores.each(threads, seed => Inserted.add(churn(pool, list, seed)))
-    took = Clock.monotonic() - start
-    Console.print("5,000 calls from each of {threads} threads, on 8 keys: {took}")
-    if took >= 6s { fail TooSlow { took } }
+    check_time("5,000 calls from each of {threads} threads, on 8 keys", 6s, () => {
+      cores.each(threads, seed => Inserted.add(churn(pool, list, seed)))
+    })
 
     var found = 0
     pool.join((edit member) => list.each(edit member, _ => { found += 1 }))

@@ -1,14 +1,9 @@
 // Times allocations that fail while a reader holds back all of a million slots.
 import ../memory { Ram }
 import ../reclaim { Census, Full, Holder, Member, Pool, Report }
+import ./checks { check, check_census, check_time }
 
 const capacity = 1_000_000
-
-data Broken { rule: Text }
-
-fn check(holds: Bool, rule: Str) {
-  if not holds { fail Broken { rule } }
-}
 
 fn is_full(edit member: Member) -> Bool {
   _ = member.allocate([0]) catch Full {} { return true }
@@ -23,17 +18,16 @@ fn main() {
       holder = Holder { seat: a.seat, held: capacity, held_alone: capacity }
       a.read((_, _) => {
         for node in nodes { b.retire(node) }
-        start = Clock.monotonic()
-        for _ in 0..100_000 { check(is_full(edit c), "a held slot isn't reused") }
-        took = Clock.monotonic() - start
-        Console.print("100,000 allocations that fail, with a million held: {took}")
-        check(took < 1s, "failing is quick")
+        check_time("100,000 allocations that fail, with a million held", 1s, () => {
+          for _ in 0..100_000 { check(is_full(edit c), "a held slot isn't reused") }
+        })
+
         check(pool.report() == Report { readers: [holder], freeable: 0 }, "the reader is to blame")
       })
 
       a.read((_, _) => {
         check(not is_full(edit c), "the next read holds nothing back")
-        check(pool.census() == Census { live: 1, retired: 0, free: capacity - 1 }, "all are freed")
+        check_census(pool, Census { live: 1, retired: 0, free: capacity - 1 })
       })
     })))
   }

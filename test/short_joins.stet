@@ -1,22 +1,7 @@
 // Times many short joins while a reader sleeps on nodes whose members have left.
 import ../memory { Ram }
 import ../reclaim { Capacity, Census, Handle, Pool, Reader }
-
-data TooSlow { joins: Text, took: Duration }
-data WrongCensus { found: Census, expected: Census }
-
-fn check_time<E>(joins: Str, limit: Duration, work: fn() fails E) {
-  start = Clock.monotonic()
-  work()
-  took = Clock.monotonic() - start
-  Console.print("{joins}: {took}")
-  if took >= limit { fail TooSlow { joins, took } }
-}
-
-fn check_census(pool: Pool, expected: Census) {
-  found = pool.census()
-  if found != expected { fail WrongCensus { found, expected } }
-}
+import ./checks { check_census, check_time }
 
 fn new_pool(capacity: Capacity) -> Pool {
   Pool.new(memory.new_words, capacity, fields: 1, threads: 2)

@@ -4,20 +4,15 @@ import random
 import ../memory { Ram }
 import ../reclaim { Census, Full, Handle, Member, Pool }
 import ../sorted_list { SortedList }
+import ./checks { Broken, check, check_census }
 
 const threads = 4
-
-data Broken { rule: Text }
-
-fn check(holds: Bool, rule: Str) {
-  if not holds { fail Broken { rule } }
-}
 
 // Expects that a sweep leaves no garbage, and that every slot that isn't live can be allocated.
 fn check_no_slot_lost(pool: Pool, capacity: Int, live: Int) {
   pool.join((edit member) => {
     member.sweep()
-    check(pool.census() == Census { live, retired: 0, free: capacity - live }, "slots add up")
+    check_census(pool, Census { live, retired: 0, free: capacity - live })
     for _ in live..capacity { _ = member.allocate([0, 0]) }
   })
 }
