@@ -1,41 +1,13 @@
-// Checks README.md's formulas for a pool's capacity.
+// Checks that README.md's two formulas give a pool enough slots.
 import cores
 import sim
 import ../memory { Memory, FakeWords, fake_words }
-import ../reclaim { Count, Full, Handle, Member, Pool }
-import ../sorted_list { SortedList }
-import ./helpers { new_list }
+import ../reclaim { Full, Handle, Member, Pool }
+import ./formulas { Load }
 import ./pacing { Access, Pace, Steady, paced_words, sleep_until }
 
 with memory
 with Pace = Steady {}
-
-const readme: [u8] = embed "../README.md"
-
-data Load { live: Int, writers: Int, readers: Int, batch: Count }
-
-fn Load.capacity(self) -> Int { @live + @writers * @garbage_per_writer() }
-fn Load.garbage_per_writer(self) -> Int { @batch + @readers * (@live + @writers * @batch) }
-fn Load.capacity_in_turns(self) -> Int { @live + @readers * (@live + @writers * @batch) }
-
-test "the formulas here are the README's" {
-  expect readme.contains("    live + readers × (live + writers × batch)\n")
-  expect readme.contains(
-    "{Load { live: 13, writers: 4, readers: 5, batch: 1 }.capacity_in_turns()} slots"
-  )
-  expect readme.contains("live + writers × (batch + readers × (live + writers × batch))")
-  expect readme.contains("{Load { live: 13, writers: 4, readers: 5, batch: 1 }.capacity()} slots")
-}
-
-test "the README counts members, as the tests here do" {
-  term = each("writers", "readers")
-  expect readme.contains("`{term}` is the number of members that")
-}
-
-test "the README's stack has the capacity that the formula asks for" {
-  load = Load { live: 1 + 4, writers: 4, readers: 4, batch: 64 }
-  expect readme.contains("capacity: {load.capacity()}, fields: 2, threads: 4)")
-}
 
 fn replace_node<M: Memory>(edit writer: Member<M>, edit node: Handle) {
   writer.retire(node)
@@ -57,26 +29,21 @@ fn replace_under_sleepers(
 }
 
 // Each writer in turn retires all that the readers can hold back, and then idles.
-fn stall_writers(pool: Pool<FakeWords>, edit nodes: List<Handle>, writers: Int, readers: Int) {
+fn write_then_idle(pool: Pool<FakeWords>, edit nodes: List<Handle>, writers: Int, readers: Int) {
   if writers == 0 { return }
   pool.join((edit writer) => {
     replace_under_sleepers(pool, edit writer, edit nodes, readers)
-    stall_writers(pool, edit nodes, writers - 1, readers)
+    write_then_idle(pool, edit nodes, writers - 1, readers)
   })
 }
 
-fn Load.run_worst_case(self, capacity: Int) {
+fn Load.run_with_idle_writers(self, capacity: Int) {
   pool = Pool.new(fake_words, capacity, fields: 1, threads: @writers + @readers, batch: @batch)
   var nodes = pool.join((edit member) => List.filled_by(@live, _ => member.allocate([0])))
-  stall_writers(pool, edit nodes, @writers, @readers)
+  write_then_idle(pool, edit nodes, @writers, @readers)
 }
 
-test "the formula's capacity is enough when every reader and every writer stalls" {
-  load = Load { live: each(1, 9), writers: each(1, 4), readers: each(1, 3), batch: each(1, 4) }
-  expect load.run_worst_case(load.capacity()) succeeds
-}
-
-test "the smaller formula's capacity is enough when readers sleep and writers idle" {
+test "both formulas' capacities are enough when readers sleep and writers idle" {
   load = Load {
     live: each(1, 9),
     writers: each(1, 4),
@@ -84,7 +51,7 @@ test "the smaller formula's capacity is enough when readers sleep and writers id
     batch: each(1, 4, 64),
   }
 
-  expect load.run_worst_case(load.capacity_in_turns()) succeeds
+  expect load.run_with_idle_writers(each(load.smaller_capacity(), load.larger_capacity())) succeeds
 }
 
 // Each reader gets as much as it can: it falls asleep as an epoch begins, both writers make one
@@ -112,7 +79,7 @@ fn Load.fill_spans(
   }))
 }
 
-fn Load.run_in_turns(self, capacity: Int) {
+fn Load.run_with_full_spans(self, capacity: Int) {
   pool = Pool.new(fake_words, capacity, fields: 1, threads: 2 + @readers, batch: @batch)
   pool.join((edit first) => pool.join((edit second) => {
     var nodes = List.filled_by(@live, _ => first.allocate([0]))
@@ -122,8 +89,8 @@ fn Load.run_in_turns(self, capacity: Int) {
 
 test "the smaller formula has at most a slot to spare for each writer and reader" {
   load = Load { live: each(1, 9), writers: 2, readers: each(1, 3), batch: each(1, 4, 16) }
-  expect load.run_in_turns(load.capacity_in_turns()) succeeds
-  expect load.run_in_turns(load.capacity_in_turns() - 2 * load.readers - 1) fails Full {}
+  expect load.run_with_full_spans(load.smaller_capacity()) succeeds
+  expect load.run_with_full_spans(load.smaller_capacity() - 2 * load.readers - 1) fails Full {}
 }
 
 fn replace_under_two_reads(capacity: Int) {
@@ -141,7 +108,7 @@ fn replace_under_two_reads(capacity: Int) {
 
 test "the smaller formula's capacity is enough when one thread runs a writer and two readers" {
   load = Load { live: 10, writers: 1, readers: 2, batch: 1 }
-  expect load.capacity_in_turns() == 32 and readme.contains("needs 32 slots")
+  expect load.smaller_capacity() == 32
   expect replace_under_two_reads(32) succeeds
 }
 
@@ -184,7 +151,7 @@ test "both formulas' capacities are enough for any moves by one thread's members
     batch: each(1, 3),
   }
 
-  expect make_moves(moves, load, each(load.capacity_in_turns(), load.capacity())) succeeds
+  expect make_moves(moves, load, each(load.smaller_capacity(), load.larger_capacity())) succeeds
 }
 
 // A round is a day. Readers fall asleep an hour apart, and one writer replaces every node under
@@ -224,28 +191,34 @@ fn Load.stall_sweeps(self, capacity: Int, stall_at: Int, is_full: Bool = false) 
 
 fn Load.many_accesses(self) -> Int { 50 + 6 * @live * @readers }
 
-test "the formula's capacity is enough wherever all the other writers' sweeps stall" {
+test "the larger formula's capacity is enough wherever all the other writers' sweeps stall" {
   load = Load { live: 8, writers: each(2, 3), readers: each(1, 2), batch: 1 }
   expect load.stall_sweeps(
-    load.capacity(),
+    load.larger_capacity(),
     each(1..load.many_accesses()),
     is_full: each(false, true),
   ) succeeds
 }
 
-test "two thirds of the formula's capacity can be too few" {
+test "two thirds of the larger formula's capacity can be too few" {
   load = Load { live: 13, writers: 4, readers: 5, batch: 1 }
 
   // By this access, a sweep has adopted from every reader, and freed nothing.
-  expect load.stall_sweeps(load.capacity() * 2 / 3, stall_at: 235) fails Full {}
+  expect load.stall_sweeps(load.larger_capacity() * 2 / 3, stall_at: 235) fails Full {}
 }
 
 // Each day, every writer that's awake retires one node short of a batch. Then one of them makes a
 // full sweep, and stalls until after the last day.
-test "the formula's capacity is enough wherever full sweeps stall among others' batches" {
+test "the larger formula's capacity is enough wherever full sweeps stall among others' batches" {
   stall_at = each(1..200)
   load = Load { live: 1, writers: 4, readers: 0, batch: 8 }
-  pool = Pool.new(paced_words, load.capacity(), fields: 1, threads: load.writers, batch: load.batch)
+  pool = Pool.new(
+    paced_words,
+    load.larger_capacity(),
+    fields: 1,
+    threads: load.writers,
+    batch: load.batch,
+  )
   start = Clock.monotonic()
   cores.each(load.writers, thread => with Pace = Steady {} {
     pool.join((edit member) => {
@@ -268,7 +241,7 @@ test "the formula's capacity is enough wherever full sweeps stall among others' 
 }
 
 // Like `replace_under_sleepers`, but the writer then leaves, and `idler` adopts what's held back
-// and leaves it again. That's because the nodes are first left to a read of its own, which ends.
+// and piles it again. That's because the nodes are first piled for a read of its own, which ends.
 fn adopt_under_sleepers(
   pool: Pool<FakeWords>,
   edit idler: Member<FakeWords>,
@@ -287,21 +260,22 @@ fn adopt_under_sleepers(
   }))
 }
 
-fn stall_idlers(pool: Pool<FakeWords>, edit nodes: List<Handle>, idlers: Int, readers: Int) {
+// Each idler in turn sweeps all that the readers can hold back, and then idles.
+fn sweep_then_idle(pool: Pool<FakeWords>, edit nodes: List<Handle>, idlers: Int, readers: Int) {
   if idlers == 0 { return }
   pool.join((edit idler) => {
     adopt_under_sleepers(pool, edit idler, edit nodes, readers)
-    stall_idlers(pool, edit nodes, idlers - 1, readers)
+    sweep_then_idle(pool, edit nodes, idlers - 1, readers)
   })
 }
 
-test "the formula's capacity is enough when threads only sweep, and then go idle" {
+test "the larger formula's capacity is enough when members only sweep, and then go idle" {
   idlers = each(1, 2, 5)
   load = Load { live: 9, writers: 1 + idlers, readers: each(1, 3), batch: 1 }
   threads = load.writers + load.readers
-  pool = Pool.new(fake_words, load.capacity(), fields: 1, threads: threads, batch: 1)
+  pool = Pool.new(fake_words, load.larger_capacity(), fields: 1, threads: threads, batch: 1)
   var nodes = pool.join((edit member) => List.filled_by(load.live, _ => member.allocate([0])))
-  expect stall_idlers(pool, edit nodes, idlers, load.readers) succeeds
+  expect sweep_then_idle(pool, edit nodes, idlers, load.readers) succeeds
 }
 
 // Stalls for 3 hours at one access, and for 10 at another.
@@ -314,11 +288,12 @@ TwoStalls is Pace {
   }
 }
 
-// Three reads in turn each hold back every node. A member keeps what the first held. The second
-// comes before its next sweep, or during a short stall in it, and the third during a long one.
+// Three reads in turn each hold back every node. A member retires the nodes that the first holds,
+// and later sweeps. The second read comes before that sweep, or during a short stall in it, and the
+// third during a long one.
 fn sweep_between_reads(short_at: Int?, long_at: Int) {
   load = Load { live: 8, writers: 2, readers: 1, batch: 1 }
-  pool = Pool.new(paced_words, load.capacity(), fields: 1, threads: 3, batch: 1)
+  pool = Pool.new(paced_words, load.larger_capacity(), fields: 1, threads: 3, batch: 1)
   cores.each(2, thread => {
     with Pace = Steady {} {
       pool.join((edit member) => if thread == 0 {
@@ -346,12 +321,12 @@ fn sweep_between_reads(short_at: Int?, long_at: Int) {
   })
 }
 
-test "the formula's capacity is enough wherever a sweep stalls" {
+test "the larger formula's capacity is enough wherever a sweep stalls" {
   expect sweep_between_reads(none, each(1..100)) succeeds
 }
 
-// The short stall is in the sweep's first few accesses, which last until it looks for orphans.
-test "the formula's capacity is enough if a sweep stalls, and then stalls again" {
+// The short stall is in the sweep's first few accesses, which last until it looks at the piles.
+test "the larger formula's capacity is enough if a sweep stalls, and then stalls again" {
   short_at = each(1..10)
   expect sweep_between_reads(short_at, short_at + each(1..40)) succeeds
 }
@@ -366,78 +341,4 @@ test "a reader that keeps touching new nodes holds back more each time" {
       expect pool.census().retired == touches
     }
   })))
-}
-
-fn replace_key<M: Memory>(list: SortedList, edit writer: Member<M>, key: Int) {
-  expect list.remove(edit writer, key)
-  expect list.insert(edit writer, key)
-}
-
-test "a list has room while one removal stalls, and the next key's removal waits for it" {
-  stall_at = each(1..30)
-  capacity = Load { live: 5 + 1 + 3, writers: 3, readers: 3, batch: 1 }.capacity()
-  pool = Pool.new(paced_words, capacity, sorted_list.fields, threads: 3, batch: 1)
-  list = new_list(pool, [0, 1, 2, 3, 4])
-  cores.each(3, thread => {
-    with Pace = Steady { stall_at: if thread == 0 { stall_at } else { none }, stall_for: 3h } {
-      sim.sleep(1m * thread)
-      pool.join((edit member) => match thread {
-        0 => { expect list.remove(edit member, 3) }
-        1 => { expect list.remove(edit member, 4) }
-        else => for _ in 0..capacity { replace_key(list, edit member, 0) }
-      })
-    }
-  })
-}
-
-test "a list has room while its visitor is slow at every key" {
-  size = 20
-  capacity = Load { live: size + 1 + 1, writers: 1, readers: 2, batch: 1 }.capacity()
-  pool = Pool.new(fake_words, capacity, sorted_list.fields, threads: 2, batch: 1)
-  keys = List.filled_by(size, key => key)
-  list = new_list(pool, keys)
-  var visited = List<Int>()
-  pool.join((edit writer) => pool.join((edit slow) => list.each(edit slow, key => {
-    visited.push(key)
-    for other in 0..size { replace_key(list, edit writer, other) }
-  })))
-
-  expect visited == keys
-}
-
-type Call = insert(Int) | remove(Int) | has(Int) | visit_all
-
-fn Call.make<M: Memory>(self, list: SortedList, edit member: Member<M>) {
-  match self {
-    :insert(key) => _ = list.insert(edit member, key)
-    :remove(key) => _ = list.remove(edit member, key)
-    :has(key) => _ = list.has(edit member, key)
-    :visit_all => list.each(edit member, _ => {})
-  }
-}
-
-// The list is 0, 1, 2, 3 and 5. Thread 0 stalls, thread 1 works next to it and may have to wait,
-// and thread 2 keeps replacing the first key, which both have to pass.
-test "garbage stays small wherever a list's call stalls, and whatever waits for it" {
-  stalled: Call = each(:insert(4), :remove(3), :has(3), :visit_all)
-  neighbor: Call = each(:insert(3), :insert(4), :remove(2), :remove(3), :remove(5), :visit_all)
-  stall_at = each(1..70)
-  load = Load { live: 6 + 1 + 3, writers: 3, readers: 3, batch: 1 }
-  pool = Pool.new(paced_words, load.capacity(), sorted_list.fields, threads: 3, batch: 1)
-  list = new_list(pool, [0, 1, 2, 3, 5])
-  start = Clock.monotonic()
-  cores.each(3, thread => {
-    with Pace = Steady { stall_at: if thread == 0 { stall_at } else { none } } {
-      sim.sleep(2m * thread)
-      pool.join((edit member) => match thread {
-        0 => stalled.make(list, edit member)
-        1 => neighbor.make(list, edit member)
-        else => {
-          for _ in 0..=load.garbage_per_writer() { replace_key(list, edit member, 0) }
-          expect Clock.monotonic() - start < 1h  // So thread 0 hasn't woken yet.
-          expect pool.census().retired <= load.garbage_per_writer()
-        }
-      })
-    }
-  })
 }

@@ -46,7 +46,7 @@ fn search_among_moving_slots(capacity: Capacity, group_size: Size?) {
   }
 }
 
-// README.md's formula gives 5 slots for 2 live nodes, 3 writers, no readers and a batch of 1.
+// The larger formula gives 5 slots for 2 live nodes, 3 writers, no readers and a batch of 1.
 test "a slow thread finds a free slot, though they keep moving between stacks" (_order: u64) {
   search_among_moving_slots(5, group_size: none)
 }

@@ -32,8 +32,8 @@ test "groups that compete for too few slots each get all or none, and lose no sl
   expect_no_slot_lost(pool, 5, live: 0)
 }
 
-// README.md's formula gives 9 slots for 6 live nodes, 3 writers, no readers and a batch of 1.
-test "no group fails in a pool that has the formula's capacity" (_order: u64) {
+// The larger formula gives 9 slots for 6 live nodes, 3 writers, no readers and a batch of 1.
+test "no group fails in a pool that has the larger formula's capacity" (_order: u64) {
   pool = Pool.new(fake_words, capacity: 9, fields: 1, threads: 3, batch: 1)
   simulate(only: [], () => cores.each(3, thread => pool.join((edit member) => {
     for _ in 0..4 {
