@@ -17,7 +17,7 @@ For a real function `f`:
 | `f_accounted` | It does what `f` does, and is given an account that agrees with the words, or makes one. It claims what `f` does to that account, and that they still agree. |
 | `f_by_slot` | It says what one small step does to each slot's stamp and link, where `f_alone` speaks of addresses. |
 
-An `f_accounted` calls the real `f` where it can. Where the proof needs an invariant or a step in the middle of `f`, it's a copy of `f`'s steps, and claims to be the `same as f_alone`. **If you change such a function, change its copy too,** or the proof fails. Don't merge the two. `new_pool_accounted` is the one copy that's tied to nothing, so that `Pool.new` puts its parts together in the same way is only tested.
+An `f_accounted` calls the real `f` where it can. Where the proof needs an invariant or a step in the middle of `f`, it's a copy of `f`'s steps, and claims to be the `same as f_alone`. **If you change such a function, change its copy too,** or the proof fails. Don't merge the two. Two laws aren't tied to their calls like that. `new_pool_accounted` makes the parts that `Pool.new` does, and `allocate_from_stack` takes two of `allocate`'s steps. The rest of those calls is only tested.
 
 A name such as `end_life_then_add_to_batch_accounted` covers two functions that are called in turn.
 

@@ -110,8 +110,9 @@ fn take_all_or_none_accounted(
     invariant slots.is_accounted_except(member.pool.slots, ram, ledger, taken)
     invariant slots.takes_just(before.ledger, ledger, taken)
 
-    // With one thread, the slots that were counted are all still there.
     found = take_in_one_pass_accounted(edit member, edit ram, ledger, proof_only(taken), edit stack)
+
+    // With one thread, the slots that were counted are all still there.
     prove found is not none
     slot = (found else take_with_retries_alone(edit member, edit ram)) else {
       with Solo = edit ram {

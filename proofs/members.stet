@@ -103,6 +103,8 @@ fn protect_accounted(
   with Solo = edit ram { _ = reader.protect(node) }
   prove ram.differs_only_in(old ram, pool.seats.words)
   prove seats.epoch_in(pool.seats, ram) == seats.epoch_in(pool.seats, old ram)
+
+  // A span keeps its first epoch, and its last only grows, as far as the current one.
   prove every seat in 0..pool.seats.count {
     last = seats.last_epoch_at(pool.seats, old ram, seat)
     seats.span_at(pool.seats, ram, seat)?.first == seats.span_at(pool.seats, old ram, seat)?.first

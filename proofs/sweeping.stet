@@ -344,8 +344,6 @@ fn adopt_handful_accounted(
 
   var room: Size = member.pool.handful
   for seat in 0..member.garbage.spans.size {
-    invariant member.garbage.spans == old member.garbage.spans,
-      keeps_spans(member.pool, old ram, ram)
     invariant keeps_lasting(member.pool, old ram, before.piles, books.piles)
     invariant are_lasting(member.pool, old ram, books.piles, seat)
 

@@ -405,7 +405,6 @@ fn push_on_pile_accounted(
     invariant ram == old ram
 
     head = head_at_alone(orphans, slots, edit ram, pile_head_word(seat))
-    prove head.top == under
     with Solo = edit ram {
       if head.top is some(other) and orphans.read_of(slots, other) != first_epoch { return false }
       if orphans.try_push(slots, head, top, bottom) { return true }
@@ -438,7 +437,6 @@ fn push_on_overflow_accounted(
     invariant ram == old ram
 
     head = head_at_alone(orphans, slots, edit ram, orphans.overflow_head_word())
-    prove head.top == top_in(orphans, slots, old ram, orphans.threads)
     with Solo = edit ram {
       if orphans.try_push(slots, head, top, bottom) { return }
     }
@@ -726,6 +724,8 @@ pub fn adopt_batch_accounted(
   while Handle.from_link(link) is some(handle) {
     invariant ram == emptied, 0 <= left <= nodes.size, link == link_to(nodes, left)
     invariant if left == nodes.size { garbage == old garbage } else { garbage.loose.size > 0 }
+
+    // The nodes that it has passed are the ones that it has adopted.
     invariant every candidate: Candidate {
       garbage.copies_of(candidate)
         == (old garbage).copies_of(candidate) + copies(nodes[left..], candidate)
